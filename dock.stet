@@ -1,0 +1,1 @@
+// Moves a tractor and its hinged trailers through a yard.
