@@ -1,0 +1,53 @@
+// Why input was refused. A viewer may load its numbers from a stranger's file, so a bad one is a
+// failure that C can show, and not a broken `where`, which would abort the process.
+
+import math { pi, tau }
+import ./geometry { Point }
+
+// Each number that a caller gives, and its range. The ranges are far wider than any real vehicle
+// needs. They keep out NaN, most angles in degrees, fields that were left at zero, and sizes at
+// which rounding would matter. Coordinates have room for a map's UTM grid.
+pub table Quantity | low: F64 | high: F64 {
+  wheelbase        | 0.1      | 100.0
+  front_overhang   | -100.0   | 100.0
+  rear_overhang    | 0.0      | 100.0
+  width            | 0.1      | 100.0
+  hitch_offset     | -100.0   | 100.0
+  max_steering     | 0.01     | 1.4
+  max_hitch_angle  | 0.01     | pi
+  mirror_position  | -100.0   | 100.0
+  mirror_aim       | -tau     | tau
+  field_of_view    | 0.01     | 3.0
+}
+
+// `index` says which body, mirror or corner has the number. The tractor is body 0.
+pub data BadNumber { quantity: Quantity, index: Int }
+
+pub type Problem =
+  | out_of_range(BadNumber)
+  // This body's front overhang is so far below zero that its front is behind its axle.
+  | front_behind_axle(Int)
+  // This mirror is within the tractor's outline, where it would see nothing.
+  | mirror_inside_tractor(Int)
+
+Problem is Shown {
+  fn text(self) -> Text {
+    match self {
+      :out_of_range(BadNumber { quantity, index }) =>
+        "{quantity.name} [{index}] must be from {quantity.low} to {quantity.high}"
+      :front_behind_axle(body) => "the front of body {body} is behind its axle"
+      :mirror_inside_tractor(mirror) => "mirror {mirror} is inside the tractor's outline"
+    }
+  }
+}
+
+pub fn check_range(quantity: Quantity, index: Int, value: F64) fails Problem {
+  if not quantity.low <= value <= quantity.high {
+    fail :out_of_range(BadNumber { quantity, index })
+  }
+}
+
+pub fn check_point(quantity: Quantity, index: Int, value: Point) fails Problem {
+  check_range(quantity, index, value.x)
+  check_range(quantity, index, value.y)
+}

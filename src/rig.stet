@@ -1,0 +1,117 @@
+// Describes a tractor and its trailers. Each body is measured from the middle of its rear axle,
+// with x ahead and y to the left.
+
+import ./geometry { Point, Rectangle, point }
+import ./problem { Problem, check_point, check_range }
+
+// The dimensions of a tractor or a trailer, in meters. A group of axles counts as one, at its
+// middle.
+pub data Body {
+  // From the rear axle to a tractor's front axle, or to the hitch that pulls a trailer.
+  wheelbase: F64,
+  // How far the body reaches ahead of that axle or hitch. It's negative for a trailer on a drawbar.
+  front_overhang: F64,
+  // How far the body reaches behind the rear axle.
+  rear_overhang: F64,
+  width: F64,
+  // How far the next trailer's hitch is behind the rear axle. It's negative for a fifth wheel
+  // that's ahead of the axle, and is ignored on the last body.
+  hitch_offset: F64,
+}
+
+pub data Mirror {
+  // Measured from the middle of the tractor's rear axle, with x ahead and y to the left.
+  position: Point,
+  // The direction of the middle of the view, counterclockwise from straight ahead. Pi is straight
+  // back.
+  aim: F64,
+  // The whole angle that the driver sees in it.
+  field_of_view: F64,
+}
+
+pub data Tractor {
+  body: Body,
+  // The furthest that the front wheels turn to either side.
+  max_steering: F64,
+  mirrors: List<Mirror>,
+}
+
+pub data Trailer {
+  body: Body,
+  // The furthest that it may swing to either side of the body that pulls it.
+  max_hitch_angle: F64,
+}
+
+// The first trailer is hitched to the tractor, and each of the others to the one before it.
+pub data Rig { tractor: Tractor, trailers: List<Trailer> }
+
+pub fn Body.outline(self) -> Rectangle {
+  Rectangle {
+    low: point(-@rear_overhang, -@width / 2.0),
+    high: point(@wheelbase + @front_overhang, @width / 2.0),
+  }
+}
+
+// What one body takes up, in its own coordinates.
+pub data Shape {
+  outline: Rectangle,
+  // The bars that reach out to its hitches.
+  bars: List<Rectangle>,
+  // The arms that reach out to its mirrors.
+  arms: List<Rectangle>,
+}
+
+// Returns everything that can hit something, apart from the outline.
+pub fn Shape.fittings(self) -> List<Rectangle> { @bars + @arms }
+
+// Returns each body's shape, with the tractor's first.
+pub fn Rig.shapes(self) -> List<Shape> {
+  List.filled_by(@trailers.size + 1, index => {
+    body = @body(index)
+    outline = body.outline()
+    var hitches = List<Point>()
+    if index > 0 { hitches.push(point(body.wheelbase, 0.0)) }
+    if index < @trailers.size { hitches.push(point(-body.hitch_offset, 0.0)) }
+
+    mirrors = if index == 0 { @tractor.mirrors.map(mirror => mirror.position) } else { [] }
+    Shape { outline, bars: reaching_to(hitches, outline), arms: reaching_to(mirrors, outline) }
+  })
+}
+
+fn reaching_to(tips: [Point], outline: Rectangle) -> List<Rectangle> {
+  tips
+    .filter(tip => not outline.has(tip))
+    .map(tip => Rectangle.spanning(outline.nearest_to(tip), tip))
+}
+
+// The tractor is body 0.
+pub fn Rig.body(self, index: Int) -> Body {
+  require 0 <= index <= @trailers.size
+
+  if index == 0 { @tractor.body } else { @trailers[index - 1].body }
+}
+
+pub fn Rig.validate(self) fails Problem {
+  for index in 0..=@trailers.size { @body(index).validate(index) }
+  for index, trailer in @trailers {
+    check_range(:max_hitch_angle, index + 1, trailer.max_hitch_angle)
+  }
+
+  check_range(:max_steering, 0, @tractor.max_steering)
+
+  for index, mirror in @tractor.mirrors {
+    check_point(:mirror_position, index, mirror.position)
+    check_range(:mirror_aim, index, mirror.aim)
+    check_range(:field_of_view, index, mirror.field_of_view)
+    if @tractor.body.outline().has(mirror.position) { fail :mirror_inside_tractor(index) }
+  }
+}
+
+fn Body.validate(self, index: Int) fails Problem {
+  check_range(:wheelbase, index, @wheelbase)
+  check_range(:front_overhang, index, @front_overhang)
+  check_range(:rear_overhang, index, @rear_overhang)
+  check_range(:width, index, @width)
+  check_range(:hitch_offset, index, @hitch_offset)
+  if @wheelbase + @front_overhang < 0.0 { fail :front_behind_axle(index) }
+}

@@ -1,0 +1,82 @@
+import ./problem { BadNumber, Quantity }
+import ./samples
+
+test "bars reach the hitches that are outside a body, and arms reach the mirrors" {
+  [tractor, first, second] = samples.road_train().shapes() else panic("there are three bodies")
+  expect tractor.bars.is_empty()
+  expect tractor.arms == [
+    Rectangle { low: point(4.0, 1.25), high: point(4.0, 1.5) },
+    Rectangle { low: point(4.0, -1.5), high: point(4.0, -1.25) },
+  ]
+  expect first.outline == Rectangle { low: point(-3.0, -1.25), high: point(11.0, 1.25) }
+  expect first.bars == [Rectangle { low: point(-3.5, 0.0), high: point(-3.0, 0.0) }]
+  expect second.bars == [Rectangle { low: point(3.0, 0.0), high: point(5.0, 0.0) }]
+}
+
+test "the last body has no bar for a trailer that isn't there" {
+  expect samples.semi().shapes()[1].bars.is_empty()
+}
+
+test "a number that's out of range is refused by name" {
+  bad = each(F64.nan(), F64.infinity(), -101.0, 101.0)
+  var rig = samples.road_train()
+  expect rig.validate() succeeds
+
+  edit body = rig.trailers[1].body
+  (quantity, index) = match each(0..10) {
+    0 => {
+      body.wheelbase = bad
+      (Quantity.wheelbase, 2)
+    }
+    1 => {
+      body.front_overhang = bad
+      (Quantity.front_overhang, 2)
+    }
+    2 => {
+      body.rear_overhang = bad
+      (Quantity.rear_overhang, 2)
+    }
+    3 => {
+      body.hitch_offset = bad
+      (Quantity.hitch_offset, 2)
+    }
+    4 => {
+      rig.tractor.body.width = bad
+      (Quantity.width, 0)
+    }
+    5 => {
+      rig.tractor.max_steering = bad
+      (Quantity.max_steering, 0)
+    }
+    6 => {
+      rig.trailers[0].max_hitch_angle = bad
+      (Quantity.max_hitch_angle, 1)
+    }
+    7 => {
+      rig.tractor.mirrors[1].position.y = bad
+      (Quantity.mirror_position, 1)
+    }
+    8 => {
+      rig.tractor.mirrors[1].aim = bad
+      (Quantity.mirror_aim, 1)
+    }
+    else => {
+      rig.tractor.mirrors[0].field_of_view = bad
+      (Quantity.field_of_view, 0)
+    }
+  }
+
+  expect rig.validate() fails :out_of_range(found) and found == BadNumber { quantity, index }
+}
+
+test "a body's front can't be behind its axle" {
+  var rig = samples.semi()
+  rig.trailers[0].body.front_overhang = -10.5
+  expect rig.validate() fails :front_behind_axle(1)
+}
+
+test "a mirror has to stick out" {
+  var rig = samples.semi()
+  rig.tractor.mirrors[1].position.y = -1.0
+  expect rig.validate() fails :mirror_inside_tractor(1)
+}

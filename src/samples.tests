@@ -1,0 +1,57 @@
+// Rigs and yards that several modules' tests use.
+
+import math { pi }
+import ./geometry { point }
+import ./rig { Body, Mirror, Rig, Tractor, Trailer }
+
+// Its nose is 5 m ahead of its rear axle. The mirrors are 1.5 m from the center line, left first.
+pub fn tractor() -> Tractor {
+  Tractor {
+    body: Body {
+      wheelbase: 4.0,
+      front_overhang: 1.0,
+      rear_overhang: 1.0,
+      width: 2.5,
+      hitch_offset: 0.0,
+    },
+    max_steering: 0.7,
+    mirrors: [
+      Mirror { position: point(4.0, 1.5), aim: pi - 0.2, field_of_view: 0.6 },
+      Mirror { position: point(4.0, -1.5), aim: pi + 0.2, field_of_view: 0.6 },
+    ],
+  }
+}
+
+// Its tail is 3 m behind its axle.
+pub fn semitrailer(wheelbase: F64 = 10.0) -> Trailer {
+  Trailer {
+    body: Body {
+      wheelbase,
+      front_overhang: 1.0,
+      rear_overhang: 3.0,
+      width: 2.5,
+      hitch_offset: 3.5,
+    },
+    max_hitch_angle: 1.2,
+  }
+}
+
+// Its drawbar is 2 m long.
+pub fn drawbar_trailer() -> Trailer {
+  Trailer {
+    body: Body {
+      wheelbase: 5.0,
+      front_overhang: -2.0,
+      rear_overhang: 2.0,
+      width: 2.5,
+      hitch_offset: 2.0,
+    },
+    max_hitch_angle: 1.0,
+  }
+}
+
+pub fn semi() -> Rig { Rig { tractor: tractor(), trailers: [semitrailer()] } }
+
+pub fn road_train() -> Rig {
+  Rig { tractor: tractor(), trailers: [semitrailer(), drawbar_trailer()] }
+}
