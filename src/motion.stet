@@ -1,0 +1,76 @@
+// How a rig rolls at low speed, where no tire slips sideways.
+
+import ./geometry { Placement, Point, point, unit_vector }
+import ./rig { Rig }
+
+// Where a rig stands.
+pub data Pose {
+  // The middle of the tractor's rear axle.
+  position: Point,
+  // Where the tractor points, counterclockwise from the x axis. It isn't wrapped after a full turn.
+  heading: F64,
+  // For each trailer, the heading of the body that pulls it minus its own.
+  hitch_angles: List<F64>,
+}
+
+// Returns the middle of each body's rear axle, and its heading. The tractor's is first.
+pub fn place_bodies(rig: Rig, pose: Pose) -> List<Placement> {
+  require pose.hitch_angles.size == rig.trailers.size
+
+  var place = Placement(pose.position, pose.heading)
+  var places: List<Placement> = [place]
+  for index, trailer in rig.trailers {
+    hitch = place.to_world(point(-rig.body(index).hitch_offset, 0.0))
+    place = Placement(hitch, place.heading - pose.hitch_angles[index])
+    place.origin -= place.forward * trailer.body.wheelbase
+    places.push(place)
+  }
+
+  places
+}
+
+// How far an axle rolls and turns in one step, if it keeps its present rates.
+data Rate { roll: F64, turn: F64 }
+
+// Returns the pose after the tractor's rear axle has rolled `distance`, which is negative in
+// reverse. The tractor's arc is exact. The trailers take one Runge-Kutta step, so keep the distance
+// short.
+pub fn roll(rig: Rig, from: Pose, distance: F64, steering: F64) -> Pose {
+  require from.hitch_angles.size == rig.trailers.size
+
+  turn = distance * steering.tan() / rig.tractor.body.wheelbase
+  half = turn / 2.0
+  chord = if half == 0.0 { distance } else { distance * (half.sin() / half) }
+
+  // A trailer depends only on the body that pulls it, so all four stages go down the chain
+  // together.
+  var puller = [Rate { roll: distance, turn }; 4], hitch_angles = copy from.hitch_angles
+  for index, trailer in rig.trailers {
+    hitch_offset = rig.body(index).hitch_offset
+    var swing = 0.0, weighted_swings = 0.0
+    for stage in 0..4 {
+      angle = from.hitch_angles[index] + swing * stage_leads[stage]
+      pulled = follow(puller[stage], hitch_offset, angle, trailer.body.wheelbase)
+      swing = puller[stage].turn - pulled.turn
+      weighted_swings += swing * stage_weights[stage]
+      puller[stage] = pulled
+    }
+
+    hitch_angles[index] += weighted_swings / 6.0
+  }
+
+  Pose {
+    position: from.position + unit_vector(from.heading + half) * chord,
+    heading: from.heading + turn,
+    hitch_angles,
+  }
+}
+
+const stage_leads = [0.0, 0.5, 0.5, 1.0]
+const stage_weights = [1.0, 2.0, 2.0, 1.0]
+
+// The part of the hitch's movement that's along a trailer rolls it, and the rest turns it.
+fn follow(puller: Rate, hitch_offset: F64, hitch_angle: F64, wheelbase: F64) -> Rate {
+  hitch = point(puller.roll, -hitch_offset * puller.turn).rotate(unit_vector(hitch_angle))
+  Rate { roll: hitch.x, turn: hitch.y / wheelbase }
+}
