@@ -18,9 +18,13 @@ pub table Quantity | low: F64 | high: F64 {
   mirror_position  | -100.0   | 100.0
   mirror_aim       | -tau     | tau
   field_of_view    | 0.01     | 3.0
+  outline_corner   | -1e7     | 1e7
+  obstacle_corner  | -1e7     | 1e7
+  dock_end         | -1e7     | 1e7
 }
 
-// `index` says which body, mirror or corner has the number. The tractor is body 0.
+// `index` says which body, mirror, outline corner or obstacle has the number. The tractor is
+// body 0.
 pub data BadNumber { quantity: Quantity, index: Int }
 
 pub type Problem =
@@ -29,6 +33,12 @@ pub type Problem =
   | front_behind_axle(Int)
   // This mirror is within the tractor's outline, where it would see nothing.
   | mirror_inside_tractor(Int)
+  // The yard's outline has fewer than three corners.
+  | outline_too_short
+  // This obstacle has no corners.
+  | empty_obstacle(Int)
+  // The dock's two ends are the same point.
+  | dock_has_no_width
 
 Problem is Shown {
   fn text(self) -> Text {
@@ -37,6 +47,9 @@ Problem is Shown {
         "{quantity.name} [{index}] must be from {quantity.low} to {quantity.high}"
       :front_behind_axle(body) => "the front of body {body} is behind its axle"
       :mirror_inside_tractor(mirror) => "mirror {mirror} is inside the tractor's outline"
+      :outline_too_short => "the yard's outline needs at least three corners"
+      :empty_obstacle(obstacle) => "obstacle {obstacle} has no corners"
+      :dock_has_no_width => "the dock's two ends are the same point"
     }
   }
 }

@@ -61,8 +61,8 @@ pub data Shape {
   arms: List<Rectangle>,
 }
 
-// Returns everything that can hit something, apart from the outline.
-pub fn Shape.fittings(self) -> List<Rectangle> { @bars + @arms }
+// Returns everything that can hit something.
+pub fn Shape.parts(self) -> List<Rectangle> { [@outline] + @bars + @arms }
 
 // Returns each body's shape, with the tractor's first.
 pub fn Rig.shapes(self) -> List<Shape> {

@@ -1,8 +1,9 @@
 // Rigs and yards that several modules' tests use.
 
 import math { pi }
-import ./geometry { point }
+import ./geometry { Rectangle, Segment, point }
 import ./rig { Body, Mirror, Rig, Tractor, Trailer }
+import ./yard { Obstacle, Yard }
 
 // Its nose is 5 m ahead of its rear axle. The mirrors are 1.5 m from the center line, left first.
 pub fn tractor() -> Tractor {
@@ -54,4 +55,24 @@ pub fn semi() -> Rig { Rig { tractor: tractor(), trailers: [semitrailer()] } }
 
 pub fn road_train() -> Rig {
   Rig { tractor: tractor(), trailers: [semitrailer(), drawbar_trailer()] }
+}
+
+// A yard from -30 to 60 in x and -40 to 40 in y. The dock is 4 m wide, in the middle of side 3,
+// which is the wall at x = -30.
+pub fn yard_with(obstacles: [Obstacle]) -> Yard {
+  Yard {
+    outline: copy Rectangle.spanning(point(-30.0, -40.0), point(60.0, 40.0)).corners()[..],
+    obstacles,
+    dock: Segment { from: point(-30.0, -2.0), to: point(-30.0, 2.0) },
+  }
+}
+
+pub fn post(x: F64, y: F64) -> Obstacle { Obstacle { corners: [point(x, y)], is_low: false } }
+
+pub fn fence(x1: F64, y1: F64, x2: F64, y2: F64) -> Obstacle {
+  Obstacle { corners: [point(x1, y1), point(x2, y2)], is_low: false }
+}
+
+pub fn block(x1: F64, y1: F64, x2: F64, y2: F64) -> Obstacle {
+  Obstacle { corners: [point(x1, y1), point(x2, y1), point(x2, y2), point(x1, y2)], is_low: false }
 }

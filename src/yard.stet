@@ -1,0 +1,91 @@
+// Describes a yard, and measures how near a body is to what's in it.
+
+import ./geometry { Placement, Point, Rectangle, Segment, encloses, sides_of }
+import ./problem { Problem, check_point }
+
+pub data Obstacle {
+  // One corner is a thin post, two are a fence, and more are a solid polygon.
+  corners: List<Point>,
+  // A low obstacle, such as a curb, stops the rig, but the driver can see over it.
+  is_low: Bool,
+}
+
+pub data Yard {
+  // The polygon that the rig has to stay in, in either order. Nothing beyond it can be seen.
+  outline: List<Point>,
+  obstacles: List<Obstacle>,
+  // The dock's face, usually along a wall. It's only a thing to look for, and stops nothing itself.
+  dock: Segment,
+}
+
+// Something that a rig can hit. Side i of the outline starts at its corner i.
+pub type Barrier = outline_side(Int) | obstacle(Int)
+
+// One straight edge of a barrier.
+pub data Wall { edge: Segment, barrier: Barrier, is_low: Bool }
+
+// Returns every edge in the yard, with those of each barrier together.
+pub fn Yard.walls(self) -> List<Wall> {
+  var walls = List<Wall>()
+  for side, edge in sides_of(@outline) {
+    walls.push(Wall { edge, barrier: :outline_side(side), is_low: false })
+  }
+
+  for index, obstacle in @obstacles {
+    for edge in sides_of(obstacle.corners) {
+      walls.push(Wall { edge, barrier: :obstacle(index), is_low: obstacle.is_low })
+    }
+  }
+
+  walls
+}
+
+// Returns the first solid obstacle that covers the point.
+pub fn Yard.obstacle_at(self, target: Point) -> Int? {
+  @obstacles.find_where(
+    obstacle => obstacle.corners.size >= 3 and encloses(obstacle.corners, target)
+  )
+}
+
+pub fn Yard.validate(self) fails Problem {
+  if @outline.size < 3 { fail :outline_too_short }
+  for index, corner in @outline { check_point(:outline_corner, index, corner) }
+
+  for index, obstacle in @obstacles {
+    if obstacle.corners.is_empty() { fail :empty_obstacle(index) }
+    for corner in obstacle.corners { check_point(:obstacle_corner, index, corner) }
+  }
+
+  check_point(:dock_end, 0, @dock.from)
+  check_point(:dock_end, 1, @dock.to)
+  if @dock.length() == 0.0 { fail :dock_has_no_width }
+}
+
+// How near a body is to a barrier.
+pub data Clearance {
+  gap: F64,
+  barrier: Barrier,
+  // The shortest line from the body to the barrier.
+  link: Segment,
+}
+
+// Measures from a body's parts to the nearest wall. If they touch, the link means nothing.
+pub fn measure_clearance(parts: [Rectangle], place: Placement, walls: [Wall]) -> Clearance {
+  require parts.size > 0, walls.size > 0
+
+  var least = F64.infinity(), nearest_wall = walls[0], nearest_part = parts[0]
+  for wall in walls {
+    edge = place.segment_to_local(wall.edge)
+    for part in parts {
+      gap = part.gap_to(edge)
+      if gap < least { (least, nearest_wall, nearest_part) = (gap, wall, part) }
+    }
+  }
+
+  link = nearest_part.link_to(place.segment_to_local(nearest_wall.edge))
+  Clearance {
+    gap: least,
+    barrier: nearest_wall.barrier,
+    link: Segment { from: place.to_world(link.from), to: place.to_world(link.to) },
+  }
+}
