@@ -64,6 +64,13 @@ pub data Shape {
 // Returns everything that can hit something.
 pub fn Shape.parts(self) -> List<Rectangle> { [@outline] + @bars + @arms }
 
+// Returns a distance from the middle of the axle that no part goes beyond.
+pub fn Shape.reach(self) -> F64 {
+  var furthest = point(0.0, 0.0)
+  for part in @parts() { furthest = furthest.max(part.low.abs()).max(part.high.abs()) }
+  furthest.length()
+}
+
 // Returns each body's shape, with the tractor's first.
 pub fn Rig.shapes(self) -> List<Shape> {
   List.filled_by(@trailers.size + 1, index => {
