@@ -1,1 +1,84 @@
-// Moves a tractor and its hinged trailers through a yard.
+// Moves a tractor and its hinged trailers through a yard. Lengths are in meters, and angles are in
+// radians, counterclockwise.
+
+import ./src/motion { Pose }
+import ./src/problem { Problem, check_range }
+import ./src/rig { Rig }
+import ./src/scene { Direction, Scene, Stance, Stop, micrometers_per_meter }
+import ./src/yard { Yard }
+
+// One steering input: set the wheel, and roll.
+pub data Move {
+  direction: Direction,
+  // How far the middle of the tractor's rear axle rolls. It's never negative.
+  distance: F64,
+  // The angle of the front wheels, positive to the left.
+  steering: F64,
+}
+
+// What came of a move.
+pub data Leg {
+  move: Move,
+  // How far the rig really went, to the micrometer.
+  driven: F64,
+  // What cut the move short, if anything did.
+  stop: Stop?,
+}
+
+// One moment of a run. No point of the rig moves more than 5 cm from one frame to the next.
+pub data Frame {
+  // How far the rig has been driven, forward and backward together.
+  distance: F64,
+  // Which way it rolled to get here. The first frame has none.
+  direction: Direction?,
+  stance: Stance,
+}
+
+// A rig in a yard, and everything that it has done there.
+pub type Run { scene: Scene, frames: List<Frame>, legs: List<Leg> } where frames.size > 0
+
+// Parks a rig in a yard. Trailers that have no hitch angle in `start` begin straight. The run keeps
+// its own copy of all three.
+export fn Run.new(yard: Yard, rig: Rig, start: Pose) -> Run fails Problem {
+  scene = Scene(yard, rig)
+  first = Frame { distance: 0.0, direction: none, stance: scene.start_at(start) }
+  Run { scene, frames: [first], legs: [] }
+}
+
+// Makes a move, or as much of it as is safe. A stop isn't a failure, and the next move goes on from
+// there. A move that fails changes nothing.
+export fn Run.drive(edit self, move: Move) -> Leg fails Problem {
+  check_range(:move_distance, @legs.size, move.distance)
+  if not move.steering.abs() <= @scene.rig.tractor.max_steering { fail :steering_past_lock }
+
+  wanted = (move.distance * micrometers_per_meter).round().to_int() else panic("it's in range")
+  start = @last_frame().distance
+  var done = 0, stop: Stop? = none
+  while done < wanted {
+    step = @scene.step(@last_frame().stance, move.direction, move.steering, wanted - done) catch e {
+      stop = e
+      break
+    }
+
+    done += step.micrometers
+    @frames.push(Frame {
+      distance: start + meters(done),
+      direction: move.direction,
+      stance: step.stance,
+    })
+  }
+
+  leg = Leg { move, driven: meters(done), stop }
+  @legs.push(leg)
+  leg
+}
+
+fn meters(micrometers: Int) -> F64 { F64(micrometers) / micrometers_per_meter }
+
+// Returns every frame, from the start. They're borrowed until the run is next driven or dropped.
+export fn Run.frames(self) -> [Frame] { @frames }
+
+// Returns a leg for each move. They're borrowed until the run is next driven or dropped.
+export fn Run.legs(self) -> [Leg] { @legs }
+
+fn Run.last_frame(self) -> read Frame { @frames[@frames.size - 1] }

@@ -3,6 +3,7 @@
 
 import math { pi, tau }
 import ./geometry { Point }
+import ./scene { Stop }
 
 // Each number that a caller gives, and its range. The ranges are far wider than any real vehicle
 // needs. They keep out NaN, most angles in degrees, fields that were left at zero, and sizes at
@@ -21,9 +22,12 @@ pub table Quantity | low: F64 | high: F64 {
   outline_corner   | -1e7     | 1e7
   obstacle_corner  | -1e7     | 1e7
   dock_end         | -1e7     | 1e7
+  start_position   | -1e7     | 1e7
+  start_heading    | -1e6     | 1e6
+  move_distance    | 0.0      | 1000.0
 }
 
-// `index` says which body, mirror, outline corner or obstacle has the number. The tractor is
+// `index` says which body, mirror, outline corner, obstacle or move has the number. The tractor is
 // body 0.
 pub data BadNumber { quantity: Quantity, index: Int }
 
@@ -39,6 +43,13 @@ pub type Problem =
   | empty_obstacle(Int)
   // The dock's two ends are the same point.
   | dock_has_no_width
+  // The start has more hitch angles than the rig has trailers.
+  | too_many_hitch_angles
+  | starts_outside_yard
+  // The rig starts on or too near a barrier, or past a hitch's limit.
+  | starts_blocked(Stop)
+  // The move turns the wheels further than the tractor's `max_steering`.
+  | steering_past_lock
 
 Problem is Shown {
   fn text(self) -> Text {
@@ -50,9 +61,16 @@ Problem is Shown {
       :outline_too_short => "the yard's outline needs at least three corners"
       :empty_obstacle(obstacle) => "obstacle {obstacle} has no corners"
       :dock_has_no_width => "the dock's two ends are the same point"
+      :too_many_hitch_angles => "the start has more hitch angles than there are trailers"
+      :starts_outside_yard => "the tractor starts outside the yard"
+      :starts_blocked(stop) => "at the start, {stop}"
+      :steering_past_lock => "the steering is past the tractor's lock"
     }
   }
 }
+
+// Says what was wrong, in English.
+export fn Problem.message(self) -> Text { "{self}" }
 
 pub fn check_range(quantity: Quantity, index: Int, value: F64) fails Problem {
   if not quantity.low <= value <= quantity.high {

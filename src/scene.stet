@@ -1,8 +1,8 @@
 // A rig in a yard, and the rules for where it may stand and how far it may move at once.
 
-import ./geometry { Placement, Point }
+import ./geometry { Placement, Point, encloses }
 import ./motion { Pose, place_bodies, roll }
-import ./problem { Problem }
+import ./problem { Problem, check_point, check_range }
 import ./rig { Rig, Shape }
 import ./yard { Barrier, Clearance, Wall, Yard, measure_clearance }
 
@@ -24,6 +24,22 @@ pub data Contact { body: Int, barrier: Barrier }
 
 // Why a rig can go no further. `hitch_limit` has the body that has swung as far as it may.
 pub type Stop = too_near(Contact) | hitch_limit(Int)
+
+pub Stop is Shown {
+  fn text(self) -> Text {
+    match self {
+      :too_near(Contact { body, barrier }) => "{body_name(body)} is too near {barrier}"
+      :hitch_limit(body) => "{body_name(body)} is swung too far"
+    }
+  }
+}
+
+// Says what stopped the rig, in English.
+export fn Stop.message(self) -> Text { "{self}" }
+
+fn body_name(body: Int) -> Text {
+  if body == 0 { "the tractor" } else { "trailer {body}" }
+}
 
 pub data PlacedBody {
   // The middle of its rear axle, and its heading.
@@ -51,8 +67,26 @@ pub fn Scene.new(yard: Yard, rig: Rig) -> Scene fails Problem {
   Scene { yard, rig, shapes: rig.shapes(), walls: yard.walls() }
 }
 
+// Puts the rig at a caller's starting pose. Trailers that have no hitch angle there start straight.
+pub fn Scene.start_at(self, start: Pose) -> Stance fails Problem {
+  check_point(:start_position, 0, start.position)
+  check_range(:start_heading, 0, start.heading)
+  if start.hitch_angles.size > @rig.trailers.size { fail :too_many_hitch_angles }
+
+  // The rig is all in one piece, so if it touches no wall, one point tells which side of them it's
+  // on.
+  if not encloses(@yard.outline, start.position) { fail :starts_outside_yard }
+  if @yard.obstacle_at(start.position) is some(index) {
+    fail :starts_blocked(:too_near(Contact { body: 0, barrier: :obstacle(index) }))
+  }
+
+  var pose = copy start
+  pose.hitch_angles.grow_to(@rig.trailers.size, 0.0)
+  @stand(pose) catch stop { fail :starts_blocked(stop) }
+}
+
 // Puts the rig in a pose, unless that's too near a barrier or past a hitch's limit.
-pub fn Scene.stand(self, take pose: Pose) -> Stance fails Stop {
+fn Scene.stand(self, take pose: Pose) -> Stance fails Stop {
   for index, trailer in @rig.trailers {
     if not pose.hitch_angles[index].abs() <= trailer.max_hitch_angle {
       fail :hitch_limit(index + 1)

@@ -21,6 +21,15 @@ pub data Yard {
 // Something that a rig can hit. Side i of the outline starts at its corner i.
 pub type Barrier = outline_side(Int) | obstacle(Int)
 
+pub Barrier is Shown {
+  fn text(self) -> Text {
+    match self {
+      :outline_side(side) => "side {side} of the yard"
+      :obstacle(index) => "obstacle {index}"
+    }
+  }
+}
+
 // One straight edge of a barrier.
 pub data Wall { edge: Segment, barrier: Barrier, is_low: Bool }
 

@@ -1,0 +1,107 @@
+import ./src/geometry { point }
+import ./src/problem { BadNumber }
+import ./src/samples { block, fence, post, road_train, semi, yard_with }
+import ./src/scene { Contact }
+import ./src/yard { Obstacle }
+
+fn at(x: F64, y: F64, hitch_angles: [F64] = []) -> Pose {
+  Pose { position: point(x, y), heading: 0.0, hitch_angles }
+}
+
+fn semi_among(obstacles: [Obstacle]) -> Run { Run(yard_with(obstacles), semi(), at(0.0, 0.0)) }
+
+fn ahead(distance: F64, steering: F64 = 0.0) -> Move {
+  Move { direction: :forward, distance, steering }
+}
+
+fn back(distance: F64, steering: F64 = 0.0) -> Move {
+  Move { direction: :backward, distance, steering }
+}
+
+test "a clear move is driven in full" {
+  var run = semi_among([])
+  expect run.drive(ahead(12.345)) == Leg { move: ahead(12.345), driven: 12.345, stop: none }
+  expect run.drive(back(2.0)).driven == 2.0
+  expect run.last_frame().stance.pose.position.x.is_near(10.345, 1e-9)
+  expect run.last_frame().distance == 14.345 and run.legs().size == 2
+}
+
+test "the longest move stops a centimeter from the dock, and can't creep on" {
+  var run = semi_among([])
+  leg = run.drive(back(1000.0))
+  expect leg.stop == :too_near(Contact { body: 1, barrier: :outline_side(3) })
+  expect leg.driven.is_near(16.99, 2e-6)
+  expect run.drive(back(each(1.0, 0.003, 1e-6))).driven == 0.0
+  expect run.drive(ahead(5.0, 0.3)).stop is none
+}
+
+test "a thin post stops whichever part meets it first" {
+  (y, distance) = each((0.0, 14.99), (1.4, 15.99))  // The nose, or a mirror's arm.
+  var run = semi_among([post(20.0, y)])
+  leg = run.drive(ahead(40.0))
+  expect leg.stop == :too_near(Contact { body: 0, barrier: :obstacle(0) })
+  expect leg.driven.is_near(distance, 2e-6)
+}
+
+test "a trailer's tail swings out into a fence that its wheels miss" {
+  var run = semi_among([fence(-14.0, -1.3, -5.0, -1.3)])
+  expect run.drive(ahead(10.0, 0.7)).stop == :too_near(Contact { body: 1, barrier: :obstacle(0) })
+  expect run.last_frame().stance.bodies[1].place.origin.y > 0.0
+}
+
+test "a lane with just over a centimeter to spare is driven through" {
+  var run = semi_among([fence(6.0, 1.511, 20.0, 1.511), fence(6.0, -1.511, 20.0, -1.511)])
+  expect run.drive(ahead(20.0)).stop is none
+}
+
+test "reversing with a bent hitch stops at its limit, and pulling forward frees it" {
+  side = each(1.0, -1.0)
+  var run = Run(yard_with([]), semi(), at(40.0, 0.0, [0.3 * side]))
+  leg = run.drive(back(100.0))
+  expect leg.stop == :hitch_limit(1)
+  expect leg.driven.is_near(10.0 * (0.6.tan() / 0.15.tan()).ln(), 2e-6)
+  expect 1.199999 < run.last_frame().stance.pose.hitch_angles[0] * side <= 1.2
+  expect run.drive(ahead(5.0)).stop is none
+}
+
+test "a second trailer has a limit of its own" {
+  var run = Run(yard_with([]), road_train(), at(40.0, 0.0, [0.0, 0.1]))
+  expect run.drive(back(100.0)).stop == :hitch_limit(2)
+}
+
+test "a tractor can drive without a trailer" {
+  var run = Run(yard_with([]), Rig { ..semi(), trailers: [] }, at(0.0, 0.0))
+  expect run.drive(back(100.0)).driven.is_near(28.99, 2e-6)
+}
+
+test "a start that's impossible is refused" {
+  yard = yard_with([block(20.0, -20.0, 55.0, 20.0)])
+  expect Run(yard, semi(), at(100.0, 0.0)) fails :starts_outside_yard
+  expect Run(yard, semi(), at(40.0, 0.0)) fails :starts_blocked(:too_near(Contact {
+    body: 0,
+    barrier: :obstacle(0),
+  }))
+
+  expect Run(yard, semi(), at(-20.0, 0.0)) fails problem
+    and problem.message() == "at the start, trailer 1 is too near side 3 of the yard"
+  expect Run(yard, semi(), at(0.0, 0.0, [each(1.3, F64.nan())])) fails :starts_blocked(
+    :hitch_limit(1)
+  )
+  expect Run(yard, semi(), at(0.0, 0.0, [0.0, 0.0])) fails :too_many_hitch_angles
+  expect Run(yard, semi(), at(F64.nan(), 0.0)) fails :out_of_range(BadNumber {
+    quantity: :start_position,
+    index: 0,
+  })
+
+  expect Run(yard, semi(), Pose { ..at(0.0, 0.0), heading: F64.infinity() }) fails :out_of_range(
+    BadNumber { quantity: :start_heading, index: 0 }
+  )
+}
+
+test "a bad move is refused, and changes nothing" {
+  var run = semi_among([])
+  expect run.drive(ahead(1.0, each(0.71, -0.71, F64.nan()))) fails :steering_past_lock
+  expect run.drive(ahead(each(-1.0, 1000.1, F64.nan()))) fails problem
+    and problem.message() == "move_distance [0] must be from 0 to 1000"
+  expect run.frames().size == 1 and run.legs().is_empty()
+}
