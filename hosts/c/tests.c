@@ -1,0 +1,101 @@
+// Tests the library through its C header, as a viewer would use it.
+#include "dock.h"
+
+#include <math.h>
+#include <stdio.h>
+#include <stdlib.h>
+#include <string.h>
+
+#define CHECK(condition) \
+  do { \
+    if (!(condition)) { \
+      fprintf(stderr, "%s:%d: failed: %s\n", __FILE__, __LINE__, #condition); \
+      exit(1); \
+    } \
+  } while (0)
+
+// Lends a C array to the library as a list.
+#define LIST(array) {array, sizeof array / sizeof *array, 0}
+
+static dock_Vec2F64 outline[] = {{-30, -40}, {60, -40}, {60, 40}, {-30, 40}};
+static const dock_Yard yard = {.outline = LIST(outline), .dock = {{-30, -2}, {-30, 2}}};
+
+static dock_Mirror mirrors[] = {
+    {.position = {4, 1.5}, .aim = M_PI - 0.2, .field_of_view = 0.6},
+    {.position = {4, -1.5}, .aim = M_PI + 0.2, .field_of_view = 0.6},
+};
+static dock_Trailer trailers[] = {{
+    .body = {.wheelbase = 10, .front_overhang = 1, .rear_overhang = 3, .width = 2.5},
+    .max_hitch_angle = 1.2,
+}};
+static const dock_Rig rig = {
+    .tractor = {
+        .body = {.wheelbase = 4, .front_overhang = 1, .rear_overhang = 1, .width = 2.5},
+        .max_steering = 0.7,
+        .mirrors = LIST(mirrors),
+    },
+    .trailers = LIST(trailers),
+};
+
+static dock_Run park_at(double x) {
+  dock_RunOrProblem made = dock_Run_new(&yard, &rig, &(dock_Pose){.position = {x, 0}});
+  CHECK(made.kind == dock_RunOrProblem_ok);
+  return made.ok;
+}
+
+static dock_Leg drive(dock_Run *run, dock_Direction direction, double distance, double steering) {
+  dock_Move move = {.direction = direction, .distance = distance, .steering = steering};
+  dock_LegOrProblem leg = dock_Run_drive(run, &move);
+  CHECK(leg.kind == dock_LegOrProblem_ok);
+  return leg.ok;
+}
+
+// Compares a message, and frees it.
+static bool says(dock_Text text, const char *expected) {
+  bool is_same = text.size == strlen(expected) && memcmp(text.data, expected, text.size) == 0;
+  dock_drop_Text(&text);
+  return is_same;
+}
+
+static void test_stops_before_the_wall(void) {
+  dock_Run run = park_at(0);
+  dock_Leg leg = drive(&run, dock_Direction_backward, 50, 0);
+  CHECK(fabs(leg.driven - (17 - dock_stopping_gap)) < 1e-5);
+  CHECK(leg.stop.is_some && leg.stop.value.kind == dock_Stop_too_near);
+  CHECK(says(dock_Stop_message(&leg.stop.value), "trailer 1 is too near side 3 of the yard"));
+
+  dock_FrameSlice frames = dock_Run_frames(&run);
+  CHECK(frames.data[frames.size - 1].stance.bodies.data[1].corners.data[0].x > -30);
+  CHECK(dock_Run_legs(&run).size == 1);
+  dock_drop_Run(&run);
+}
+
+static void test_stops_before_a_jackknife(void) {
+  dock_Run run = park_at(30);
+  dock_Leg leg = drive(&run, dock_Direction_backward, 50, 0.5);
+  CHECK(leg.stop.is_some && leg.stop.value.kind == dock_Stop_hitch_limit);
+  CHECK(leg.stop.value.hitch_limit == 1);
+  dock_drop_Run(&run);
+}
+
+static void test_bad_input_is_a_problem_and_not_a_crash(void) {
+  dock_RunOrProblem made = dock_Run_new(&yard, &(dock_Rig){0}, &(dock_Pose){0});
+  CHECK(made.kind == dock_RunOrProblem_failed);
+  CHECK(says(dock_Problem_message(&made.failed), "wheelbase [0] must be from 0.1 to 100"));
+
+  made = dock_Run_new(&(dock_Yard){0}, &rig, &(dock_Pose){0});
+  CHECK(made.kind == dock_RunOrProblem_failed && made.failed.kind == dock_Problem_outline_too_short);
+
+  dock_Run run = park_at(0);
+  dock_LegOrProblem leg = dock_Run_drive(&run, &(dock_Move){.distance = NAN});
+  CHECK(leg.kind == dock_LegOrProblem_failed && leg.failed.kind == dock_Problem_out_of_range);
+  CHECK(drive(&run, dock_Direction_forward, 1, 0).driven == 1);
+  dock_drop_Run(&run);
+}
+
+int main(void) {
+  test_stops_before_the_wall();
+  test_stops_before_a_jackknife();
+  test_bad_input_is_a_problem_and_not_a_crash();
+  puts("The C tests passed.");
+}
