@@ -31,6 +31,8 @@ pub data Frame {
   distance: F64,
   // Which way it rolled to get here. The first frame has none.
   direction: Direction?,
+  // How many times it has changed from reversing to driving forward.
+  corrections: Int,
   stance: Stance,
 }
 
@@ -41,7 +43,7 @@ pub type Run { scene: Scene, frames: List<Frame>, legs: List<Leg> } where frames
 // its own copy of all three.
 export fn Run.new(yard: Yard, rig: Rig, start: Pose) -> Run fails Problem {
   scene = Scene(yard, rig)
-  first = Frame { distance: 0.0, direction: none, stance: scene.start_at(start) }
+  first = Frame { distance: 0.0, direction: none, corrections: 0, stance: scene.start_at(start) }
   Run { scene, frames: [first], legs: [] }
 }
 
@@ -61,16 +63,19 @@ export fn Run.drive(edit self, move: Move) -> Leg fails Problem {
     }
 
     done += step.micrometers
-    @frames.push(Frame {
-      distance: start + meters(done),
-      direction: move.direction,
-      stance: step.stance,
-    })
+    @record(step.stance, move.direction, start + meters(done))
   }
 
   leg = Leg { move, driven: meters(done), stop }
   @legs.push(leg)
   leg
+}
+
+// Corrections are counted from frame to frame, so a move that goes nowhere can't make or hide one.
+fn Run.record(edit self, take stance: Stance, direction: Direction, distance: F64) {
+  is_correction = @last_frame().direction == :backward and direction == :forward
+  corrections = @corrections() + Int(is_correction)
+  @frames.push(Frame { distance, direction, corrections, stance })
 }
 
 fn meters(micrometers: Int) -> F64 { F64(micrometers) / micrometers_per_meter }
@@ -80,5 +85,8 @@ export fn Run.frames(self) -> [Frame] { @frames }
 
 // Returns a leg for each move. They're borrowed until the run is next driven or dropped.
 export fn Run.legs(self) -> [Leg] { @legs }
+
+// Returns how many times the rig has changed from reversing to driving forward.
+export fn Run.corrections(self) -> Int { @last_frame().corrections }
 
 fn Run.last_frame(self) -> read Frame { @frames[@frames.size - 1] }

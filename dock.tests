@@ -105,3 +105,29 @@ test "a bad move is refused, and changes nothing" {
     and problem.message() == "move_distance [0] must be from 0 to 1000"
   expect run.frames().size == 1 and run.legs().is_empty()
 }
+
+type Shunt = forward | backward | wait_in_forward | wait_in_reverse
+type Shunts = List<Shunt> where it.size <= 40
+
+test "corrections are the times that reversing is followed by driving forward" (shunts: Shunts) {
+  var run = semi_among([]), gears = ""
+  for shunt in shunts {
+    _ = run.drive(match shunt {
+      :forward => ahead(0.1, 0.2)
+      :backward => back(0.1)
+      :wait_in_forward => ahead(0.0)
+      :wait_in_reverse => back(0.0, 0.5)
+    })
+
+    if shunt == :forward { gears.add("F") }
+    if shunt == :backward { gears.add("R") }
+    expect run.corrections() == gears.count("RF")
+  }
+}
+
+test "a move that's blocked from the start isn't a change of direction" {
+  // The trailer starts a hair over a centimeter from the fence behind it.
+  var run = semi_among([fence(-13.0100005, -5.0, -13.0100005, 5.0)])
+  expect run.drive(back(1.0)).driven == 0.0
+  expect run.drive(ahead(1.0)).driven == 1.0 and run.corrections() == 0
+}

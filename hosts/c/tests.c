@@ -78,6 +78,17 @@ static void test_stops_before_a_jackknife(void) {
   dock_drop_Run(&run);
 }
 
+static void test_counts_corrections(void) {
+  dock_Run run = park_at(0);
+  drive(&run, dock_Direction_forward, 2, 0);
+  drive(&run, dock_Direction_backward, 2, 0);
+  CHECK(dock_Run_corrections(&run) == 0);
+  drive(&run, dock_Direction_forward, 1, 0.2);
+  drive(&run, dock_Direction_forward, 1, -0.2);
+  CHECK(dock_Run_corrections(&run) == 1);
+  dock_drop_Run(&run);
+}
+
 static void test_bad_input_is_a_problem_and_not_a_crash(void) {
   dock_RunOrProblem made = dock_Run_new(&yard, &(dock_Rig){0}, &(dock_Pose){0});
   CHECK(made.kind == dock_RunOrProblem_failed);
@@ -96,6 +107,7 @@ static void test_bad_input_is_a_problem_and_not_a_crash(void) {
 int main(void) {
   test_stops_before_the_wall();
   test_stops_before_a_jackknife();
+  test_counts_corrections();
   test_bad_input_is_a_problem_and_not_a_crash();
   puts("The C tests passed.");
 }
