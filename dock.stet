@@ -5,6 +5,7 @@ import ./src/motion { Pose }
 import ./src/problem { Problem, check_range }
 import ./src/rig { Rig }
 import ./src/scene { Direction, Scene, Stance, Stop, micrometers_per_meter }
+import ./src/sight { SightLine, sight_lines }
 import ./src/yard { Yard }
 
 // One steering input: set the wheel, and roll.
@@ -34,6 +35,9 @@ pub data Frame {
   // How many times it has changed from reversing to driving forward.
   corrections: Int,
   stance: Stance,
+  // One for each mirror that shows any part of the dock. The dock is visible if there's at least
+  // one.
+  sight_lines: List<SightLine>,
 }
 
 // A rig in a yard, and everything that it has done there.
@@ -43,7 +47,9 @@ pub type Run { scene: Scene, frames: List<Frame>, legs: List<Leg> } where frames
 // its own copy of all three.
 export fn Run.new(yard: Yard, rig: Rig, start: Pose) -> Run fails Problem {
   scene = Scene(yard, rig)
-  first = Frame { distance: 0.0, direction: none, corrections: 0, stance: scene.start_at(start) }
+  stance = scene.start_at(start)
+  seen = sight_lines(scene, stance.bodies)
+  first = Frame { distance: 0.0, direction: none, corrections: 0, stance, sight_lines: seen }
   Run { scene, frames: [first], legs: [] }
 }
 
@@ -75,7 +81,8 @@ export fn Run.drive(edit self, move: Move) -> Leg fails Problem {
 fn Run.record(edit self, take stance: Stance, direction: Direction, distance: F64) {
   is_correction = @last_frame().direction == :backward and direction == :forward
   corrections = @corrections() + Int(is_correction)
-  @frames.push(Frame { distance, direction, corrections, stance })
+  seen = sight_lines(@scene, stance.bodies)
+  @frames.push(Frame { distance, direction, corrections, stance, sight_lines: seen })
 }
 
 fn meters(micrometers: Int) -> F64 { F64(micrometers) / micrometers_per_meter }
@@ -88,5 +95,18 @@ export fn Run.legs(self) -> [Leg] { @legs }
 
 // Returns how many times the rig has changed from reversing to driving forward.
 export fn Run.corrections(self) -> Int { @last_frame().corrections }
+
+// Returns how far the rig has reversed with the dock in no mirror.
+export fn Run.blind_distance(self) -> F64 {
+  var total = 0.0
+  for index in 1..@frames.size {
+    frame = @frames[index]
+    if frame.direction == :backward and frame.sight_lines.is_empty() {
+      total += frame.distance - @frames[index - 1].distance
+    }
+  }
+
+  total
+}
 
 fn Run.last_frame(self) -> read Frame { @frames[@frames.size - 1] }

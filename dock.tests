@@ -1,4 +1,4 @@
-import ./src/geometry { point }
+import ./src/geometry { Segment, point }
 import ./src/problem { BadNumber }
 import ./src/samples { block, fence, post, road_train, semi, yard_with }
 import ./src/scene { Contact }
@@ -130,4 +130,14 @@ test "a move that's blocked from the start isn't a change of direction" {
   var run = semi_among([fence(-13.0100005, -5.0, -13.0100005, 5.0)])
   expect run.drive(back(1.0)).driven == 0.0
   expect run.drive(ahead(1.0)).driven == 1.0 and run.corrections() == 0
+}
+
+test "only reversing without the dock in view is blind" {
+  // The dock is 2.4 m wide. Its edges are hidden once the tail is within 3.4 m of it.
+  dock = Segment { from: point(-30.0, -1.2), to: point(-30.0, 1.2) }
+  var run = Run(Yard { ..yard_with([]), dock }, semi(), at(0.0, 0.0))
+  _ = run.drive(ahead(3.0))
+  expect run.blind_distance() == 0.0
+  _ = run.drive(back(50.0))
+  expect run.blind_distance().is_near(3.4, 0.05)
 }

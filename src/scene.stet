@@ -1,6 +1,6 @@
 // A rig in a yard, and the rules for where it may stand and how far it may move at once.
 
-import ./geometry { Placement, Point, encloses }
+import ./geometry { Placement, Point, Segment, encloses, sides_of }
 import ./motion { Pose, place_bodies, roll }
 import ./problem { Problem, check_point, check_range }
 import ./rig { Rig, Shape }
@@ -48,6 +48,8 @@ pub data PlacedBody {
   corners: [Point; 4],
   clearance: Clearance,
 }
+
+pub fn PlacedBody.sides(self) -> List<Segment> { sides_of(@corners) }
 
 // A pose, and where it puts each body. The tractor is first.
 pub data Stance { pose: Pose, bodies: List<PlacedBody> }

@@ -1,0 +1,70 @@
+import ./geometry { point }
+import ./motion { Pose }
+import ./rig { Rig }
+import ./samples { fence, road_train, semi, yard_with }
+import ./yard { Obstacle, Yard }
+
+// The tractor is at the origin, with its back to the dock.
+fn look(yard: Yard, rig: Rig, hitch_angles: [F64]) -> List<SightLine> {
+  scene = Scene(yard, rig)
+  stance = scene.start_at(Pose { position: point(0.0, 0.0), heading: 0.0, hitch_angles })
+  sight_lines(scene, stance.bodies)
+}
+
+fn mirrors_showing(yard: Yard, rig: Rig, hitch_angles: [F64]) -> List<Int> {
+  look(yard, rig, hitch_angles).map(sight => sight.mirror)
+}
+
+fn dock_from(low: F64, high: F64) -> Yard {
+  Yard { ..yard_with([]), dock: Segment { from: point(-30.0, low), to: point(-30.0, high) } }
+}
+
+test "on a straight approach each mirror shows its own edge of the dock" {
+  // The line past the trailer's tail comes in by 0.25 m in 17, so it meets the wall at y = 1.
+  [left, right] = look(yard_with([]), semi(), []) else panic("both mirrors should show it")
+  expect left.mirror == 0 and left.line.from == point(4.0, 1.5)
+  expect (left.line.to - point(-30.0, 1.5)).length() < 1e-9
+  expect right.mirror == 1 and (right.line.to - point(-30.0, -1.5)).length() < 1e-9
+}
+
+test "a narrow dock is hidden behind the trailer, until an edge shows" {
+  expect mirrors_showing(dock_from(-0.99, 0.99), semi(), []) == []
+  expect mirrors_showing(dock_from(-0.99, 1.01), semi(), []) == [0]
+  expect mirrors_showing(dock_from(0.99, -1.01), semi(), []) == [1]
+}
+
+test "a trailer that swings to one side blinds that mirror" {
+  expect mirrors_showing(yard_with([]), semi(), [0.1]) == [1]
+  expect mirrors_showing(yard_with([]), semi(), [-0.1]) == [0]
+}
+
+test "the second trailer hides the dock too" {
+  expect mirrors_showing(yard_with([]), road_train(), [0.0, 0.0]) == [0, 1]
+  expect mirrors_showing(yard_with([]), road_train(), [0.0, 0.3]) == [1]
+}
+
+test "a fence hides the dock, and a curb doesn't" {
+  tall = fence(-20.0, 0.0, -20.0, 9.0)
+  expect mirrors_showing(yard_with([tall]), semi(), []) == [1]
+  expect mirrors_showing(yard_with([Obstacle { ..tall, is_low: true }]), semi(), []) == [0, 1]
+}
+
+test "the dock has to be in a mirror's field of view" {
+  // The left mirror's view ends 0.5 radians out, which is at y = 20.07 on the wall.
+  expect mirrors_showing(dock_from(20.0, 24.0), semi(), []) == [0]
+  expect mirrors_showing(dock_from(20.1, 24.0), semi(), []) == []
+
+  ahead = Segment { from: point(60.0, -20.0), to: point(60.0, 20.0) }
+  expect mirrors_showing(Yard { ..yard_with([]), dock: ahead }, semi(), []) == []
+}
+
+test "a dock may be drawn a little inside its wall, but not well behind it" {
+  (x, mirrors) = each((-30.01, 2), (-30.03, 0))
+  dock = Segment { from: point(x, -2.0), to: point(x, 2.0) }
+  expect look(Yard { ..yard_with([]), dock }, semi(), []).size == mirrors
+}
+
+test "a dock that's edge on to a mirror doesn't show in it" {
+  dock = Segment { from: point(-20.0, 1.5), to: point(-25.0, 1.5) }
+  expect mirrors_showing(Yard { ..yard_with([]), dock }, semi(), []) == []
+}
