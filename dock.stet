@@ -6,6 +6,7 @@ import ./src/problem { Problem, check_range }
 import ./src/rig { Rig }
 import ./src/scene { Direction, Scene, Stance, Stop, micrometers_per_meter }
 import ./src/sight { SightLine, sight_lines }
+import ./src/view { MirrorView, mirror_views }
 import ./src/yard { Yard }
 
 // One steering input: set the wheel, and roll.
@@ -107,6 +108,12 @@ export fn Run.blind_distance(self) -> F64 {
   }
 
   total
+}
+
+// Returns the ground that each mirror shows in a frame, in the order of the tractor's mirrors.
+export fn Run.mirror_views(self, frame: Int) -> List<MirrorView> fails Problem {
+  shown = @frames.get(frame) else fail :no_such_frame(frame)
+  mirror_views(@scene, shown.stance.bodies)
 }
 
 fn Run.last_frame(self) -> read Frame { @frames[@frames.size - 1] }

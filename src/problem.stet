@@ -50,6 +50,7 @@ pub type Problem =
   | starts_blocked(Stop)
   // The move turns the wheels further than the tractor's `max_steering`.
   | steering_past_lock
+  | no_such_frame(Int)
 
 Problem is Shown {
   fn text(self) -> Text {
@@ -65,6 +66,7 @@ Problem is Shown {
       :starts_outside_yard => "the tractor starts outside the yard"
       :starts_blocked(stop) => "at the start, {stop}"
       :steering_past_lock => "the steering is past the tractor's lock"
+      :no_such_frame(frame) => "the run has no frame {frame}"
     }
   }
 }

@@ -37,8 +37,9 @@ static const dock_Rig rig = {
     .trailers = LIST(trailers),
 };
 
-static dock_Run park_at(double x) {
-  dock_RunOrProblem made = dock_Run_new(&yard, &rig, &(dock_Pose){.position = {x, 0}});
+static dock_Run park_at(double x, double hitch_angle) {
+  dock_Pose start = {.position = {x, 0}, .hitch_angles = {&hitch_angle, 1, 0}};
+  dock_RunOrProblem made = dock_Run_new(&yard, &rig, &start);
   CHECK(made.kind == dock_RunOrProblem_ok);
   return made.ok;
 }
@@ -58,7 +59,7 @@ static bool says(dock_Text text, const char *expected) {
 }
 
 static void test_stops_before_the_wall(void) {
-  dock_Run run = park_at(0);
+  dock_Run run = park_at(0, 0);
   dock_Leg leg = drive(&run, dock_Direction_backward, 50, 0);
   CHECK(fabs(leg.driven - (17 - dock_stopping_gap)) < 1e-5);
   CHECK(leg.stop.is_some && leg.stop.value.kind == dock_Stop_too_near);
@@ -71,7 +72,7 @@ static void test_stops_before_the_wall(void) {
 }
 
 static void test_stops_before_a_jackknife(void) {
-  dock_Run run = park_at(30);
+  dock_Run run = park_at(30, 0);
   dock_Leg leg = drive(&run, dock_Direction_backward, 50, 0.5);
   CHECK(leg.stop.is_some && leg.stop.value.kind == dock_Stop_hitch_limit);
   CHECK(leg.stop.value.hitch_limit == 1);
@@ -79,13 +80,30 @@ static void test_stops_before_a_jackknife(void) {
 }
 
 static void test_counts_corrections(void) {
-  dock_Run run = park_at(0);
+  dock_Run run = park_at(0, 0);
   drive(&run, dock_Direction_forward, 2, 0);
   drive(&run, dock_Direction_backward, 2, 0);
   CHECK(dock_Run_corrections(&run) == 0);
   drive(&run, dock_Direction_forward, 1, 0.2);
   drive(&run, dock_Direction_forward, 1, -0.2);
   CHECK(dock_Run_corrections(&run) == 1);
+  dock_drop_Run(&run);
+}
+
+static void test_a_swung_trailer_blinds_one_mirror(void) {
+  dock_Run run = park_at(0, 0.1);
+  dock_FrameSlice frames = dock_Run_frames(&run);
+  dock_SightLineList lines = frames.data[0].sight_lines;
+  CHECK(lines.size == 1 && lines.data[0].mirror == 1);
+
+  dock_MirrorViewListOrProblem views = dock_Run_mirror_views(&run, 0);
+  CHECK(views.kind == dock_MirrorViewListOrProblem_ok && views.ok.size == 2);
+  CHECK(views.ok.data[0].corners.size >= 3);
+  dock_drop_MirrorViewList(&views.ok);
+
+  views = dock_Run_mirror_views(&run, frames.size);
+  CHECK(views.kind == dock_MirrorViewListOrProblem_failed);
+  CHECK(views.failed.kind == dock_Problem_no_such_frame);
   dock_drop_Run(&run);
 }
 
@@ -97,7 +115,7 @@ static void test_bad_input_is_a_problem_and_not_a_crash(void) {
   made = dock_Run_new(&(dock_Yard){0}, &rig, &(dock_Pose){0});
   CHECK(made.kind == dock_RunOrProblem_failed && made.failed.kind == dock_Problem_outline_too_short);
 
-  dock_Run run = park_at(0);
+  dock_Run run = park_at(0, 0);
   dock_LegOrProblem leg = dock_Run_drive(&run, &(dock_Move){.distance = NAN});
   CHECK(leg.kind == dock_LegOrProblem_failed && leg.failed.kind == dock_Problem_out_of_range);
   CHECK(drive(&run, dock_Direction_forward, 1, 0).driven == 1);
@@ -108,6 +126,7 @@ int main(void) {
   test_stops_before_the_wall();
   test_stops_before_a_jackknife();
   test_counts_corrections();
+  test_a_swung_trailer_blinds_one_mirror();
   test_bad_input_is_a_problem_and_not_a_crash();
   puts("The C tests passed.");
 }
