@@ -1,0 +1,157 @@
+// A region of ground, kept as runs of small square cells, which can be added to and outlined.
+
+import ./geometry { Point, Segment, point }
+
+// A cell is 2 cm across.
+const cells_per_meter = 50.0
+
+// The cells of one row from `from` up to, but not including, `to`.
+data Span { from: Int, to: Int }
+
+// Each row's spans are in order, and never touch.
+pub type Grid { rows: Map<Int, List<Span>> }
+
+pub fn Grid.new() -> Grid { Grid { rows: Map() } }
+
+fn cell_of(meters: F64) -> Int {
+  (meters * cells_per_meter).floor().to_int() else panic("nothing is outside the yard")
+}
+
+// How far left and right some edges reach in one row.
+data Extent { low: F64, high: F64 }
+
+// In each row, adds every cell from the leftmost to the rightmost that's within `margin` of an
+// edge. So the edges of a convex shape fill it.
+pub fn Grid.fill(edit self, edges: [Segment], margin: F64) {
+  var bottom = F64.infinity(), top = -F64.infinity()
+  for edge in edges {
+    bottom = min(bottom, min(edge.from.y, edge.to.y))
+    top = max(top, max(edge.from.y, edge.to.y))
+  }
+
+  first_row = cell_of(bottom - margin)
+  nothing = Extent { low: F64.infinity(), high: -F64.infinity() }
+  var extents = List.filled(cell_of(top + margin) - first_row + 1, nothing)
+  for edge in edges { widen(edit extents, first_row, edge, margin) }
+
+  for index, extent in extents {
+    span = Span { from: cell_of(extent.low - margin), to: cell_of(extent.high + margin) + 1 }
+    add_span(edit @rows.get_or_insert(first_row + index, []), span)
+  }
+}
+
+fn widen(edit extents: [Extent], first_row: Int, edge: Segment, margin: F64) {
+  (lower, upper) = if edge.from.y <= edge.to.y {
+    (edge.from, edge.to)
+  } else {
+    (edge.to, edge.from)
+  }
+
+  for row in cell_of(lower.y - margin)..=cell_of(upper.y + margin) {
+    (bottom, top) = (F64(row) / cells_per_meter - margin, F64(row + 1) / cells_per_meter + margin)
+    enters = if bottom <= lower.y { lower.x } else { x_at(lower, upper, bottom) }
+    leaves = if top >= upper.y { upper.x } else { x_at(lower, upper, top) }
+
+    edit extent = extents[row - first_row]
+    extent.low = min(extent.low, min(enters, leaves))
+    extent.high = max(extent.high, max(enters, leaves))
+  }
+}
+
+// Returns where an edge is at height y, or its nearer end if it doesn't get there.
+fn x_at(lower: Point, upper: Point, y: F64) -> F64 {
+  if y <= lower.y { return lower.x }
+  if y >= upper.y { return upper.x }
+  lower.x + (upper.x - lower.x) * ((y - lower.y) / (upper.y - lower.y))
+}
+
+fn add_span(edit spans: List<Span>, span: Span) {
+  first = spans.partition_point(other => other.to < span.from)
+  end = spans.partition_point(other => other.from <= span.to)
+  if first == end {
+    spans.insert(first, span)
+    return
+  }
+
+  spans[first] = Span {
+    from: min(span.from, spans[first].from),
+    to: max(span.to, spans[end - 1].to),
+  }
+
+  spans.remove_range(first + 1, end)
+}
+
+// In square meters.
+pub fn Grid.area(self) -> F64 {
+  var cells = 0.0
+  for _, spans in @rows {
+    for span in spans { cells += F64(span.to - span.from) }
+  }
+
+  cells / (cells_per_meter * cells_per_meter)
+}
+
+// A closed outline. It goes counterclockwise around ground that's covered, and clockwise around a
+// hole.
+pub data Ring { corners: List<Point> }
+
+// One end of a span. An outline goes up a right side, and down a left one.
+data Side { x: Int, row: Int, is_right: Bool }
+
+fn Side.start_y(self) -> Int {
+  if @is_right { @row } else { @row + 1 }
+}
+
+fn Side.end_y(self) -> Int {
+  if @is_right { @row + 1 } else { @row }
+}
+
+pub fn Grid.rings(self) -> List<Ring> {
+  next = @link_sides()
+  var rings = List<Ring>(), visited = Set<Side>()
+  for first, _ in next {
+    var corners = List<Point>(), side = first
+    while visited.add(side) {
+      following = next.get(side) else panic("every side leads to another")
+      if following.x != side.x {
+        for x in [side.x, following.x] {
+          corners.push(point(F64(x), F64(side.end_y())) / cells_per_meter)
+        }
+      }
+
+      side = following
+    }
+
+    if not corners.is_empty() { rings.push(Ring { corners }) }
+  }
+
+  rings
+}
+
+// Returns the side that follows each side. Along a grid line, the sides that meet it pair off from
+// left to right, and one of each pair arrives as the other leaves.
+fn Grid.link_sides(self) -> Map<Side, Side> {
+  var meeting = Map<Int, List<Side>>()
+  for row, spans in @rows {
+    for span in spans {
+      for side in [
+        Side { x: span.from, row, is_right: false },
+        Side { x: span.to, row, is_right: true },
+      ] {
+        meeting.get_or_insert(side.start_y(), []).push(side)
+        meeting.get_or_insert(side.end_y(), []).push(side)
+      }
+    }
+  }
+
+  var next = Map<Side, Side>()
+  for y, sides in meeting {
+    // Right sides go first, so that cells which only share a corner aren't joined.
+    for pair in sides.sorted_by(side => (side.x, not side.is_right)).chunks(2) {
+      [a, b] = pair else panic("a span has two sides")
+      if a.end_y() == y { next[a] = b } else { next[b] = a }
+    }
+  }
+
+  next
+}
