@@ -1,11 +1,13 @@
 // Moves a tractor and its hinged trailers through a yard. Lengths are in meters, and angles are in
 // radians, counterclockwise.
 
+import ./src/grid { Grid }
 import ./src/motion { Pose }
 import ./src/problem { Problem, check_range }
 import ./src/rig { Rig }
 import ./src/scene { Direction, Scene, Stance, Stop, micrometers_per_meter }
 import ./src/sight { SightLine, sight_lines }
+import ./src/sweep { SweptGround, sweep_step }
 import ./src/view { MirrorView, mirror_views }
 import ./src/yard { Yard }
 
@@ -114,6 +116,16 @@ export fn Run.blind_distance(self) -> F64 {
 export fn Run.mirror_views(self, frame: Int) -> List<MirrorView> fails Problem {
   shown = @frames.get(frame) else fail :no_such_frame(frame)
   mirror_views(@scene, shown.stance.bodies)
+}
+
+// Returns the ground that the rig has covered, including where it started.
+export fn Run.swept_ground(self) -> SweptGround {
+  var grid = Grid()
+  for index, frame in @frames {
+    sweep_step(edit grid, @scene.shapes, @frames[max(index - 1, 0)].stance, frame.stance)
+  }
+
+  SweptGround { area: grid.area(), rings: grid.rings() }
 }
 
 fn Run.last_frame(self) -> read Frame { @frames[@frames.size - 1] }

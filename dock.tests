@@ -1,3 +1,4 @@
+import math { pi }
 import ./src/geometry { Segment, point }
 import ./src/problem { BadNumber }
 import ./src/samples { block, fence, post, road_train, semi, yard_with }
@@ -140,4 +141,23 @@ test "only reversing without the dock in view is blind" {
   expect run.blind_distance() == 0.0
   _ = run.drive(back(50.0))
   expect run.blind_distance().is_near(3.4, 0.05)
+}
+
+test "ground that's passed over twice counts once" {
+  var run = Run(yard_with([]), semi(), Pose { ..at(0.0, 0.0), heading: each(0.0, 0.7, pi / 2.0) })
+  expect 18.0 * 2.5 <= run.swept_ground().area <= 18.06 * 2.56
+
+  _ = run.drive(ahead(4.0))
+  _ = run.drive(back(6.0))
+  expect 24.0 * 2.5 <= run.swept_ground().area <= 24.06 * 2.56
+}
+
+test "a full circle sweeps a ring, from the inner wheel to the outer front corner" {
+  var run = Run(yard_with([]), Rig { ..semi(), trailers: [] }, at(0.0, 0.0))
+  _ = run.drive(ahead(2.0 * pi * 5.0, 0.8.atan()))
+  swept = run.swept_ground()
+  (inner, outer) = (3.75, 6.25.hypot(5.0))
+  expect swept.rings.size == 2
+  expect pi * (outer * outer - inner * inner) <= swept.area
+  expect swept.area <= pi * ((outer + 0.03).powi(2) - (inner - 0.03).powi(2))
 }

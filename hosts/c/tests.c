@@ -107,6 +107,16 @@ static void test_a_swung_trailer_blinds_one_mirror(void) {
   dock_drop_Run(&run);
 }
 
+static void test_sweeps_a_strip(void) {
+  dock_Run run = park_at(0, 0);
+  drive(&run, dock_Direction_forward, 22, 0);
+  dock_SweptGround swept = dock_Run_swept_ground(&run);
+  CHECK(swept.area >= 40 * 2.5 && swept.area <= 40.06 * 2.56);
+  CHECK(swept.rings.size == 1 && swept.rings.data[0].corners.size == 4);
+  dock_drop_SweptGround(&swept);
+  dock_drop_Run(&run);
+}
+
 static void test_bad_input_is_a_problem_and_not_a_crash(void) {
   dock_RunOrProblem made = dock_Run_new(&yard, &(dock_Rig){0}, &(dock_Pose){0});
   CHECK(made.kind == dock_RunOrProblem_failed);
@@ -127,6 +137,7 @@ int main(void) {
   test_stops_before_a_jackknife();
   test_counts_corrections();
   test_a_swung_trailer_blinds_one_mirror();
+  test_sweeps_a_strip();
   test_bad_input_is_a_problem_and_not_a_crash();
   puts("The C tests passed.");
 }

@@ -1,0 +1,36 @@
+// Traces the ground that a rig passes over.
+
+import ./geometry { Placement, Rectangle, Segment, sides_of }
+import ./grid { Grid, Ring }
+import ./rig { Shape }
+import ./scene { Stance }
+
+// The ground that a run's bodies and drawbars passed over. Mirrors are too high to count. It errs
+// on the large side, by a few centimeters all around.
+pub data SweptGround {
+  // In square meters.
+  area: F64,
+  // Fill these together as one shape, by either the even-odd or the nonzero rule.
+  rings: List<Ring>,
+}
+
+// A corner's path is taken as straight from one frame to the next. It really bows by no more than a
+// step's travel times its turn, which is this many meters.
+const bow = 0.001
+
+// Adds the ground that's passed over in one step.
+pub fn sweep_step(edit grid: Grid, shapes: [Shape], from: Stance, to: Stance) {
+  for body, shape in shapes {
+    for part in [shape.outline] + shape.bars {
+      grid.fill(swept_edges(part, from.bodies[body].place, to.bodies[body].place), bow)
+    }
+  }
+}
+
+// Returns the part's sides before and after, and its corners' paths.
+fn swept_edges(part: Rectangle, from: Placement, to: Placement) -> List<Segment> {
+  (before, after) = (part.corners_at(from), part.corners_at(to))
+  sides_of(before)
+    + sides_of(after)
+    + List.filled_by(4, i => Segment { from: before[i], to: after[i] })
+}
