@@ -9,7 +9,7 @@ import ./src/scene { Direction, Scene, Stance, Stop, micrometers_per_meter }
 import ./src/sight { SightLine, sight_lines }
 import ./src/sweep { SweptGround, sweep_step }
 import ./src/view { MirrorView, mirror_views }
-import ./src/yard { Yard }
+import ./src/yard { Clearance, Wall, Yard, measure_clearance }
 
 // One steering input: set the wheel, and roll.
 pub data Move {
@@ -42,6 +42,9 @@ pub data Frame {
   // one.
   sight_lines: List<SightLine>,
 }
+
+// The moment at which a body came nearest to a barrier.
+pub data Closest { frame: Int, body: Int, clearance: Clearance }
 
 // A rig in a yard, and everything that it has done there.
 pub type Run { scene: Scene, frames: List<Frame>, legs: List<Leg> } where frames.size > 0
@@ -126,6 +129,47 @@ export fn Run.swept_ground(self) -> SweptGround {
   }
 
   SweptGround { area: grid.area(), rings: grid.rings() }
+}
+
+// Returns each body's closest call, with the tractor's first. The earliest wins a tie.
+export fn Run.closest_by_body(self) -> List<Closest> {
+  List.filled_by(@scene.shapes.size, body => @closest_of(body))
+}
+
+fn Run.closest_of(self, body: Int) -> Closest {
+  var frame = 0
+  for index in 1..@frames.size {
+    if @clearance(index, body).gap < @clearance(frame, body).gap { frame = index }
+  }
+
+  Closest { frame, body, clearance: @clearance(frame, body) }
+}
+
+fn Run.clearance(self, frame: Int, body: Int) -> Clearance {
+  @frames[frame].stance.bodies[body].clearance
+}
+
+// Returns the closest call with each side of the yard and each obstacle, nearest first. This shows
+// the near miss with a bollard that `closest_by_body` hides once the trailer is against the dock.
+export fn Run.closest_by_barrier(self) -> List<Closest> {
+  var found = List<Closest>()
+  for walls in @scene.walls.chunks_by(wall => wall.barrier) { found.push(@closest_to(walls)) }
+  found.sort_by(closest => closest.clearance.gap)
+  found
+}
+
+fn Run.closest_to(self, walls: [Wall]) -> Closest {
+  var best: Closest? = none
+  for body, shape in @scene.shapes {
+    parts = shape.parts()
+    for index, frame in @frames {
+      clearance = measure_clearance(parts, frame.stance.bodies[body].place, walls)
+      if best is some(known) and known.clearance.gap <= clearance.gap { continue }
+      best = Closest { frame: index, body, clearance }
+    }
+  }
+
+  best else panic("a run has a tractor and a frame")
 }
 
 fn Run.last_frame(self) -> read Frame { @frames[@frames.size - 1] }

@@ -117,6 +117,18 @@ static void test_sweeps_a_strip(void) {
   dock_drop_Run(&run);
 }
 
+static void test_reports_closest_clearances(void) {
+  dock_Run run = park_at(0, 0);
+  drive(&run, dock_Direction_backward, 15, 0);
+  dock_ClosestList bodies = dock_Run_closest_by_body(&run);
+  CHECK(bodies.size == 2 && fabs(bodies.data[1].clearance.gap - 2) < 1e-9);
+  dock_ClosestList barriers = dock_Run_closest_by_barrier(&run);
+  CHECK(barriers.size == 4 && barriers.data[0].clearance.barrier.outline_side == 3);
+  dock_drop_ClosestList(&bodies);
+  dock_drop_ClosestList(&barriers);
+  dock_drop_Run(&run);
+}
+
 static void test_bad_input_is_a_problem_and_not_a_crash(void) {
   dock_RunOrProblem made = dock_Run_new(&yard, &(dock_Rig){0}, &(dock_Pose){0});
   CHECK(made.kind == dock_RunOrProblem_failed);
@@ -138,6 +150,7 @@ int main(void) {
   test_counts_corrections();
   test_a_swung_trailer_blinds_one_mirror();
   test_sweeps_a_strip();
+  test_reports_closest_clearances();
   test_bad_input_is_a_problem_and_not_a_crash();
   puts("The C tests passed.");
 }
