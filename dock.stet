@@ -4,7 +4,7 @@
 import ./src/grid { Grid }
 import ./src/motion { Pose }
 import ./src/problem { Problem, check_range }
-import ./src/rig { Rig }
+import ./src/rig { Rig, Trailer }
 import ./src/scene { Direction, Scene, Stance, Stop, micrometers_per_meter }
 import ./src/sight { SightLine, sight_lines }
 import ./src/sweep { SweptGround, sweep_step }
@@ -91,10 +91,29 @@ fn Run.record(edit self, take stance: Stance, direction: Direction, distance: F6
   @frames.push(Frame { distance, direction, corrections, stance, sight_lines: seen })
 }
 
+// Returns a new run that makes this one's moves from the same start, with other trailers. Each move
+// is tried in full, even if it was cut short here. The trailers start at the same hitch angles, and
+// any extra ones start straight.
+export fn Run.replay_with(self, trailers: [Trailer]) -> Run fails Problem {
+  var start = copy @frames[0].stance.pose
+  start.hitch_angles.truncate(trailers.size)
+
+  var replay = Run(@scene.yard, Rig { tractor: @scene.rig.tractor, trailers }, start)
+  for leg in @legs { _ = replay.drive(leg.move) }
+  replay
+}
+
 fn meters(micrometers: Int) -> F64 { F64(micrometers) / micrometers_per_meter }
 
 // Returns every frame, from the start. They're borrowed until the run is next driven or dropped.
 export fn Run.frames(self) -> [Frame] { @frames }
+
+// Returns the index of the frame to show once the rig has been driven this far. That's the last one
+// that isn't further, or else the first. Frames aren't evenly spaced, so use this to play at a
+// steady speed.
+export fn Run.frame_at(self, distance: F64) -> Int {
+  max(@frames.partition_point(frame => frame.distance <= distance) - 1, 0)
+}
 
 // Returns a leg for each move. They're borrowed until the run is next driven or dropped.
 export fn Run.legs(self) -> [Leg] { @legs }

@@ -1,7 +1,7 @@
 import math { pi }
 import ./src/geometry { Segment, point }
 import ./src/problem { BadNumber }
-import ./src/samples { block, fence, post, road_train, semi, yard_with }
+import ./src/samples { block, fence, post, road_train, semi, semitrailer, yard_with }
 import ./src/scene { Contact }
 import ./src/yard { Obstacle }
 
@@ -182,4 +182,48 @@ test "a near miss is still listed after the trailer has reached the dock" {
   expect calls.size == 6
   expect calls[..3].map(call => (call.body, call.clearance.barrier, call.clearance.gap.to_fixed(2)))
     == [(1, :outline_side(3), "0.01"), (1, :obstacle(0), "0.10"), (0, :obstacle(1), "7.50")]
+}
+
+fn shunted() -> Run {
+  var run = Run(yard_with([post(14.0, 3.0)]), semi(), at(0.0, 0.0, [0.05]))
+  for move in [back(30.0), ahead(0.0), ahead(6.0, 0.1), back(2.0, -0.3)] { _ = run.drive(move) }
+  run
+}
+
+test "a replay with the same trailer is the same run" {
+  run = shunted()
+  expect run.legs()[0].stop is not none
+  expect run.replay_with(semi().trailers) == run
+}
+
+test "a replay with other trailers is the run that they would have made" {
+  trailers = each([], [semitrailer(6.0)], road_train().trailers)
+  var fresh = Run(
+    yard_with([post(14.0, 3.0)]),
+    Rig { ..semi(), trailers },
+    at(0.0, 0.0, [0.05].first_items(trailers.size)),
+  )
+
+  for leg in shunted().legs() { _ = fresh.drive(leg.move) }
+  expect shunted().replay_with(trailers) == fresh
+}
+
+test "a shorter trailer goes on where the longer one was stopped" {
+  var run = semi_among([])
+  expect run.drive(back(20.0)).stop is not none
+  expect run.replay_with([semitrailer(6.0)]).legs()
+    == [Leg { move: back(20.0), driven: 20.0, stop: none }]
+}
+
+test "a replay is refused if its trailer is impossible, or doesn't fit at the start" {
+  expect shunted().replay_with([semitrailer(0.0)]) fails :out_of_range(_)
+  expect shunted().replay_with([semitrailer(28.0)]) fails :starts_blocked(_)
+}
+
+test "any distance has a frame" {
+  var run = semi_among([])
+  _ = run.drive(ahead(0.1))
+  expect run.frames().map(frame => frame.distance) == [0.0, 0.04, 0.08, 0.1]
+  expect [-1.0, F64.nan(), 0.0, 0.039, 0.04, 0.1, 1e300].map(d => run.frame_at(d))
+    == [0, 0, 0, 0, 1, 3, 3]
 }

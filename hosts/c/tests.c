@@ -129,6 +129,22 @@ static void test_reports_closest_clearances(void) {
   dock_drop_Run(&run);
 }
 
+static void test_a_replay_outlives_its_run(void) {
+  dock_Run run = park_at(0, 0);
+  CHECK(!drive(&run, dock_Direction_backward, 16, 0).stop.is_some);
+
+  dock_Trailer longer = trailers[0];
+  longer.body.wheelbase += 2;
+  dock_RunOrProblem replay = dock_Run_replay_with(&run, (dock_TrailerSlice){&longer, 1});
+  dock_drop_Run(&run);
+
+  CHECK(replay.kind == dock_RunOrProblem_ok);
+  dock_LegSlice legs = dock_Run_legs(&replay.ok);
+  CHECK(legs.size == 1 && legs.data[0].stop.is_some && fabs(legs.data[0].driven - 14.99) < 1e-5);
+  CHECK(dock_Run_frame_at(&replay.ok, 16) == (int64_t)dock_Run_frames(&replay.ok).size - 1);
+  dock_drop_Run(&replay.ok);
+}
+
 static void test_bad_input_is_a_problem_and_not_a_crash(void) {
   dock_RunOrProblem made = dock_Run_new(&yard, &(dock_Rig){0}, &(dock_Pose){0});
   CHECK(made.kind == dock_RunOrProblem_failed);
@@ -151,6 +167,7 @@ int main(void) {
   test_a_swung_trailer_blinds_one_mirror();
   test_sweeps_a_strip();
   test_reports_closest_clearances();
+  test_a_replay_outlives_its_run();
   test_bad_input_is_a_problem_and_not_a_crash();
   puts("The C tests passed.");
 }
