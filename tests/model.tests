@@ -1,0 +1,320 @@
+// Checks random runs in cluttered yards against a slow model. The model uses the library's types
+// but none of its geometry or motion, and looks between the frames as well as at them.
+
+import math { pi, tau }
+import random { Rng }
+import /dock { Frame, Move, Run }
+import /src/geometry { Point, Segment }
+import /src/motion { Pose }
+import /src/rig { Body, Mirror, Rig, Tractor, Trailer }
+import /src/scene { Direction }
+import /src/yard { Obstacle, Yard }
+
+// ---- Plain geometry ----
+
+type Edge = (Point, Point)
+
+fn polar(length: F64, angle: F64) -> Point {
+  Point { x: length * angle.cos(), y: length * angle.sin() }
+}
+
+fn edges(corners: [Point]) -> List<Edge> {
+  List.filled_by(corners.size, i => (corners[i], corners[(i + 1) % corners.size]))
+}
+
+fn crosses(one: Edge, other: Edge) -> Bool {
+  (a, b, c, d) = (one.0, one.1, other.0, other.1)
+  (b - a).cross(c - a) * (b - a).cross(d - a) < 0.0
+    and (d - c).cross(a - c) * (d - c).cross(b - c) < 0.0
+}
+
+fn distance_to(p: Point, edge: Edge) -> F64 {
+  (a, b) = edge
+  t = if a == b { 0.0 } else { ((p - a).dot(b - a) / (b - a).dot(b - a)).clamp(0.0, 1.0) }
+  (a + (b - a) * t - p).length()
+}
+
+fn is_inside(p: Point, boundary: [Edge]) -> Bool {
+  boundary.count(edge => crosses((p, p + Point { x: 1000.0, y: 317.3 }), edge)) % 2 == 1
+}
+
+fn gap(polygon: [Point], wall: Edge) -> F64 {
+  sides = edges(polygon)
+  if is_inside(wall.0, sides) or sides.any(side => crosses(side, wall)) { return 0.0 }
+
+  var least = F64.infinity()
+  for side in sides {
+    least = min(least, min(distance_to(side.0, wall), distance_to(wall.0, side)))
+    least = min(least, distance_to(wall.1, side))
+  }
+
+  least
+}
+
+// ---- A plain rig ----
+
+data Axle { at: Point, heading: F64 }
+
+fn Axle.point(self, ahead: F64, left: F64) -> Point {
+  @at + polar(ahead, @heading) + polar(left, @heading + pi / 2.0)
+}
+
+fn axles_in(frame: Frame) -> List<Axle> {
+  frame.stance.bodies.map(body => Axle { at: body.place.origin, heading: body.place.heading })
+}
+
+fn bodies_of(rig: Rig) -> List<Body> {
+  [rig.tractor.body] + rig.trailers.map(trailer => trailer.body)
+}
+
+// Rolls the tractor a little, and drags each trailer's axle straight toward its hitch.
+fn nudge(rig: Rig, edit axles: List<Axle>, distance: F64, steering: F64) {
+  bodies = bodies_of(rig)
+  axles[0].at += polar(distance, axles[0].heading)
+  axles[0].heading += distance * steering.tan() / bodies[0].wheelbase
+  for i in 1..axles.size {
+    hitch = axles[i - 1].point(-bodies[i - 1].hitch_offset, 0.0)
+    (old_way, new_way) = (polar(1.0, axles[i].heading), hitch - axles[i].at)
+    axles[i].heading += old_way.cross(new_way).atan2(old_way.dot(new_way))
+    axles[i].at = hitch - polar(bodies[i].wheelbase, axles[i].heading)
+  }
+}
+
+fn outlines(rig: Rig, axles: [Axle]) -> List<List<Point>> {
+  bodies = bodies_of(rig)
+  List.filled_by(axles.size, i => {
+    (front, rear) = (bodies[i].wheelbase + bodies[i].front_overhang, -bodies[i].rear_overhang)
+    side = bodies[i].width / 2.0
+    [(rear, -side), (front, -side), (front, side), (rear, side)].map(
+      ((x, y)) => axles[i].point(x, y)
+    )
+  })
+}
+
+// The outlines, and lines from each axle to its hitches and across to each mirror.
+fn solids(rig: Rig, axles: [Axle]) -> List<List<Point>> {
+  var all = outlines(rig, axles)
+  for i in 1..axles.size {
+    hitch = axles[i].point(rig.trailers[i - 1].body.wheelbase, 0.0)
+    all.extend([[axles[i - 1].at, hitch], [axles[i].at, hitch]])
+  }
+
+  for Mirror { position, .. } in rig.tractor.mirrors {
+    all.push([axles[0].point(position.x, 0.0), axles[0].point(position.x, position.y)])
+  }
+
+  all
+}
+
+// ---- Random runs ----
+
+data World { yard: Yard, rig: Rig, run: Run }
+
+fn between(edit rng: Rng, low: F64, high: F64) -> F64 { low + (high - low) * rng.float() }
+
+fn random_body(edit rng: Rng, least_front_overhang: F64) -> Body {
+  Body {
+    wheelbase: between(edit rng, 3.0, 7.0),
+    front_overhang: between(edit rng, least_front_overhang, 1.5),
+    rear_overhang: between(edit rng, 0.2, 3.0),
+    width: between(edit rng, 1.8, 2.6),
+    hitch_offset: between(edit rng, -0.8, 2.5),
+  }
+}
+
+fn random_rig(edit rng: Rng) -> Rig {
+  mirrors = [1.0, -1.0].map(side => Mirror {
+    position: Point { x: 2.8, y: side * 1.6 },
+    aim: pi - side * 0.2,
+    field_of_view: between(edit rng, 0.3, 2.0),
+  })
+
+  tractor = Tractor { body: random_body(edit rng, 0.0), max_steering: 0.7, mirrors }
+  trailers = List.filled_by(rng.below(4), _ => {
+    Trailer { body: random_body(edit rng, -2.0), max_hitch_angle: between(edit rng, 0.2, 1.4) }
+  })
+
+  Rig { tractor, trailers }
+}
+
+fn random_yard(edit rng: Rng, center: Point) -> Yard {
+  outline =
+    List.filled_by(6, i => center + polar(between(edit rng, 22.0, 36.0), F64(i) * tau / 6.0))
+  obstacles = List.filled_by(14, _ => {
+    middle = center + polar(between(edit rng, 3.0, 22.0), between(edit rng, 0.0, tau))
+    corners =
+      List.filled_by(rng.between(1, 4), _ => middle + polar(1.5, between(edit rng, 0.0, tau)))
+    Obstacle { corners, is_low: rng.chance(0.3) }
+  })
+
+  // The dock is on the side that's behind the rig.
+  dock = Segment { from: outline[2].mix(outline[3], 0.3), to: outline[2].mix(outline[3], 0.9) }
+  Yard { outline, obstacles, dock }
+}
+
+fn random_world(seed: u32) -> World {
+  var rng = random.new(seed)
+  center = if rng.chance(0.3) { Point { x: 500_000.0, y: 5_400_000.0 } } else { Point.zero() }
+  loop {
+    (yard, rig) = (random_yard(edit rng, center), random_rig(edit rng))
+    start = Pose { position: center, heading: between(edit rng, -0.8, 0.0), hitch_angles: [] }
+    var run = Run(yard, rig, start) catch :starts_blocked(_) { continue }
+    for _ in 0..3 {
+      direction: Direction = if rng.chance(0.5) { :forward } else { :backward }
+      _ = run.drive(Move {
+        direction,
+        distance: between(edit rng, 0.0, 7.0),
+        steering: between(edit rng, -0.7, 0.7),
+      })
+    }
+
+    return World { yard, rig, run }
+  }
+}
+
+fn World.walls(self, with_low: Bool) -> List<Edge> {
+  edges(@yard.outline)
+    + @yard.obstacles.filter(o => with_low or not o.is_low).flat_map(o => edges(o.corners))
+}
+
+fn World.least_gap(self, axles: [Axle]) -> F64 {
+  walls = @walls(true)
+  solids(@rig, axles).flat_map(solid => walls.map(wall => gap(solid, wall))).min()
+    else panic("there are walls")
+}
+
+// Returns where the model's rig is midway through each step, and expects it to reach the next
+// frame.
+fn World.midpoints(self) -> List<List<Axle>> {
+  var found = List<List<Axle>>(), leg = 0, leg_end = @run.legs()[0].driven
+  frames = @run.frames()
+  for i in 1..frames.size {
+    while frames[i].distance > leg_end + 1e-9 {
+      leg += 1
+      leg_end += @run.legs()[leg].driven
+    }
+
+    move = @run.legs()[leg].move
+    distance = (frames[i].distance - frames[i - 1].distance)
+      * if move.direction == :forward { 1.0 } else { -1.0 }
+    var axles = axles_in(frames[i - 1])
+    for part in 0..16 {
+      if part == 8 { found.push(axles) }
+      nudge(@rig, edit axles, distance / 16.0, move.steering)
+    }
+
+    for body, axle in axles_in(frames[i]) {
+      expect (axle.at - axles[body].at).length() < 5e-5
+        and axle.heading.is_near(axles[body].heading, 5e-5)
+    }
+  }
+
+  found
+}
+
+// ---- The rules ----
+
+test "nothing is touched and no hitch passes its limit, at the frames or between them" (seed: u32) {
+  set_time_limit(120s)
+  world = random_world(seed)
+  var least = F64.infinity()
+  for axles in world.midpoints() + world.run.frames().map(frame => axles_in(frame)) {
+    least = min(least, world.least_gap(axles))
+    for i, trailer in world.rig.trailers {
+      expect (axles[i].heading - axles[i + 1].heading).abs() <= trailer.max_hitch_angle + 1e-5
+    }
+  }
+
+  expect least > 0.005
+  for calls in [world.run.closest_by_body(), world.run.closest_by_barrier()] {
+    expect calls.map(call => call.clearance.gap).min() is some(reported)
+      and reported.is_near(least, 0.003)
+  }
+}
+
+test "a move is driven in full unless the rig is really at a limit" (seed: u32) {
+  world = random_world(seed)
+  var driven = 0.0
+  for leg in world.run.legs() {
+    driven += leg.driven
+    axles = axles_in(world.run.frames()[world.run.frame_at(driven + 1e-9)])
+    match leg.stop {
+      none => expect leg.driven.is_near(leg.move.distance, 1e-6)
+      some(:too_near(_)) => expect world.least_gap(axles).is_near(0.01, 1e-5)
+      some(:hitch_limit(body)) => {
+        angle = (axles[body - 1].heading - axles[body].heading).abs()
+        expect angle.is_near(world.rig.trailers[body - 1].max_hitch_angle, 1e-5)
+      }
+    }
+  }
+}
+
+test "the swept ground has all that was passed over, and little else" (seed: u32) {
+  set_time_limit(120s)
+  world = random_world(seed)
+  boundary = world.run.swept_ground().rings.flat_map(ring => edges(ring.corners))
+  moments = world.midpoints() + world.run.frames().map(frame => axles_in(frame))
+
+  var rng = random.new(seed)
+  for _ in 0..60 {
+    axles = moments[rng.below(moments.size)]
+    (a, b) = edges(outlines(world.rig, axles)[rng.below(axles.size)])[rng.below(4)]
+    expect is_inside(a, boundary) and is_inside(a.mix(b, rng.float()), boundary)
+  }
+
+  // The last two solids are the mirrors' arms.
+  covered = moments.flat_map(axles => {
+    all = solids(world.rig, axles)
+    copy all[..all.size - 2]
+  })
+
+  for _ in 0..10 {
+    (corner, _) = boundary[rng.below(boundary.size)]
+    expect covered.any(solid => gap(solid, (corner, corner)) < 0.05)
+  }
+}
+
+// Walls within `slack` of the target don't count.
+fn World.sees(self, axles: [Axle], mirror: Mirror, target: Point, slack: F64) -> Bool {
+  eye = axles[0].point(mirror.position.x, mirror.position.y)
+  way = (target - eye) / (target - eye).length()
+  way.dot(polar(1.0, axles[0].heading + mirror.aim)) >= (mirror.field_of_view / 2.0).cos()
+    and outlines(@rig, axles).all(outline => gap(outline, (eye, target)) > 0.0)
+    and not @walls(false).any(wall => crosses(wall, (eye, target - way * slack)))
+}
+
+test "a mirror is said to show the dock just when a clear line reaches it" (seed: u32) {
+  world = random_world(seed)
+  dock = world.yard.dock
+  frames = world.run.frames()
+  for at in 0..frames.size by 60 {
+    axles = axles_in(frames[at])
+    for index, mirror in world.rig.tractor.mirrors {
+      if frames[at].sight_lines.first_where(sight => sight.mirror == index) is some(sight) {
+        expect (sight.line.from - axles[0].point(mirror.position.x, mirror.position.y)).length()
+          < 1e-6
+        expect distance_to(sight.line.to, (dock.from, dock.to)) < 1e-6
+        expect world.sees(axles, mirror, sight.line.to, 0.1)
+      } else {
+        for i in 0..50 {
+          expect not world.sees(axles, mirror, dock.from.mix(dock.to, (F64(i) + 0.5) / 50.0), 1e-6)
+        }
+      }
+    }
+  }
+}
+
+test "a mirror's view has just the points that a clear line reaches" (seed: u32) {
+  world = random_world(seed)
+  last = world.run.frames().size - 1
+  axles = axles_in(world.run.frames()[last])
+
+  var rng = random.new(seed)
+  for index, view in world.run.mirror_views(last) {
+    for _ in 0..100 {
+      target = axles[0].point(between(edit rng, -35.0, 3.0), between(edit rng, -15.0, 15.0))
+      expect is_inside(target, edges(view.corners))
+        == world.sees(axles, world.rig.tractor.mirrors[index], target, 0.0)
+    }
+  }
+}
