@@ -30,6 +30,9 @@ pub Barrier is Shown {
   }
 }
 
+// Names the barrier in English.
+export fn Barrier.name(self) -> Text { "{self}" }
+
 // One straight edge of a barrier.
 pub data Wall { edge: Segment, barrier: Barrier, is_low: Bool }
 

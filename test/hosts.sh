@@ -13,3 +13,8 @@ compile() {
 
 compile tests -g -fsanitize=address,undefined -fno-sanitize-recover=all
 dist/tests
+
+compile viewer -g -fsanitize=address,undefined -fno-sanitize-recover=all
+dist/viewer dist/maneuver.svg > dist/report.txt
+diff hosts/c/viewer.expected dist/report.txt
+python3 -c 'import xml.dom.minidom as dom; dom.parse("dist/maneuver.svg")'

@@ -1,0 +1,15 @@
+A 13.6 m trailer
+  swept 243 m2, corrections: 1, reversed blind for 18.4 m
+  move 7 stopped after 11.99 m: trailer 1 is too near side 0 of the yard
+  0.01 m from side 0 of the yard
+  1.37 m from obstacle 1
+The same steering with a 16.1 m trailer
+  swept 201 m2, corrections: 1, reversed blind for 18.4 m
+  move 3 stopped after 6.39 m: trailer 1 is too near obstacle 1
+  move 4 stopped after 0.00 m: trailer 1 is too near obstacle 1
+  move 5 stopped after 0.00 m: trailer 1 is too near obstacle 1
+  move 6 stopped after 3.78 m: the tractor is too near side 2 of the yard
+  move 7 stopped after 3.78 m: trailer 1 is too near obstacle 1
+  0.01 m from obstacle 1
+  0.01 m from side 2 of the yard
+  0.02 m from obstacle 3
