@@ -18,3 +18,6 @@ compile viewer -g -fsanitize=address,undefined -fno-sanitize-recover=all
 dist/viewer dist/maneuver.svg > dist/report.txt
 diff hosts/c/viewer.expected dist/report.txt
 python3 -c 'import xml.dom.minidom as dom; dom.parse("dist/maneuver.svg")'
+
+compile large -O2
+dist/large
