@@ -180,9 +180,8 @@ export fn Run.closest_by_barrier(self) -> List<Closest> {
 fn Run.closest_to(self, walls: [Wall]) -> Closest {
   var best: Closest? = none
   for body, shape in @scene.shapes {
-    parts = shape.parts()
     for index, frame in @frames {
-      clearance = measure_clearance(parts, frame.stance.bodies[body].place, walls)
+      clearance = measure_clearance(shape.parts, frame.stance.bodies[body].place, walls)
       if best is some(known) and known.clearance.gap <= clearance.gap { continue }
       best = Closest { frame: index, body, clearance }
     }

@@ -53,35 +53,35 @@ pub fn Body.outline(self) -> Rectangle {
 }
 
 // What one body takes up, in its own coordinates.
-pub data Shape {
-  outline: Rectangle,
-  // The bars that reach out to its hitches.
-  bars: List<Rectangle>,
-  // The arms that reach out to its mirrors.
-  arms: List<Rectangle>,
+pub type Shape {
+  pub readonly outline: Rectangle,
+  // The outline, and the bars that reach out to its hitches.
+  pub readonly footprint: List<Rectangle>,
+  // Everything that can hit something: the footprint, and the arms that reach out to its mirrors.
+  pub readonly parts: List<Rectangle>,
+  // No part is further than this from the middle of the axle.
+  pub readonly reach: F64,
 }
 
-// Returns everything that can hit something.
-pub fn Shape.parts(self) -> List<Rectangle> { [@outline] + @bars + @arms }
+fn Shape.new(outline: Rectangle, hitches: [Point], mirrors: [Point]) -> Shape {
+  footprint = [outline] + reaching_to(hitches, outline)
+  parts = footprint + reaching_to(mirrors, outline)
 
-// Returns a distance from the middle of the axle that no part goes beyond.
-pub fn Shape.reach(self) -> F64 {
   var furthest = point(0.0, 0.0)
-  for part in @parts() { furthest = furthest.max(part.low.abs()).max(part.high.abs()) }
-  furthest.length()
+  for part in parts { furthest = furthest.max(part.low.abs()).max(part.high.abs()) }
+  Shape { outline, footprint, parts, reach: furthest.length() }
 }
 
 // Returns each body's shape, with the tractor's first.
 pub fn Rig.shapes(self) -> List<Shape> {
   List.filled_by(@trailers.size + 1, index => {
     body = @body(index)
-    outline = body.outline()
     var hitches = List<Point>()
     if index > 0 { hitches.push(point(body.wheelbase, 0.0)) }
     if index < @trailers.size { hitches.push(point(-body.hitch_offset, 0.0)) }
 
     mirrors = if index == 0 { @tractor.mirrors.map(mirror => mirror.position) } else { [] }
-    Shape { outline, bars: reaching_to(hitches, outline), arms: reaching_to(mirrors, outline) }
+    Shape(body.outline(), hitches, mirrors)
   })
 }
 

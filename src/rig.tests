@@ -3,18 +3,19 @@ import ./samples
 
 test "bars reach the hitches that are outside a body, and arms reach the mirrors" {
   [tractor, first, second] = samples.road_train().shapes() else panic("there are three bodies")
-  expect tractor.bars.is_empty()
-  expect tractor.arms == [
+  expect tractor.footprint == [tractor.outline]
+  expect tractor.parts[1..] == [
     Rectangle { low: point(4.0, 1.25), high: point(4.0, 1.5) },
     Rectangle { low: point(4.0, -1.5), high: point(4.0, -1.25) },
   ]
+  expect tractor.reach.is_near(5.0.hypot(1.5), 1e-12)
   expect first.outline == Rectangle { low: point(-3.0, -1.25), high: point(11.0, 1.25) }
-  expect first.bars == [Rectangle { low: point(-3.5, 0.0), high: point(-3.0, 0.0) }]
-  expect second.bars == [Rectangle { low: point(3.0, 0.0), high: point(5.0, 0.0) }]
+  expect first.footprint[1..] == [Rectangle { low: point(-3.5, 0.0), high: point(-3.0, 0.0) }]
+  expect second.footprint[1..] == [Rectangle { low: point(3.0, 0.0), high: point(5.0, 0.0) }]
 }
 
 test "the last body has no bar for a trailer that isn't there" {
-  expect samples.semi().shapes()[1].bars.is_empty()
+  expect samples.semi().shapes()[1].parts.size == 1
 }
 
 test "a number that's out of range is refused by name" {

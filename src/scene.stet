@@ -98,7 +98,7 @@ fn Scene.stand(self, take pose: Pose) -> Stance fails Stop {
   var bodies = List<PlacedBody>()
   for body, place in place_bodies(@rig, pose) {
     shape = @shapes[body]
-    clearance = measure_clearance(shape.parts(), place, @walls)
+    clearance = measure_clearance(shape.parts, place, @walls)
     if not clearance.gap >= stopping_gap {
       fail :too_near(Contact { body, barrier: clearance.barrier })
     }
@@ -157,5 +157,5 @@ fn Scene.check_travel(self, from: Stance, places: [Placement]) fails Stop {
 
 // Returns a distance that no point of the shape moves beyond, as it slides and turns evenly.
 fn travel(shape: Shape, from: Placement, to: Placement) -> F64 {
-  (to.origin - from.origin).length() + shape.reach() * (to.heading - from.heading).abs()
+  (to.origin - from.origin).length() + shape.reach * (to.heading - from.heading).abs()
 }

@@ -21,7 +21,7 @@ const bow = 0.001
 // Adds the ground that's passed over in one step.
 pub fn sweep_step(edit grid: Grid, shapes: [Shape], from: Stance, to: Stance) {
   for body, shape in shapes {
-    for part in [shape.outline] + shape.bars {
+    for part in shape.footprint {
       grid.fill(swept_edges(part, from.bodies[body].place, to.bodies[body].place), bow)
     }
   }

@@ -3,7 +3,7 @@ import ./problem { BadNumber }
 import ./samples { block, fence, post, yard_with }
 
 fn tractor_clearance(obstacles: [Obstacle]) -> Clearance {
-  parts = samples.semi().shapes()[0].parts()
+  parts = samples.semi().shapes()[0].parts
   measure_clearance(parts, Placement(point(10.0, 0.0), 0.0), yard_with(obstacles).walls())
 }
 
