@@ -48,6 +48,10 @@ pub data Closest { frame: Int, body: Int, clearance: Clearance }
 
 // A rig in a yard, and everything that it has done there.
 pub type Run { scene: Scene, frames: List<Frame>, legs: List<Leg> } where frames.size > 0
+  // **No contact** and **No jackknife,** in every frame.
+  claim every frame in @frames { @scene.allows(frame.stance) }
+  // **No contact** between frames.
+  claim every i in 1..@frames.size { @scene.is_careful(@frames[i - 1].stance, @frames[i].stance) }
 
 // Parks a rig in a yard. Trailers that have no hitch angle in `start` begin straight. The run keeps
 // its own copy of all three.
@@ -85,6 +89,8 @@ export fn Run.drive(edit self, move: Move) -> Leg fails Problem {
 
 // Corrections are counted from frame to frame, so a move that goes nowhere can't make or hide one.
 fn Run.record(edit self, take stance: Stance, direction: Direction, distance: F64) {
+  proved require @scene.allows(stance) and @scene.is_careful(@last_frame().stance, stance)
+
   is_correction = @last_frame().direction == :backward and direction == :forward
   corrections = @corrections() + Int(is_correction)
   seen = sight_lines(@scene, stance.bodies)

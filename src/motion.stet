@@ -17,13 +17,17 @@ pub data Pose {
 pub fn place_bodies(rig: Rig, pose: Pose) -> List<Placement> {
   require pose.hitch_angles.size == rig.trailers.size
 
-  var place = Placement(pose.position, pose.heading)
-  var places: List<Placement> = [place]
+  claim result.size == rig.trailers.size + 1
+
+  var places = List.filled(rig.trailers.size + 1, Placement(pose.position, pose.heading))
   for index, trailer in rig.trailers {
-    hitch = place.to_world(point(-rig.body(index).hitch_offset, 0.0))
-    place = Placement(hitch, place.heading - pose.hitch_angles[index])
-    place.origin -= place.forward * trailer.body.wheelbase
-    places.push(place)
+    puller = places[index]
+    hitch = puller.to_world(point(-rig.body(index).hitch_offset, 0.0))
+    at_hitch = Placement(hitch, puller.heading - pose.hitch_angles[index])
+    places[index + 1] = Placement {
+      ..at_hitch,
+      origin: hitch - at_hitch.forward * trailer.body.wheelbase,
+    }
   }
 
   places
@@ -37,6 +41,8 @@ data Rate { roll: F64, turn: F64 }
 // short.
 pub fn roll(rig: Rig, from: Pose, distance: F64, steering: F64) -> Pose {
   require from.hitch_angles.size == rig.trailers.size
+
+  claim result.hitch_angles.size == rig.trailers.size
 
   turn = distance * steering.tan() / rig.tractor.body.wheelbase
   half = turn / 2.0

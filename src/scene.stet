@@ -4,7 +4,7 @@ import ./geometry { Placement, Point, Segment, encloses, sides_of }
 import ./motion { Pose, place_bodies, roll }
 import ./problem { Problem, check_point, check_range }
 import ./rig { Rig, Shape }
-import ./yard { Barrier, Clearance, Wall, Yard, measure_clearance }
+import ./yard { Barrier, Clearance, Wall, Yard, keeps_away, measure_clearance }
 
 // A rig stops when any part of it is this near to a barrier, in meters.
 export const stopping_gap = 0.01
@@ -61,6 +61,34 @@ pub type Scene {
   pub readonly rig: Rig,
   pub readonly shapes: List<Shape>,
   pub readonly walls: List<Wall>,
+} where shapes.size == rig.trailers.size + 1
+
+// Every part of every body is at least its stated clearance from every wall, and that's at least a
+// centimeter.
+pub spec fn Scene.is_clear(self, bodies: [PlacedBody]) -> Bool {
+  bodies.size == @shapes.size and every index, body in bodies {
+    body.clearance.gap >= 0.01
+      and keeps_away(@shapes[index].parts, body.place, @walls, body.clearance.gap)
+  }
+}
+
+pub spec fn Scene.is_within_limits(self, pose: Pose) -> Bool {
+  pose.hitch_angles.size == @rig.trailers.size and every index, trailer in @rig.trailers {
+    pose.hitch_angles[index].abs() <= trailer.max_hitch_angle
+  }
+}
+
+pub spec fn Scene.allows(self, stance: Stance) -> Bool {
+  @is_clear(stance.bodies) and @is_within_limits(stance.pose)
+}
+
+// No body moves more than half of the way to what was nearest to it.
+pub spec fn Scene.is_careful(self, from: Stance, to: Stance) -> Bool {
+  from.bodies.size == @shapes.size
+    and to.bodies.size == @shapes.size
+    and every index, body in from.bodies {
+      travel(@shapes[index], body.place, to.bodies[index].place) <= body.clearance.gap / 2.0
+    }
 }
 
 pub fn Scene.new(yard: Yard, rig: Rig) -> Scene fails Problem {
@@ -71,6 +99,8 @@ pub fn Scene.new(yard: Yard, rig: Rig) -> Scene fails Problem {
 
 // Puts the rig at a caller's starting pose. Trailers that have no hitch angle there start straight.
 pub fn Scene.start_at(self, start: Pose) -> Stance fails Problem {
+  claim if succeeds { @allows(result) }
+
   check_point(:start_position, 0, start.position)
   check_range(:start_heading, 0, start.heading)
   if start.hitch_angles.size > @rig.trailers.size { fail :too_many_hitch_angles }
@@ -84,11 +114,18 @@ pub fn Scene.start_at(self, start: Pose) -> Stance fails Problem {
 
   var pose = copy start
   pose.hitch_angles.grow_to(@rig.trailers.size, 0.0)
-  @stand(pose) catch stop { fail :starts_blocked(stop) }
+  @stand(pose, place_bodies(@rig, pose)) catch stop { fail :starts_blocked(stop) }
 }
 
 // Puts the rig in a pose, unless that's too near a barrier or past a hitch's limit.
-fn Scene.stand(self, take pose: Pose) -> Stance fails Stop {
+fn Scene.stand(self, take pose: Pose, places: [Placement]) -> Stance fails Stop {
+  require pose.hitch_angles.size == @rig.trailers.size, places.size == @shapes.size
+
+  claim if succeeds { @allows(result) }
+  claim if succeeds {
+    every index, body in result.bodies { identical(body.place, places[index]) }
+  }
+
   for index, trailer in @rig.trailers {
     if not pose.hitch_angles[index].abs() <= trailer.max_hitch_angle {
       fail :hitch_limit(index + 1)
@@ -96,7 +133,7 @@ fn Scene.stand(self, take pose: Pose) -> Stance fails Stop {
   }
 
   var bodies = List<PlacedBody>()
-  for body, place in place_bodies(@rig, pose) {
+  for body, place in places {
     shape = @shapes[body]
     clearance = measure_clearance(shape.parts, place, @walls)
     if not clearance.gap >= stopping_gap {
@@ -113,7 +150,12 @@ fn Scene.stand(self, take pose: Pose) -> Stance fails Stop {
 // fails if the rig can't move a single micrometer.
 pub fn Scene.step(self, from: Stance, direction: Direction, steering: F64, limit: Int) -> Step
     fails Stop {
-  require limit >= 1
+  require limit >= 1,
+    from.bodies.size == @shapes.size,
+    from.pose.hitch_angles.size == @rig.trailers.size
+
+  claim if succeeds { 1 <= result.micrometers <= limit }
+  claim if succeeds { @allows(result.stance) and @is_careful(from, result.stance) }
 
   sign = if direction == :forward { 1.0 } else { -1.0 }
   var micrometers = min(limit, longest_step)
@@ -123,7 +165,7 @@ pub fn Scene.step(self, from: Stance, direction: Direction, steering: F64, limit
     if micrometers == 1 or @is_smooth(from, places) {
       {
         @check_travel(from, places)
-        return Step { micrometers, stance: @stand(pose) }
+        return Step { micrometers, stance: @stand(pose, places) }
       } catch stop {
         if micrometers == 1 { fail stop }
       }

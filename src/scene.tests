@@ -8,25 +8,30 @@ fn at_origin(hitch_angles: [F64]) -> Pose {
 test "a rig may stand at a hitch's limit but not past it, to either side" {
   scene = Scene(yard_with([]), road_train())
   side = each(1.0, -1.0)
-  expect scene.stand(at_origin([1.2 * side, 1.0 * side])) succeeds
-  expect scene.stand(at_origin([1.2001 * side, 0.0])) fails :hitch_limit(1)
-  expect scene.stand(at_origin([0.0, 1.0001 * side])) fails :hitch_limit(2)
+  expect scene.start_at(at_origin([1.2 * side, 1.0 * side])) succeeds
+  expect scene.start_at(at_origin([1.2001 * side, 0.0])) fails :starts_blocked(:hitch_limit(1))
+  expect scene.start_at(at_origin([0.0, 1.0001 * side])) fails :starts_blocked(:hitch_limit(2))
 }
 
 test "a rig may not stand within a centimeter of a barrier" {
-  expect Scene(yard_with([post(-13.011, 0.0)]), semi()).stand(at_origin([0.0])) succeeds
-  expect Scene(yard_with([post(-13.009, 0.0)]), semi()).stand(at_origin([0.0])) fails :too_near(
-    Contact { body: 1, barrier: :obstacle(0) }
-  )
+  expect Scene(yard_with([post(-13.011, 0.0)]), semi()).start_at(at_origin([0.0])) succeeds
+  expect Scene(yard_with([post(-13.009, 0.0)]), semi())
+    .start_at(at_origin([0.0])) fails :starts_blocked(:too_near(Contact {
+      body: 1,
+      barrier: :obstacle(0),
+    }))
 }
 
 test "a post between two trailers is in the drawbar's way" {
   expect Scene(yard_with([post(-14.5, 0.0)]), road_train())
-    .stand(at_origin([0.0, 0.0])) fails :too_near(Contact { body: 2, barrier: :obstacle(0) })
+    .start_at(at_origin([0.0, 0.0])) fails :starts_blocked(:too_near(Contact {
+      body: 2,
+      barrier: :obstacle(0),
+    }))
 }
 
 fn first_step(scene: Scene, steering: F64, limit: Int) -> Int {
-  scene.step(scene.stand(at_origin([0.0])), :forward, steering, limit).micrometers
+  scene.step(scene.start_at(at_origin([0.0])), :forward, steering, limit).micrometers
 }
 
 test "steps are shorter in a turn, beside a wall and at the end of a move" {
@@ -40,6 +45,6 @@ test "steps are shorter in a turn, beside a wall and at the end of a move" {
 
 test "a step never jumps a post, though it would be clear on the other side" {
   scene = Scene(yard_with([post(4.015, 1.4)]), semi())
-  expect scene.stand(Pose { ..at_origin([0.0]), position: point(0.04, 0.0) }) succeeds
+  expect scene.start_at(Pose { ..at_origin([0.0]), position: point(0.04, 0.0) }) succeeds
   expect first_step(scene, 0.0, 1_000_000) <= 5000
 }

@@ -81,16 +81,30 @@ pub data Clearance {
   link: Segment,
 }
 
+pub spec fn keeps_away(parts: [Rectangle], place: Placement, walls: [Wall], distance: F64) -> Bool {
+  every wall in walls {
+    every part in parts { part.gap_to(place.segment_to_local(wall.edge)) >= distance }
+  }
+}
+
 // Measures from a body's parts to the nearest wall. If they touch, the link means nothing.
 pub fn measure_clearance(parts: [Rectangle], place: Placement, walls: [Wall]) -> Clearance {
   require parts.size > 0, walls.size > 0
 
+  claim result.gap.is_nan() or keeps_away(parts, place, walls, result.gap)
+
   var least = F64.infinity(), nearest_wall = walls[0], nearest_part = parts[0]
-  for wall in walls {
+  for done, wall in walls {
+    invariant least.is_nan() or keeps_away(parts, place, walls[..done], least)
+
     edge = place.segment_to_local(wall.edge)
-    for part in parts {
+    for parts_done, part in parts {
+      invariant least.is_nan() or keeps_away(parts, place, walls[..done], least)
+      invariant least.is_nan() or every other in parts[..parts_done] { other.gap_to(edge) >= least }
+
       gap = part.gap_to(edge)
-      if gap < least { (least, nearest_wall, nearest_part) = (gap, wall, part) }
+      if gap < least { (nearest_wall, nearest_part) = (wall, part) }
+      least = min(least, gap)
     }
   }
 
