@@ -6,7 +6,7 @@ import ./src/motion { Pose }
 import ./src/problem { Problem, check_range }
 import ./src/rig { Rig, Trailer }
 import ./src/scene { Direction, Scene, Stance, Stop, micrometers_per_meter }
-import ./src/sight { SightLine, sight_lines }
+import ./src/sight { SightLine, is_unblocked, sight_lines }
 import ./src/sweep { SweptGround, sweep_step }
 import ./src/view { MirrorView, mirror_views }
 import ./src/yard { Clearance, Wall, Yard, measure_clearance }
@@ -52,6 +52,21 @@ pub type Run { scene: Scene, frames: List<Frame>, legs: List<Leg> } where frames
   claim every frame in @frames { @scene.allows(frame.stance) }
   // **No contact** between frames.
   claim every i in 1..@frames.size { @scene.is_careful(@frames[i - 1].stance, @frames[i].stance) }
+  // **Honest mirrors.**
+  claim every frame in @frames {
+    every sight in frame.sight_lines { is_unblocked(@scene, frame.stance.bodies, sight.line) }
+  }
+  // **Fair count.**
+  claim @frames[0].corrections == 0 and @frames[0].direction is none
+  claim every i in 1..@frames.size {
+    @frames[i].corrections
+      == @frames[i - 1].corrections
+        + corrections_between(@frames[i - 1].direction, @frames[i].direction)
+  }
+
+spec fn corrections_between(before: Direction?, after: Direction?) -> Int {
+  if before is some(:backward) and after is some(:forward) { 1 } else { 0 }
+}
 
 // Parks a rig in a yard. Trailers that have no hitch angle in `start` begin straight. The run keeps
 // its own copy of all three.
@@ -66,10 +81,38 @@ export fn Run.new(yard: Yard, rig: Rig, start: Pose) -> Run fails Problem {
 // Makes a move, or as much of it as is safe. A stop isn't a failure, and the next move goes on from
 // there. A move that fails changes nothing.
 export fn Run.drive(edit self, move: Move) -> Leg fails Problem {
+  spec known = old @frames.size
+  spec is_valid =
+    0.0 <= move.distance <= 1000.0 and move.steering.abs() <= (old @scene).rig.tractor.max_steering
+
+  claim succeeds == is_valid
+  claim if fails { identical(self, old self) }
+  claim identical(@scene, old @scene)
+    and @frames.size >= known
+    and identical(@frames[..known], old @frames)
+  claim if succeeds {
+    identical(result.move, move) and identical(@legs, old @legs + [result])
+  }
+
+  // **Fair count.** However many frames a move has, it's one correction at most.
+  claim every frame in @frames[known..] { frame.direction == move.direction }
+  claim @corrections()
+    == (old self).corrections()
+      + if @frames.size == known {
+        0
+      } else {
+        corrections_between((old self).last_frame().direction, move.direction)
+      }
+
+  // **No false stop.** A move that's cut short always says why.
+  claim if succeeds and result.stop is none {
+    micrometers_in(move.distance) is some(all) and identical(result.driven, meters(all))
+  }
+
   check_range(:move_distance, @legs.size, move.distance)
   if not move.steering.abs() <= @scene.rig.tractor.max_steering { fail :steering_past_lock }
 
-  wanted = (move.distance * micrometers_per_meter).round().to_int() else panic("it's in range")
+  wanted = micrometers_in(move.distance) else panic("it's in range")
   start = @last_frame().distance
   var done = 0, stop: Stop? = none
   while done < wanted {
@@ -101,12 +144,28 @@ fn Run.record(edit self, take stance: Stance, direction: Direction, distance: F6
 // is tried in full, even if it was cut short here. The trailers start at the same hitch angles, and
 // any extra ones start straight.
 export fn Run.replay_with(self, trailers: [Trailer]) -> Run fails Problem {
+  // **Faithful replay.**
+  claim if succeeds {
+    result.legs.size == @legs.size
+      and every i, leg in @legs { identical(result.legs[i].move, leg.move) }
+  }
+
+  claim if succeeds {
+    identical(result.scene.yard, @scene.yard)
+      and identical(result.scene.rig.tractor, @scene.rig.tractor)
+      and identical(result.scene.rig.trailers[..], trailers)
+  }
+
   var start = copy @frames[0].stance.pose
   start.hitch_angles.truncate(trailers.size)
 
   var replay = Run(@scene.yard, Rig { tractor: @scene.rig.tractor, trailers }, start)
   for leg in @legs { _ = replay.drive(leg.move) }
   replay
+}
+
+fn micrometers_in(distance: F64) -> Size? {
+  Size.of(try (distance * micrometers_per_meter).round().to_int())
 }
 
 fn meters(micrometers: Int) -> F64 { F64(micrometers) / micrometers_per_meter }

@@ -12,10 +12,23 @@ const dock_tolerance = 0.02
 // A clear line from a mirror to a point on the dock.
 pub data SightLine { mirror: Int, line: Segment }
 
+// The line misses every trailer, and the tractor too.
+pub spec fn is_unblocked(scene: Scene, bodies: [PlacedBody], line: Segment) -> Bool {
+  bodies.size == scene.shapes.size and every index, body in bodies {
+    scene.shapes[index].outline.is_clear_of(body.place.segment_to_local(line))
+  }
+}
+
 // Returns a line for each mirror that shows any part of the dock.
 pub fn sight_lines(scene: Scene, bodies: [PlacedBody]) -> List<SightLine> {
+  require bodies.size == scene.shapes.size
+
+  claim every sight in result { is_unblocked(scene, bodies, sight.line) }
+
   var found = List<SightLine>()
   for index, mirror in scene.rig.tractor.mirrors {
+    invariant every sight in found { is_unblocked(scene, bodies, sight.line) }
+
     line = best_line_to_dock(scene, bodies, mirror_cone(mirror, bodies[0].place)) else continue
 
     // The search only proposes a line. It counts if it passes this plain test too.
@@ -26,6 +39,10 @@ pub fn sight_lines(scene: Scene, bodies: [PlacedBody]) -> List<SightLine> {
 }
 
 fn clears_bodies(scene: Scene, bodies: [PlacedBody], line: Segment) -> Bool {
+  require bodies.size == scene.shapes.size
+
+  claim result == is_unblocked(scene, bodies, line)
+
   for index, body in bodies {
     if not scene.shapes[index].outline.is_clear_of(body.place.segment_to_local(line)) {
       return false
