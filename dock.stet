@@ -217,10 +217,27 @@ export fn Run.swept_ground(self) -> SweptGround {
 
 // Returns each body's closest call, with the tractor's first. The earliest wins a tie.
 export fn Run.closest_by_body(self) -> List<Closest> {
+  claim result.size == @scene.rig.trailers.size + 1
+  claim every body, closest in result { @is_closest(body, closest) }
+
   List.filled_by(@scene.shapes.size, body => @closest_of(body))
 }
 
+// It really happened, and that body is no nearer to anything in any other frame.
+spec fn Run.is_closest(self, body: Int, closest: Closest) -> Bool {
+  closest.body == body
+    and 0 <= closest.frame < @frames.size
+    and identical(closest.clearance, @frames[closest.frame].stance.bodies[body].clearance)
+    and every frame in @frames {
+      frame.stance.bodies[body].clearance.gap >= closest.clearance.gap
+    }
+}
+
 fn Run.closest_of(self, body: Int) -> Closest {
+  require 0 <= body < @scene.shapes.size
+
+  claim @is_closest(body, result)
+
   var frame = 0
   for index in 1..@frames.size {
     if @clearance(index, body).gap < @clearance(frame, body).gap { frame = index }

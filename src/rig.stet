@@ -63,6 +63,13 @@ pub type Shape {
   pub readonly reach: F64,
 }
 
+// The body is there at its full size, with its overhangs.
+pub spec fn Shape.covers(self, body: Body) -> Bool {
+  identical(@outline.low, point(-body.rear_overhang, -body.width / 2.0))
+    and identical(@outline.high, point(body.wheelbase + body.front_overhang, body.width / 2.0))
+    and any part in @parts { identical(part, @outline) }
+}
+
 fn Shape.new(outline: Rectangle, hitches: [Point], mirrors: [Point]) -> Shape {
   footprint = [outline] + reaching_to(hitches, outline)
   parts = footprint + reaching_to(mirrors, outline)
@@ -74,6 +81,8 @@ fn Shape.new(outline: Rectangle, hitches: [Point], mirrors: [Point]) -> Shape {
 
 // Returns each body's shape, with the tractor's first.
 pub fn Rig.shapes(self) -> List<Shape> {
+  claim every index, shape in result { shape.covers(@body(index)) }
+
   List.filled_by(@trailers.size + 1, index => {
     body = @body(index)
     var hitches = List<Point>()

@@ -62,13 +62,16 @@ pub type Scene {
   pub readonly shapes: List<Shape>,
   pub readonly walls: List<Wall>,
 } where shapes.size == rig.trailers.size + 1
+  claim @yard.is_covered_by(@walls)
+  claim every index, shape in @shapes { shape.covers(@rig.body(index)) }
 
 // Every part of every body is at least its stated clearance from every wall, and that's at least a
-// centimeter.
+// centimeter. The corners that a viewer draws are those of the outline that was measured.
 pub spec fn Scene.is_clear(self, bodies: [PlacedBody]) -> Bool {
   bodies.size == @shapes.size and every index, body in bodies {
     body.clearance.gap >= 0.01
       and keeps_away(@shapes[index].parts, body.place, @walls, body.clearance.gap)
+      and identical(body.corners, @shapes[index].outline.corners_at(body.place))
   }
 }
 

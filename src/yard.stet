@@ -36,8 +36,23 @@ export fn Barrier.name(self) -> Text { "{self}" }
 // One straight edge of a barrier.
 pub data Wall { edge: Segment, barrier: Barrier, is_low: Bool }
 
+// No side of the yard or of an obstacle is left out.
+pub spec fn Yard.is_covered_by(self, walls: [Wall]) -> Bool {
+  has_sides(walls, @outline) and every obstacle in @obstacles { has_sides(walls, obstacle.corners) }
+}
+
+spec fn has_sides(walls: [Wall], corners: [Point]) -> Bool {
+  every i, from in corners {
+    any wall in walls {
+      identical(wall.edge, Segment { from, to: corners[(i + 1) % corners.size] })
+    }
+  }
+}
+
 // Returns every edge in the yard, with those of each barrier together.
 pub fn Yard.walls(self) -> List<Wall> {
+  claim @is_covered_by(result)
+
   var walls = List<Wall>()
   for side, edge in sides_of(@outline) {
     walls.push(Wall { edge, barrier: :outline_side(side), is_low: false })
