@@ -1,6 +1,7 @@
 import math { pi }
 import ./src/geometry { Segment, point }
 import ./src/problem { BadNumber }
+import ./src/rig { Body, Mirror, Tractor }
 import ./src/samples { block, fence, post, road_train, semi, semitrailer, yard_with }
 import ./src/scene { Contact }
 import ./src/yard { Obstacle }
@@ -226,4 +227,57 @@ test "any distance has a frame" {
   expect run.frames().map(frame => frame.distance) == [0.0, 0.04, 0.08, 0.1]
   expect [-1.0, F64.nan(), 0.0, 0.039, 0.04, 0.1, 1e300].map(d => run.frame_at(d))
     == [0, 0, 0, 0, 1, 3, 3]
+}
+
+test "a toy that turns on the spot still gets a frame for each small turn" {
+  body = Body {
+    wheelbase: 0.1,
+    front_overhang: 0.0,
+    rear_overhang: 0.0,
+    width: 0.1,
+    hitch_offset: 0.0,
+  }
+
+  toy = Rig { tractor: Tractor { body, max_steering: 1.4, mirrors: [] }, trailers: [] }
+  var run = Run(yard_with([]), toy, at(0.0, 0.0))
+  expect run.drive(ahead(0.2, 1.4)).stop is none
+
+  headings = run.frames().map(frame => frame.stance.pose.heading)
+  for i in 1..headings.size { expect 0.0 < headings[i] - headings[i - 1] <= 0.02 }
+  expect headings[headings.size - 1].is_near(2.0 * 1.4.tan(), 1e-9)
+}
+
+test "rigs at the ends of the ranges can be driven and measured, far from the origin" {
+  body = Body {
+    wheelbase: each(0.1, 100.0),
+    front_overhang: 0.0,
+    rear_overhang: 0.0,
+    width: each(0.1, 100.0),
+    hitch_offset: each(-100.0, 100.0),
+  }
+
+  mirror = Mirror { position: point(-100.0, 100.0), aim: -2.0 * pi, field_of_view: each(0.01, 3.0) }
+  trailer = Trailer { body, max_hitch_angle: pi }
+  rig = Rig {
+    tractor: Tractor { body, max_steering: 1.4, mirrors: [mirror] },
+    trailers: [trailer, trailer],
+  }
+
+  yard = Yard {
+    outline: [point(-1e7, -1e7), point(1e7, -1e7), point(1e7, 1e7), point(-1e7, 1e7)],
+    obstacles: [],
+    dock: Segment { from: point(1e7, -1e7), to: point(1e7, 1e7) },
+  }
+
+  var run = Run(yard, rig, Pose { ..at(9_999_000.0, -9_999_000.0), heading: 1e6 })
+  expect run.drive(ahead(2e-5, 1.4)) succeeds
+  expect run.swept_ground().area >= body.wheelbase * body.width
+  expect run.mirror_views(run.frames().size - 1).size == 1
+  expect run.closest_by_barrier().size == 4 and run.closest_by_body().size == 3
+}
+
+test "only a frame of the run has mirror views" {
+  frame = each(-1, 1)
+  expect semi_among([]).mirror_views(frame) fails problem
+    and problem.message() == "the run has no frame {frame}"
 }
