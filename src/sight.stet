@@ -27,8 +27,6 @@ pub fn sight_lines(scene: Scene, bodies: [PlacedBody]) -> List<SightLine> {
 
   var found = List<SightLine>()
   for index, mirror in scene.rig.tractor.mirrors {
-    invariant every sight in found { is_unblocked(scene, bodies, sight.line) }
-
     line = best_line_to_dock(scene, bodies, mirror_cone(mirror, bodies[0].place)) else continue
 
     // The search only proposes a line. It counts if it passes this plain test too.

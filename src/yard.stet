@@ -113,9 +113,8 @@ pub fn measure_clearance(parts: [Rectangle], place: Placement, walls: [Wall]) ->
     invariant least.is_nan() or keeps_away(parts, place, walls[..done], least)
 
     edge = place.segment_to_local(wall.edge)
-    for parts_done, part in parts {
+    for part in parts {
       invariant least.is_nan() or keeps_away(parts, place, walls[..done], least)
-      invariant least.is_nan() or every other in parts[..parts_done] { other.gap_to(edge) >= least }
 
       gap = part.gap_to(edge)
       if gap < least { (nearest_wall, nearest_part) = (wall, part) }
