@@ -23,3 +23,27 @@ SPEC.md is a short brief, so these were decided here. The owner may want them ot
 6. **Whole sweep.** All the ground that a body passed over is in the swept area.
 7. **Faithful replay.** A replay has my steering inputs, is held to the same rules with its own
    trailers, and leaves my run as it was.
+
+## Other rules
+- The rig stops 1 cm short of a barrier, and may still drive along it or away from it.
+- A start is refused if it's outside the yard, in a solid obstacle, within 1 cm of a barrier or past
+  a hitch's limit. So is a replay whose trailers don't fit at the start.
+- Steering changes at once between moves, and a move's distance is rounded to the micrometer.
+- A move that goes nowhere, because it has no length or is blocked at once, isn't a change of
+  direction. It neither makes a correction nor hides one.
+- A replay tries each move's whole distance, even one that was cut short the first time. Its trailers
+  start at the same hitch angles, and any extra ones start straight.
+- No point of the rig moves more than 5 cm between frames, unless its dimensions are so odd that one
+  micrometer of driving does that.
+- Clearances are measured at the frames, so the true closest can be a few millimeters less.
+- The swept ground counts bodies and drawbars, but not mirrors. It errs on the large side, by a few
+  centimeters all around.
+- The tractor, the yard's outline and any obstacle that isn't low hide the dock, as a trailer does.
+  A low obstacle still stops the rig.
+- A wall within 2 cm of the dock's face doesn't hide it. A dock that's edge on to a mirror doesn't
+  show in it.
+- The dock itself stops nothing. The wall that it's drawn on does.
+- A mirror has to be outside the tractor's outline, and shows nothing while a trailer is swung over
+  it.
+- Each number has a range, far wider than a real vehicle needs, which src/problem.stet lists. There's
+  no limit on how many trailers, mirrors, obstacles or moves there are.
