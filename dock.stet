@@ -71,6 +71,10 @@ spec fn corrections_between(before: Direction?, after: Direction?) -> Int {
 // Parks a rig in a yard. Trailers that have no hitch angle in `start` begin straight. The run keeps
 // its own copy of all three.
 export fn Run.new(yard: Yard, rig: Rig, start: Pose) -> Run fails Problem {
+  claim if succeeds {
+    identical(result.scene.yard, yard) and identical(result.scene.rig, rig)
+  }
+
   scene = Scene(yard, rig)
   stance = scene.start_at(start)
   seen = sight_lines(scene, stance.bodies)
