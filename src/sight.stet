@@ -73,13 +73,25 @@ fn best_line_to_dock(scene: Scene, bodies: [PlacedBody], view: Cone) -> Segment?
 
   wall_depth = 1.0 - dock_tolerance / distance
   for wall in scene.walls {
-    if not wall.is_low and shadow_of(cone, wall.edge, wall_depth) is some(shadow) {
-      shadows.push(shadow)
+    if wall.is_low or cone.clip(wall.edge) is none { continue }
+    if shadow_of(cone, wall.edge, wall_depth) is some(shadow) { shadows.push(shadow) }
+
+    // A glancing line is within the tolerance of the dock's wall long before it gets to the dock.
+    for face in [dock, Segment { from: dock.to, to: dock.from }] {
+      if part_beyond(wall.edge, face) is some(part) and shadow_of(cone, part, 1.0) is some(shadow) {
+        shadows.push(shadow)
+      }
     }
   }
 
   gap = try widest_gap(shadows)
   Segment { from: view.eye, to: target.at((gap.from + gap.to) / 2.0) }
+}
+
+// Returns the part of an edge that's further along than `dock.to`, by more than the tolerance.
+fn part_beyond(edge: Segment, dock: Segment) -> Segment? {
+  along = (dock.to - dock.from) / dock.length()
+  keep_positive(edge, p => (p - dock.to).dot(along) - dock_tolerance)
 }
 
 // Returns the bearings that an edge hides, counting only what's no deeper than `max_depth`.

@@ -1,7 +1,7 @@
 import ./geometry { point }
 import ./motion { Pose }
 import ./rig { Rig }
-import ./samples { fence, road_train, semi, yard_with }
+import ./samples { block, fence, road_train, semi, yard_with }
 import ./yard { Obstacle, Yard }
 
 // The tractor is at the origin, with its back to the dock.
@@ -67,4 +67,14 @@ test "a dock may be drawn a little inside its wall, but not well behind it" {
 test "a dock that's edge on to a mirror doesn't show in it" {
   dock = Segment { from: point(-20.0, 1.5), to: point(-25.0, 1.5) }
   expect mirrors_showing(Yard { ..yard_with([]), dock }, semi(), []) == []
+}
+
+test "a pillar beside the dock hides it from a glancing line" {
+  // The line comes in by 0.5 m in 29, so for its last meter it's within 2 cm of the dock's wall.
+  (near, far) = (point(-25.0, 2.0), point(-29.0, 2.0))
+  dock = each(Segment { from: near, to: far }, Segment { from: far, to: near })
+  wall = fence(-20.0, 2.0, -30.0, 2.0)
+  pillar = block(-24.8, 1.7, -24.5, 2.0)
+  expect mirrors_showing(Yard { ..yard_with([wall]), dock }, semi(), []) == [0]
+  expect mirrors_showing(Yard { ..yard_with([wall, pillar]), dock }, semi(), []) == []
 }
