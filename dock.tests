@@ -2,7 +2,9 @@ import math { pi }
 import ./src/geometry { Segment, point }
 import ./src/problem { BadNumber }
 import ./src/rig { Body, Mirror, Tractor }
-import ./src/samples { block, fence, post, road_train, semi, semitrailer, yard_with }
+import ./src/samples {
+  block, fence, field_with, post, rig_of, road_train, semi, semitrailer, toy_body, yard_with,
+}
 import ./src/scene { Contact }
 import ./src/yard { Obstacle }
 
@@ -49,6 +51,15 @@ test "a trailer's tail swings out into a fence that its wheels miss" {
   var run = semi_among([fence(-14.0, -1.3, -5.0, -1.3)])
   expect run.drive(ahead(10.0, 0.7)).stop == :too_near(Contact { body: 1, barrier: :obstacle(0) })
   expect run.last_frame().stance.bodies[1].place.origin.y > 0.0
+}
+
+test "a tail can't swing through a post and back between two frames" {
+  // Over these 4 cm the tail goes 10 cm to the left, and comes back to where it was.
+  rig = rig_of(toy_body(), [toy_body(rear_overhang: 100.0)])
+  start = Pose { ..at(0.0, 0.0, [-0.010452]), heading: -0.010452 }
+  var run = Run(field_with([post(-99.0, 0.14)]), rig, start)
+  leg = run.drive(ahead(0.04, 0.049.atan()))
+  expect leg.stop == :too_near(Contact { body: 1, barrier: :obstacle(0) }) and leg.driven < 0.02
 }
 
 test "a lane with just over a centimeter to spare is driven through" {
@@ -230,16 +241,7 @@ test "any distance has a frame" {
 }
 
 test "a toy that turns on the spot still gets a frame for each small turn" {
-  body = Body {
-    wheelbase: 0.1,
-    front_overhang: 0.0,
-    rear_overhang: 0.0,
-    width: 0.1,
-    hitch_offset: 0.0,
-  }
-
-  toy = Rig { tractor: Tractor { body, max_steering: 1.4, mirrors: [] }, trailers: [] }
-  var run = Run(yard_with([]), toy, at(0.0, 0.0))
+  var run = Run(yard_with([]), rig_of(toy_body(), []), at(0.0, 0.0))
   expect run.drive(ahead(0.2, 1.4)).stop is none
 
   headings = run.frames().map(frame => frame.stance.pose.heading)

@@ -57,6 +57,18 @@ pub fn road_train() -> Rig {
   Rig { tractor: tractor(), trailers: [semitrailer(), drawbar_trailer()] }
 }
 
+// The smallest body that's allowed. With a long tail or hitch, it magnifies every movement.
+pub fn toy_body(rear_overhang: F64 = 0.0, hitch_offset: F64 = 0.0) -> Body {
+  Body { wheelbase: 0.1, front_overhang: 0.0, rear_overhang, width: 0.1, hitch_offset }
+}
+
+pub fn rig_of(first: Body, others: [Body]) -> Rig {
+  Rig {
+    tractor: Tractor { body: first, max_steering: 1.4, mirrors: [] },
+    trailers: others.map(body => Trailer { body, max_hitch_angle: 1.2 }),
+  }
+}
+
 // A yard from -30 to 60 in x and -40 to 40 in y. The dock is 4 m wide, in the middle of side 3,
 // which is the wall at x = -30.
 pub fn yard_with(obstacles: [Obstacle]) -> Yard {
@@ -65,6 +77,11 @@ pub fn yard_with(obstacles: [Obstacle]) -> Yard {
     obstacles,
     dock: Segment { from: point(-30.0, -2.0), to: point(-30.0, 2.0) },
   }
+}
+
+// A yard that reaches 300 m each way from the origin.
+pub fn field_with(obstacles: [Obstacle]) -> Yard {
+  Yard { ..yard_with(obstacles), outline: block(-300.0, -300.0, 300.0, 300.0).corners }
 }
 
 pub fn post(x: F64, y: F64) -> Obstacle { Obstacle { corners: [point(x, y)], is_low: false } }

@@ -13,6 +13,10 @@ export const stopping_gap = 0.01
 const max_travel = 0.05
 const max_turn = 0.02
 
+// Halfway through a step, no point is more meters than this from where it would be if its body slid
+// and turned evenly.
+const max_stray = 0.0005
+
 // Steps are whole micrometers of the tractor's rear axle, so that they add up to a move exactly.
 pub const micrometers_per_meter = 1e6
 const longest_step = 40_000
@@ -163,9 +167,12 @@ pub fn Scene.step(self, from: Stance, direction: Direction, steering: F64, limit
   sign = if direction == :forward { 1.0 } else { -1.0 }
   var micrometers = min(limit, longest_step)
   loop {
-    pose = roll(@rig, from.pose, sign * F64(micrometers) / micrometers_per_meter, steering)
+    distance = sign * F64(micrometers) / micrometers_per_meter
+    pose = roll(@rig, from.pose, distance, steering)
     places = place_bodies(@rig, pose)
-    if micrometers == 1 or @is_smooth(from, places) {
+    is_short_enough = @is_smooth(from, places)
+      and @is_even(from, roll(@rig, from.pose, distance / 2.0, steering), places)
+    if is_short_enough or micrometers == 1 {
       {
         @check_travel(from, places)
         return Step { micrometers, stance: @stand(pose, places) }
@@ -184,6 +191,18 @@ fn Scene.is_smooth(self, from: Stance, places: [Placement]) -> Bool {
     start = from.bodies[body].place
     if (to.heading - start.heading).abs() > max_turn { return false }
     if travel(@shapes[body], start, to) > max_travel { return false }
+  }
+
+  true
+}
+
+// A trailer's tail can swing out and back within one step, which the step's two ends don't show.
+fn Scene.is_even(self, from: Stance, halfway: Pose, places: [Placement]) -> Bool {
+  for body, middle in place_bodies(@rig, halfway) {
+    (start, end) = (from.bodies[body].place, places[body])
+    slide = middle.origin - start.origin.mix(end.origin, 0.5)
+    turn = middle.heading - (start.heading + end.heading) / 2.0
+    if slide.length() + @shapes[body].reach * turn.abs() > max_stray { return false }
   }
 
   true
