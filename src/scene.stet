@@ -220,6 +220,6 @@ fn Scene.check_travel(self, from: Stance, places: [Placement]) fails Stop {
 }
 
 // Returns a distance that no point of the shape moves beyond, as it slides and turns evenly.
-fn travel(shape: Shape, from: Placement, to: Placement) -> F64 {
+pub fn travel(shape: Shape, from: Placement, to: Placement) -> F64 {
   (to.origin - from.origin).length() + shape.reach * (to.heading - from.heading).abs()
 }

@@ -3,7 +3,7 @@
 import ./geometry { Placement, Rectangle, Segment, sides_of }
 import ./grid { Grid, Ring }
 import ./rig { Shape }
-import ./scene { Stance }
+import ./scene { Stance, travel }
 
 // The ground that a run's bodies and drawbars passed over. Mirrors are too high to count. It errs
 // on the large side, by a few centimeters all around.
@@ -14,16 +14,19 @@ pub data SweptGround {
   rings: List<Ring>,
 }
 
-// A corner's path is taken as straight from one frame to the next. It really bows by no more than a
-// step's travel times its turn, which is this many meters.
+// A corner's path is taken as straight from one frame to the next. In a step that `Scene.step` has
+// made short enough, it really bows by less than this many meters.
 const bow = 0.001
 
 // Adds the ground that's passed over in one step.
 pub fn sweep_step(edit grid: Grid, shapes: [Shape], from: Stance, to: Stance) {
   for body, shape in shapes {
-    for part in shape.footprint {
-      grid.fill(swept_edges(part, from.bodies[body].place, to.bodies[body].place), bow)
-    }
+    (start, end) = (from.bodies[body].place, to.bodies[body].place)
+
+    // A step of one micrometer can't be shortened, however far it swings a body. An arc bows by an
+    // eighth of its length times its turn, and this allows for twice that.
+    margin = max(bow, travel(shape, start, end) * (end.heading - start.heading).abs() / 4.0)
+    for part in shape.footprint { grid.fill(swept_edges(part, start, end), margin) }
   }
 }
 

@@ -249,6 +249,28 @@ test "a move is driven in full unless the rig is really at a limit" (seed: u32) 
   }
 }
 
+fn band_of(y: F64) -> Int { (y * 20.0).floor().to_int() else panic("it's in the yard") }
+
+// Files a boundary's edges under each band of 5 cm that they reach, so that many points can be
+// tried.
+fn into_bands(boundary: [Edge]) -> Map<Int, List<Edge>> {
+  var bands = Map<Int, List<Edge>>()
+  for (a, b) in boundary {
+    for band in band_of(min(a.y, b.y))..=band_of(max(a.y, b.y)) {
+      bands.get_or_insert(band, []).push((a, b))
+    }
+  }
+
+  bands
+}
+
+fn is_inside_bands(p: Point, bands: Map<Int, List<Edge>>) -> Bool {
+  nearby = bands.get(band_of(p.y)) else return false
+  nearby.count(
+    ((a, b)) => (a.y > p.y) != (b.y > p.y) and a.mix(b, (p.y - a.y) / (b.y - a.y)).x > p.x
+  ) % 2 == 1
+}
+
 test "the swept ground has all that was passed over, and little else" (seed: u32) {
   set_time_limit(120s)
   world = random_world(seed)
@@ -267,6 +289,15 @@ test "the swept ground has all that was passed over, and little else" (seed: u32
     all = solids(world.rig, axles)
     copy all[..all.size - 2]
   })
+
+  bands = into_bands(boundary)
+  for solid in covered {
+    for (a, b) in edges(solid) {
+      expect is_inside_bands(a, bands) and is_inside_bands(a.mix(b, rng.float()), bands)
+    }
+
+    expect is_inside_bands(solid[0].mix(solid[solid.size / 2], rng.float()), bands)
+  }
 
   for _ in 0..10 {
     (corner, _) = boundary[rng.below(boundary.size)]
