@@ -74,6 +74,14 @@ Problem is Shown {
 // Says what was wrong, in English.
 export fn Problem.message(self) -> Text { "{self}" }
 
+pub spec fn is_in_range(quantity: Quantity, value: F64) -> Bool {
+  quantity.low <= value <= quantity.high
+}
+
+pub spec fn is_point_in_range(quantity: Quantity, value: Point) -> Bool {
+  is_in_range(quantity, value.x) and is_in_range(quantity, value.y)
+}
+
 pub fn check_range(quantity: Quantity, index: Int, value: F64) fails Problem {
   if not quantity.low <= value <= quantity.high {
     fail :out_of_range(BadNumber { quantity, index })

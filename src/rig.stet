@@ -2,7 +2,7 @@
 // with x ahead and y to the left.
 
 import ./geometry { Point, Rectangle, point }
-import ./problem { Problem, check_point, check_range }
+import ./problem { Problem, check_point, check_range, is_in_range, is_point_in_range }
 
 // The dimensions of a tractor or a trailer, in meters. A group of axles counts as one, at its
 // middle.
@@ -107,8 +107,35 @@ pub fn Rig.body(self, index: Int) -> Body {
   if index == 0 { @tractor.body } else { @trailers[index - 1].body }
 }
 
+// Every number is in its range, so none is NaN, and each mirror sticks out.
+pub spec fn Rig.makes_sense(self) -> Bool {
+  @tractor.body.makes_sense()
+    and is_in_range(:max_steering, @tractor.max_steering)
+    and every trailer in @trailers {
+      trailer.body.makes_sense() and is_in_range(:max_hitch_angle, trailer.max_hitch_angle)
+    }
+    and every mirror in @tractor.mirrors {
+      is_point_in_range(:mirror_position, mirror.position)
+        and is_in_range(:mirror_aim, mirror.aim)
+        and is_in_range(:field_of_view, mirror.field_of_view)
+        and not @tractor.body.outline().has(mirror.position)
+    }
+}
+
+spec fn Body.makes_sense(self) -> Bool {
+  is_in_range(:wheelbase, @wheelbase)
+    and is_in_range(:front_overhang, @front_overhang)
+    and is_in_range(:rear_overhang, @rear_overhang)
+    and is_in_range(:width, @width)
+    and is_in_range(:hitch_offset, @hitch_offset)
+    and @wheelbase + @front_overhang >= 0.0
+}
+
 pub fn Rig.validate(self) fails Problem {
-  for index in 0..=@trailers.size { @body(index).validate(index) }
+  claim succeeds == @makes_sense()
+
+  @tractor.body.validate(0)
+  for index, trailer in @trailers { trailer.body.validate(index + 1) }
   for index, trailer in @trailers {
     check_range(:max_hitch_angle, index + 1, trailer.max_hitch_angle)
   }
@@ -124,6 +151,8 @@ pub fn Rig.validate(self) fails Problem {
 }
 
 fn Body.validate(self, index: Int) fails Problem {
+  claim succeeds == @makes_sense()
+
   check_range(:wheelbase, index, @wheelbase)
   check_range(:front_overhang, index, @front_overhang)
   check_range(:rear_overhang, index, @rear_overhang)

@@ -66,6 +66,7 @@ pub type Scene {
   pub readonly shapes: List<Shape>,
   pub readonly walls: List<Wall>,
 } where shapes.size == rig.trailers.size + 1
+  claim @yard.makes_sense() and @rig.makes_sense()
   claim @yard.is_covered_by(@walls)
   claim every index, shape in @shapes { shape.covers(@rig.body(index)) }
 
@@ -99,6 +100,8 @@ pub spec fn Scene.is_careful(self, from: Stance, to: Stance) -> Bool {
 }
 
 pub fn Scene.new(yard: Yard, rig: Rig) -> Scene fails Problem {
+  claim succeeds == (yard.makes_sense() and rig.makes_sense())
+
   yard.validate()
   rig.validate()
   Scene { yard, rig, shapes: rig.shapes(), walls: yard.walls() }

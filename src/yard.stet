@@ -1,7 +1,7 @@
 // Describes a yard, and measures how near a body is to what's in it.
 
 import ./geometry { Placement, Point, Rectangle, Segment, encloses, sides_of }
-import ./problem { Problem, check_point }
+import ./problem { Problem, check_point, is_point_in_range }
 
 pub data Obstacle {
   // One corner is a thin post, two are a fence, and more are a solid polygon.
@@ -74,7 +74,21 @@ pub fn Yard.obstacle_at(self, target: Point) -> Int? {
   )
 }
 
+pub spec fn Yard.makes_sense(self) -> Bool {
+  @outline.size >= 3
+    and every corner in @outline { is_point_in_range(:outline_corner, corner) }
+    and every obstacle in @obstacles {
+      obstacle.corners.size >= 1
+        and every corner in obstacle.corners { is_point_in_range(:obstacle_corner, corner) }
+    }
+    and is_point_in_range(:dock_end, @dock.from)
+    and is_point_in_range(:dock_end, @dock.to)
+    and @dock.length() != 0.0
+}
+
 pub fn Yard.validate(self) fails Problem {
+  claim succeeds == @makes_sense()
+
   if @outline.size < 3 { fail :outline_too_short }
   for index, corner in @outline { check_point(:outline_corner, index, corner) }
 
