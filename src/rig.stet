@@ -61,6 +61,37 @@ pub type Shape {
   pub readonly parts: List<Rectangle>,
   // No part is further than this from the middle of the axle.
   pub readonly reach: F64,
+} where parts.size > 0
+  // **No contact** between frames rests on this, since it limits how far a turn carries any point.
+  claim every part in @parts { is_within_reach(part, @reach) }
+  // The outline is swept, and all that's swept can hit something.
+  claim @footprint.size > 0 and identical(@footprint[0], @outline)
+  claim @footprint.size <= @parts.size and identical(@parts[..@footprint.size], @footprint[..])
+
+// No corner is further than this from the middle of the axle, apart from rounding.
+spec fn is_within_reach(part: Rectangle, reach: F64) -> Bool {
+  is_within(part.low.x, part.low.y, reach)
+    and is_within(part.low.x, part.high.y, reach)
+    and is_within(part.high.x, part.low.y, reach)
+    and is_within(part.high.x, part.high.y, reach)
+}
+
+spec fn is_within(x: F64, y: F64, reach: F64) -> Bool {
+  reach >= 0.0 and x * x + y * y <= reach * reach + 1e-9
+}
+
+// No coordinate is further from zero than the limit's.
+spec fn is_bounded(corner: Point, limit: Point) -> Bool {
+  corner.x.abs() <= limit.x and corner.y.abs() <= limit.y
+}
+
+// The ranges of a body's dimensions keep all of it within this.
+const largest = Point { x: 200.0, y: 200.0 }
+
+proof fn nearer_is_within(x: F64, y: F64, furthest: Point) {
+  require x.abs() <= furthest.x <= 200.0, y.abs() <= furthest.y <= 200.0
+
+  claim is_within(x, y, furthest.length())
 }
 
 // The body is there at its full size, with its overhangs.
@@ -70,18 +101,67 @@ pub spec fn Shape.covers(self, body: Body) -> Bool {
     and any part in @parts { identical(part, @outline) }
 }
 
+// It's this body of the rig, with a bar out to each of its hitches and an arm to each mirror.
+pub spec fn Shape.is_whole(self, rig: Rig, index: Int) -> Bool {
+  0 <= index <= rig.trailers.size
+    and @covers(rig.body(index))
+    and if index > 0 { has_point(@footprint, point(rig.body(index).wheelbase, 0.0)) }
+    and if index < rig.trailers.size {
+      has_point(@footprint, point(-rig.body(index).hitch_offset, 0.0))
+    }
+    and if index == 0 {
+      every mirror in rig.tractor.mirrors { has_point(@parts, mirror.position) }
+    }
+}
+
+spec fn has_point(parts: [Rectangle], tip: Point) -> Bool {
+  any part in parts {
+    part.low.x <= tip.x <= part.high.x and part.low.y <= tip.y <= part.high.y
+  }
+}
+
 fn Shape.new(outline: Rectangle, hitches: [Point], mirrors: [Point]) -> Shape {
+  proved require is_bounded(outline.low, largest) and is_bounded(outline.high, largest)
+  proved require every tip in hitches { is_bounded(tip, largest) }
+  proved require every tip in mirrors { is_bounded(tip, largest) }
+
+  claim identical(result.outline, outline)
+  claim every tip in hitches { has_point(result.footprint, tip) }
+  claim every tip in mirrors { has_point(result.parts, tip) }
+
   footprint = [outline] + reaching_to(hitches, outline)
   parts = footprint + reaching_to(mirrors, outline)
 
   var furthest = point(0.0, 0.0)
-  for part in parts { furthest = furthest.max(part.low.abs()).max(part.high.abs()) }
+  prove every part in parts {
+    is_bounded(part.low, largest) and is_bounded(part.high, largest)
+  }
+
+  for done, part in parts {
+    invariant 0.0 <= furthest.x <= 200.0 and 0.0 <= furthest.y <= 200.0
+    invariant every seen in parts[..done] {
+      is_bounded(seen.low, furthest) and is_bounded(seen.high, furthest)
+    }
+
+    furthest = furthest.max(part.low.abs()).max(part.high.abs())
+  }
+
+  prove every part in parts { is_within_reach(part, furthest.length()) } by {
+    nearer_is_within(part.low.x, part.low.y, furthest)
+    nearer_is_within(part.low.x, part.high.y, furthest)
+    nearer_is_within(part.high.x, part.low.y, furthest)
+    nearer_is_within(part.high.x, part.high.y, furthest)
+  }
+
   Shape { outline, footprint, parts, reach: furthest.length() }
 }
 
 // Returns each body's shape, with the tractor's first.
 pub fn Rig.shapes(self) -> List<Shape> {
-  claim every index, shape in result { shape.covers(@body(index)) }
+  proved require @makes_sense()
+
+  claim result.size == @trailers.size + 1
+  claim every index, shape in result { shape.is_whole(self, index) }
 
   List.filled_by(@trailers.size + 1, index => {
     body = @body(index)
@@ -95,6 +175,14 @@ pub fn Rig.shapes(self) -> List<Shape> {
 }
 
 fn reaching_to(tips: [Point], outline: Rectangle) -> List<Rectangle> {
+  proved require is_bounded(outline.low, largest) and is_bounded(outline.high, largest)
+  proved require every tip in tips { is_bounded(tip, largest) }
+
+  claim every tip in tips { outline.has(tip) or has_point(result, tip) }
+  claim every part in result {
+    is_bounded(part.low, largest) and is_bounded(part.high, largest)
+  }
+
   tips
     .filter(tip => not outline.has(tip))
     .map(tip => Rectangle.spanning(outline.nearest_to(tip), tip))

@@ -14,6 +14,11 @@ test "bars reach the hitches that are outside a body, and arms reach the mirrors
   expect second.footprint[1..] == [Rectangle { low: point(3.0, 0.0), high: point(5.0, 0.0) }]
 }
 
+test "a long tail or a long bar behind the axle counts toward the reach" {
+  body = each(samples.toy_body(rear_overhang: 9.0), samples.toy_body(hitch_offset: 9.0))
+  expect samples.rig_of(body, [body]).shapes()[0].reach.is_near(9.0.hypot(0.05), 1e-12)
+}
+
 test "the last body has no bar for a trailer that isn't there" {
   expect samples.semi().shapes()[1].parts.size == 1
 }

@@ -68,7 +68,7 @@ pub type Scene {
 } where shapes.size == rig.trailers.size + 1
   claim @yard.makes_sense() and @rig.makes_sense()
   claim @yard.is_covered_by(@walls)
-  claim every index, shape in @shapes { shape.covers(@rig.body(index)) }
+  claim every index, shape in @shapes { shape.is_whole(@rig, index) }
 
 // Every part of every body is at least its stated clearance from every wall, and that's at least a
 // centimeter. The corners that a viewer draws are those of the outline that was measured.
