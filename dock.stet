@@ -5,7 +5,7 @@ import ./src/grid { Grid }
 import ./src/motion { Pose }
 import ./src/problem { Problem, check_range }
 import ./src/rig { Rig, Trailer }
-import ./src/scene { Direction, Scene, Stance, Stop, micrometers_per_meter }
+import ./src/scene { Direction, Scene, Stance, Stop, micrometers_per_meter, starts_like }
 import ./src/sight { SightLine, is_unblocked, sight_lines }
 import ./src/sweep { SweptGround, sweep_step }
 import ./src/view { MirrorView, mirror_views }
@@ -50,6 +50,8 @@ pub data Closest { frame: Int, body: Int, clearance: Clearance }
 pub type Run { scene: Scene, frames: List<Frame>, legs: List<Leg> } where frames.size > 0
   // **No contact** and **No jackknife,** in every frame.
   claim every frame in @frames { @scene.allows(frame.stance) }
+  // **No contact** at the start, where a rig could be clear of every wall but on its wrong side.
+  claim @scene.yard.is_open_at(@frames[0].stance.pose.position)
   // **No contact** between frames.
   claim every i in 1..@frames.size { @scene.is_careful(@frames[i - 1].stance, @frames[i].stance) }
   // **Honest mirrors.**
@@ -73,6 +75,12 @@ spec fn corrections_between(before: Direction?, after: Direction?) -> Int {
 export fn Run.new(yard: Yard, rig: Rig, start: Pose) -> Run fails Problem {
   claim if succeeds {
     identical(result.scene.yard, yard) and identical(result.scene.rig, rig)
+  }
+
+  claim if succeeds {
+    starts_like(result.frames[0].stance.pose, start)
+      and result.frames.size == 1
+      and result.legs.size == 0
   }
 
   scene = Scene(yard, rig)
@@ -158,6 +166,10 @@ export fn Run.replay_with(self, trailers: [Trailer]) -> Run fails Problem {
     identical(result.scene.yard, @scene.yard)
       and identical(result.scene.rig.tractor, @scene.rig.tractor)
       and identical(result.scene.rig.trailers[..], trailers)
+  }
+
+  claim if succeeds {
+    starts_like(result.frames[0].stance.pose, @frames[0].stance.pose)
   }
 
   var start = copy @frames[0].stance.pose

@@ -112,6 +112,36 @@ test "a start that's impossible is refused" {
   )
 }
 
+test "a start wholly inside a solid obstacle is refused, whatever its shape and height" {
+  // Each is a regular polygon whose sides are at least 15 m from the tractor's axle.
+  (count, way) = (each(3, 4, 7), each(1.0, -1.0))
+  corners = List.filled_by(count, i => unit_vector(way * 2.0 * pi * F64(i) / F64(count)) * 30.0)
+  yard = field_with([post(90.0, 90.0), Obstacle { corners, is_low: each(false, true) }])
+  expect Run(yard, semi(), at(0.0, 0.0)) fails :starts_blocked(:too_near(Contact {
+    body: 0,
+    barrier: :obstacle(1),
+  }))
+
+  expect Run(yard, semi(), at(each(-50.0, 50.0), 0.0)) succeeds
+}
+
+test "a rig may start in the notch of an L-shaped obstacle, but not of an L-shaped yard" {
+  corners = [
+    (-20.0, -20.0),
+    (50.0, -20.0),
+    (50.0, 50.0),
+    (20.0, 50.0),
+    (20.0, -9.0),
+    (-20.0, -9.0),
+  ].map(((x, y)) => point(x, y))
+  expect Run(field_with([Obstacle { corners, is_low: false }]), semi(), at(0.0, 0.0)) succeeds
+  expect Run(
+    Yard { ..yard_with([]), outline: corners },
+    semi(),
+    at(0.0, 0.0),
+  ) fails :starts_outside_yard
+}
+
 test "a bad move is refused, and changes nothing" {
   var run = semi_among([])
   expect run.drive(ahead(1.0, each(0.71, -0.71, F64.nan()))) fails :steering_past_lock
@@ -251,6 +281,14 @@ test "a replay with other trailers is the run that they would have made" {
 
   for leg in shunted().legs() { _ = fresh.drive(leg.move) }
   expect shunted().replay_with(trailers) == fresh
+}
+
+test "a replay starts where its run did, and not where it ended" {
+  start = Pose { position: point(20.0, -3.0), heading: 0.8, hitch_angles: [0.2] }
+  var run = Run(yard_with([]), semi(), start)
+  _ = run.drive(ahead(1.0, 0.3))
+  expect run.replay_with(road_train().trailers).frames()[0].stance.pose
+    == Pose { ..start, hitch_angles: [0.2, 0.0] }
 }
 
 test "a shorter trailer goes on where the longer one was stopped" {

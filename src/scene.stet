@@ -107,9 +107,19 @@ pub fn Scene.new(yard: Yard, rig: Rig) -> Scene fails Problem {
   Scene { yard, rig, shapes: rig.shapes(), walls: yard.walls() }
 }
 
+// The tractor is in the same place, and each trailer is at its angle in `start`, or else straight.
+pub spec fn starts_like(pose: Pose, start: Pose) -> Bool {
+  identical(pose.position, start.position)
+    and identical(pose.heading, start.heading)
+    and every index, angle in pose.hitch_angles {
+      identical(angle, start.hitch_angles.get(index) else 0.0)
+    }
+}
+
 // Puts the rig at a caller's starting pose. Trailers that have no hitch angle there start straight.
 pub fn Scene.start_at(self, start: Pose) -> Stance fails Problem {
-  claim if succeeds { @allows(result) }
+  claim if succeeds { @allows(result) and @yard.is_open_at(start.position) }
+  claim if succeeds { starts_like(result.pose, start) }
 
   check_point(:start_position, 0, start.position)
   check_range(:start_heading, 0, start.heading)

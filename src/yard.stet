@@ -67,8 +67,22 @@ pub fn Yard.walls(self) -> List<Wall> {
   walls
 }
 
+// The point is inside the yard, and outside every obstacle that has an inside, however low.
+pub spec fn Yard.is_open_at(self, target: Point) -> Bool {
+  encloses(@outline, target) and every obstacle in @obstacles { not obstacle.covers(target) }
+}
+
+spec fn Obstacle.covers(self, target: Point) -> Bool {
+  @corners.size > 2 and encloses(@corners, target)
+}
+
 // Returns the first solid obstacle that covers the point.
 pub fn Yard.obstacle_at(self, target: Point) -> Int? {
+  claim match result {
+    some(index) => 0 <= index < @obstacles.size and @obstacles[index].covers(target)
+    none => every obstacle in @obstacles { not obstacle.covers(target) }
+  }
+
   @obstacles.find_where(
     obstacle => obstacle.corners.size >= 3 and encloses(obstacle.corners, target)
   )
