@@ -27,7 +27,18 @@ fn Segment.nearest_to(self, target: Point) -> Point {
 // Where something stands and which way it faces. `forward` is `heading` as a unit vector.
 pub data Placement { origin: Point, heading: F64, forward: Point }
 
+pub spec fn Placement.faces(self, heading: F64) -> Bool {
+  identical(@heading, heading) and points_along(@forward, heading)
+}
+
+spec fn points_along(forward: Point, heading: F64) -> Bool {
+  opaque
+  identical(forward, unit_vector(heading))
+}
+
 pub fn Placement.new(origin: Point, heading: F64) -> Placement {
+  claim identical(result.origin, origin) and result.faces(heading)
+
   Placement { origin, heading, forward: unit_vector(heading) }
 }
 

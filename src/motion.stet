@@ -1,7 +1,7 @@
 // How a rig rolls at low speed, where no tire slips sideways.
 
 import ./geometry { Placement, Point, point, unit_vector }
-import ./rig { Rig }
+import ./rig { Body, Rig }
 
 // Where a rig stands.
 pub data Pose {
@@ -13,14 +13,38 @@ pub data Pose {
   hitch_angles: List<F64>,
 }
 
+// The tractor is at the pose, and each trailer hangs from the hitch before it at its angle.
+pub spec fn is_placed(rig: Rig, pose: Pose, places: [Placement]) -> Bool {
+  places.size == rig.trailers.size + 1
+    and pose.hitch_angles.size == rig.trailers.size
+    and identical(places[0].origin, pose.position)
+    and places[0].faces(pose.heading)
+    and every index in 0..rig.trailers.size {
+      is_hitched(rig, pose, index, places[index], places[index + 1])
+    }
+}
+
+spec fn is_hitched(rig: Rig, pose: Pose, index: Int, puller: Placement, place: Placement) -> Bool {
+  trailer = rig.trailers.get(index) else return false
+  angle = pose.hitch_angles.get(index) else return false
+  hitch = puller.to_world(point(-rig.body(index).hitch_offset, 0.0))
+  place.faces(puller.heading - angle)
+    and identical(place.origin, hitch - place.forward * trailer.body.wheelbase)
+}
+
 // Returns the middle of each body's rear axle, and its heading. The tractor's is first.
 pub fn place_bodies(rig: Rig, pose: Pose) -> List<Placement> {
   require pose.hitch_angles.size == rig.trailers.size
 
   claim result.size == rig.trailers.size + 1
+  claim is_placed(rig, pose, result)
 
   var places = List.filled(rig.trailers.size + 1, Placement(pose.position, pose.heading))
   for index, trailer in rig.trailers {
+    invariant places.size == rig.trailers.size + 1
+    invariant identical(places[0].origin, pose.position) and places[0].faces(pose.heading)
+    invariant every done in 0..index { is_hitched(rig, pose, done, places[done], places[done + 1]) }
+
     puller = places[index]
     hitch = puller.to_world(point(-rig.body(index).hitch_offset, 0.0))
     at_hitch = Placement(hitch, puller.heading - pose.hitch_angles[index])

@@ -1,7 +1,7 @@
 // A rig in a yard, and the rules for where it may stand and how far it may move at once.
 
 import ./geometry { Placement, Point, Segment, encloses, sides_of }
-import ./motion { Pose, place_bodies, roll }
+import ./motion { Pose, is_placed, place_bodies, roll }
 import ./problem { Problem, check_point, check_range }
 import ./rig { Rig, Shape }
 import ./yard { Barrier, Clearance, Wall, Yard, keeps_away, measure_clearance }
@@ -86,8 +86,13 @@ pub spec fn Scene.is_within_limits(self, pose: Pose) -> Bool {
   }
 }
 
+// The bodies whose clearances were measured are where the pose puts them.
+pub spec fn Scene.is_posed(self, stance: Stance) -> Bool {
+  is_placed(@rig, stance.pose, stance.bodies.map(body => body.place))
+}
+
 pub spec fn Scene.allows(self, stance: Stance) -> Bool {
-  @is_clear(stance.bodies) and @is_within_limits(stance.pose)
+  @is_clear(stance.bodies) and @is_within_limits(stance.pose) and @is_posed(stance)
 }
 
 // No body moves more than half of the way to what was nearest to it.
@@ -140,6 +145,7 @@ pub fn Scene.start_at(self, start: Pose) -> Stance fails Problem {
 // Puts the rig in a pose, unless that's too near a barrier or past a hitch's limit.
 fn Scene.stand(self, take pose: Pose, places: [Placement]) -> Stance fails Stop {
   require pose.hitch_angles.size == @rig.trailers.size, places.size == @shapes.size
+  proved require is_placed(@rig, pose, places)
 
   claim if succeeds { @allows(result) }
   claim if succeeds {
