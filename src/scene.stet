@@ -68,14 +68,16 @@ pub type Scene {
 } where shapes.size == rig.trailers.size + 1
   claim @yard.makes_sense() and @rig.makes_sense()
   claim @yard.is_covered_by(@walls)
+  claim every wall in @walls { @yard.has_wall(wall) }
   claim every index, shape in @shapes { shape.is_whole(@rig, index) }
 
-// Every part of every body is at least its stated clearance from every wall, and that's at least a
+// Each body's stated clearance is the least from any part of it to any wall, and is at least a
 // centimeter. The corners that a viewer draws are those of the outline that was measured.
 pub spec fn Scene.is_clear(self, bodies: [PlacedBody]) -> Bool {
   bodies.size == @shapes.size and every index, body in bodies {
     body.clearance.gap >= 0.01
       and keeps_away(@shapes[index].parts, body.place, @walls, body.clearance.gap)
+      and body.clearance.is_real(@shapes[index].parts, body.place, @walls)
       and identical(body.corners, @shapes[index].outline.corners_at(body.place))
   }
 }

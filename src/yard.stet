@@ -49,9 +49,25 @@ spec fn has_sides(walls: [Wall], corners: [Point]) -> Bool {
   }
 }
 
+// The wall really is a side of the barrier that it names, and is as tall.
+pub spec fn Yard.has_wall(self, wall: Wall) -> Bool {
+  match wall.barrier {
+    :outline_side(side) => is_side(wall.edge, @outline, side) and not wall.is_low
+    :obstacle(index) => @obstacles.get(index) is some(obstacle)
+      and wall.is_low == obstacle.is_low
+      and any side in 0..obstacle.corners.size { is_side(wall.edge, obstacle.corners, side) }
+  }
+}
+
+spec fn is_side(edge: Segment, corners: [Point], side: Int) -> Bool {
+  0 <= side < corners.size
+    and identical(edge, Segment { from: corners[side], to: corners[(side + 1) % corners.size] })
+}
+
 // Returns every edge in the yard, with those of each barrier together.
 pub fn Yard.walls(self) -> List<Wall> {
   claim @is_covered_by(result)
+  claim every wall in result { @has_wall(wall) }
 
   var walls = List<Wall>()
   for side, edge in sides_of(@outline) {
@@ -130,23 +146,40 @@ pub spec fn keeps_away(parts: [Rectangle], place: Placement, walls: [Wall], dist
   }
 }
 
+// Some part is just that far from some wall of the barrier that's named.
+pub spec fn Clearance.is_real(self, parts: [Rectangle], place: Placement, walls: [Wall]) -> Bool {
+  opaque
+  any wall in walls {
+    wall.barrier == @barrier and any part in parts {
+      identical(part.gap_to(place.segment_to_local(wall.edge)), @gap)
+    }
+  }
+}
+
 // Measures from a body's parts to the nearest wall. If they touch, the link means nothing.
 pub fn measure_clearance(parts: [Rectangle], place: Placement, walls: [Wall]) -> Clearance {
   require parts.size > 0, walls.size > 0
 
   claim result.gap.is_nan() or keeps_away(parts, place, walls, result.gap)
+  claim result.is_real(parts, place, walls)
 
-  var least = F64.infinity(), nearest_wall = walls[0], nearest_part = parts[0]
+  var nearest_wall = walls[0], nearest_part = parts[0]
+  var least = nearest_part.gap_to(place.segment_to_local(nearest_wall.edge))
   for done, wall in walls {
     invariant least.is_nan() or keeps_away(parts, place, walls[..done], least)
+    invariant any other in walls { identical(other, nearest_wall) }
+    invariant any other in parts { identical(other, nearest_part) }
+    invariant identical(least, nearest_part.gap_to(place.segment_to_local(nearest_wall.edge)))
 
     edge = place.segment_to_local(wall.edge)
     for part in parts {
       invariant least.is_nan() or keeps_away(parts, place, walls[..done], least)
+      invariant any other in walls { identical(other, nearest_wall) }
+      invariant any other in parts { identical(other, nearest_part) }
+      invariant identical(least, nearest_part.gap_to(place.segment_to_local(nearest_wall.edge)))
 
       gap = part.gap_to(edge)
-      if gap < least { (nearest_wall, nearest_part) = (wall, part) }
-      least = min(least, gap)
+      if gap < least or gap.is_nan() { (least, nearest_wall, nearest_part) = (gap, wall, part) }
     }
   }
 
