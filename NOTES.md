@@ -3,6 +3,11 @@
 ## Open questions
 SPEC.md is a short brief, so these were decided here. The owner may want them otherwise.
 
+- **What should a rig do if one micrometer of driving moves part of it more than 5 mm?** The ranges
+  allow one, such as a 10 cm wheelbase with a 100 m overhang, and no step is shorter than that. No
+  contact wins over No false stop: it stops once a micrometer would take it halfway to a barrier,
+  even if that's meters off. Its path within a micrometer isn't checked. Narrower ranges would refuse
+  most such rigs.
 - **Does a stop end the whole maneuver?** No. It cuts that one move short, and the next move starts
   from there, as a driver who is stuck pulls forward and tries again.
 - **How much of the dock has to show?** Any part of it. Its middle is always behind the trailer on a

@@ -116,7 +116,11 @@ export fn Run.drive(edit self, move: Move) -> Leg fails Problem {
         corrections_between((old self).last_frame().direction, move.direction)
       }
 
-  // **No false stop.** A move that's cut short always says why.
+  // **No false stop.** A move goes the whole way, or to where one more micrometer isn't safe.
+  claim if succeeds and result.stop is some(why) {
+    @scene.is_blocked(@last_frame().stance, move.direction, move.steering, why)
+  }
+
   claim if succeeds and result.stop is none {
     micrometers_in(move.distance) is some(all) and identical(result.driven, meters(all))
   }

@@ -68,6 +68,25 @@ test "a lane with just over a centimeter to spare is driven through" {
   expect run.drive(ahead(20.0)).stop is none
 }
 
+test "a rig that has been stopped by a barrier may drive along it" {
+  // The left mirror's tip is a hair over a centimeter from the fence.
+  var run = semi_among([fence(0.0, 1.5100001, 20.0, 1.5100001)])
+  expect run.drive(ahead(1.0, 0.7)) == Leg {
+    move: ahead(1.0, 0.7),
+    driven: 0.0,
+    stop: :too_near(Contact { body: 0, barrier: :obstacle(0) }),
+  }
+
+  expect run.drive(ahead(1.0)).stop is none
+}
+
+test "a rig that one micrometer swings by meters stops before it could leap a post" {
+  rig = rig_of(toy_body(hitch_offset: 100.0), [toy_body(rear_overhang: 100.0)])
+  var run = Run(field_with([post(-199.0, 3.0)]), rig, at(0.0, 0.0))
+  leg = run.drive(ahead(5e-6, 1.4))
+  expect leg.driven == 0.0 and leg.stop == :too_near(Contact { body: 1, barrier: :obstacle(0) })
+}
+
 test "reversing with a bent hitch stops at its limit, and pulling forward frees it" {
   side = each(1.0, -1.0)
   var run = Run(yard_with([]), semi(), at(40.0, 0.0, [0.3 * side]))

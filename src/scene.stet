@@ -106,6 +106,73 @@ pub spec fn Scene.is_careful(self, from: Stance, to: Stance) -> Bool {
     }
 }
 
+// Rolling this many micrometers takes the rig from one pose to the other.
+pub spec fn Scene.rolls_to(
+  self,
+  from: Pose,
+  direction: Direction,
+  steering: F64,
+  micrometers: Int,
+  to: Pose,
+) -> Bool {
+  opaque
+  1 <= micrometers <= 40_000
+    and from.hitch_angles.size == @rig.trailers.size
+    and identical(to, roll(@rig, from, sign_of(direction) * F64(micrometers) / 1e6, steering))
+}
+
+spec fn sign_of(direction: Direction) -> F64 {
+  match direction {
+    :forward => 1.0
+    :backward => -1.0
+  }
+}
+
+// In this pose, the body that's named is past its hitch's limit, or is within a centimeter of the
+// barrier that's named.
+spec fn Scene.is_at_fault(self, pose: Pose, places: [Placement], stop: Stop) -> Bool {
+  match stop {
+    :hitch_limit(body) => 1 <= body <= @rig.trailers.size
+      and body <= pose.hitch_angles.size
+      and not pose.hitch_angles[body - 1].abs() <= @rig.trailers[body - 1].max_hitch_angle
+    :too_near(Contact { body, barrier }) => 0 <= body < @shapes.size
+      and body < places.size
+      and any clearance: Clearance {
+        clearance.barrier == barrier
+          and clearance.is_real(@shapes[body].parts, places[body], @walls)
+          and not clearance.gap >= 0.01
+      }
+  }
+}
+
+// The body that's named would go more than half of the way to the barrier that's named.
+spec fn Scene.is_leap(self, from: Stance, places: [Placement], stop: Stop) -> Bool {
+  stop is :too_near(Contact { body, barrier })
+    and 0 <= body < @shapes.size
+    and body < places.size
+    and body < from.bodies.size
+    and from.bodies[body].clearance.barrier == barrier
+    and not travel(@shapes[body], from.bodies[body].place, places[body])
+      <= from.bodies[body].clearance.gap / 2.0
+}
+
+// One more micrometer isn't safe, for the reason that's given.
+pub spec fn Scene.is_blocked(
+  self,
+  from: Stance,
+  direction: Direction,
+  steering: F64,
+  stop: Stop,
+) -> Bool {
+  opaque
+  any next: Pose {
+    @rolls_to(from.pose, direction, steering, 1, next) and any places: List<Placement> {
+      is_placed(@rig, next, places)
+        and (@is_at_fault(next, places, stop) or @is_leap(from, places, stop))
+    }
+  }
+}
+
 pub fn Scene.new(yard: Yard, rig: Rig) -> Scene fails Problem {
   claim succeeds == (yard.makes_sense() and rig.makes_sense())
 
@@ -149,7 +216,8 @@ fn Scene.stand(self, take pose: Pose, places: [Placement]) -> Stance fails Stop 
   require pose.hitch_angles.size == @rig.trailers.size, places.size == @shapes.size
   proved require is_placed(@rig, pose, places)
 
-  claim if succeeds { @allows(result) }
+  claim if fails stop { @is_at_fault(old pose, places, stop) }
+  claim if succeeds { @allows(result) and identical(result.pose, old pose) }
   claim if succeeds {
     every index, body in result.bodies { identical(body.place, places[index]) }
   }
@@ -184,13 +252,21 @@ pub fn Scene.step(self, from: Stance, direction: Direction, steering: F64, limit
 
   claim if succeeds { 1 <= result.micrometers <= limit }
   claim if succeeds { @allows(result.stance) and @is_careful(from, result.stance) }
+  claim if succeeds {
+    @rolls_to(from.pose, direction, steering, result.micrometers, result.stance.pose)
+  }
+
+  claim if fails stop { @is_blocked(from, direction, steering, stop) }
 
   sign = if direction == :forward { 1.0 } else { -1.0 }
   var micrometers = min(limit, longest_step)
   loop {
+    invariant 1 <= micrometers <= min(limit, longest_step)
+
     distance = sign * F64(micrometers) / micrometers_per_meter
     pose = roll(@rig, from.pose, distance, steering)
     places = place_bodies(@rig, pose)
+    prove @rolls_to(from.pose, direction, steering, micrometers, pose)
     is_short_enough = @is_smooth(from, places)
       and @is_even(from, roll(@rig, from.pose, distance / 2.0, steering), places)
     if is_short_enough or micrometers == 1 {
@@ -232,6 +308,15 @@ fn Scene.is_even(self, from: Stance, halfway: Pose, places: [Placement]) -> Bool
 // Being clear before and after a step isn't enough, since a corner could clip a post on the way. So
 // no body may use up more than half of its clearance. The other half covers the curve of its path.
 fn Scene.check_travel(self, from: Stance, places: [Placement]) fails Stop {
+  require from.bodies.size == @shapes.size, places.size == @shapes.size
+
+  claim if fails stop { @is_leap(from, places, stop) }
+  claim if succeeds {
+    every index, body in from.bodies {
+      travel(@shapes[index], body.place, places[index]) <= body.clearance.gap / 2.0
+    }
+  }
+
   for body, to in places {
     PlacedBody { place, clearance, .. } = from.bodies[body]
     if not travel(@shapes[body], place, to) <= clearance.gap / 2.0 {
