@@ -125,25 +125,66 @@ export fn Run.drive(edit self, move: Move) -> Leg fails Problem {
     micrometers_in(move.distance) is some(all) and identical(result.driven, meters(all))
   }
 
+  claim if succeeds {
+    if result.stop is none {
+      (result.driven - move.distance).abs() < 6e-7
+    } else {
+      result.driven < move.distance
+    }
+  }
+
+  // The rig really rolls as far as the leg says, with the move's steering.
+  claim if succeeds {
+    any marks: List<Int> {
+      has_rolled(@scene, @frames[known - 1..], move, marks)
+        and identical(result.driven, meters(marks[marks.size - 1]))
+    }
+  }
+
   check_range(:move_distance, @legs.size, move.distance)
   if not move.steering.abs() <= @scene.rig.tractor.max_steering { fail :steering_past_lock }
 
   wanted = micrometers_in(move.distance) else panic("it's in range")
   start = @last_frame().distance
   var done = 0, stop: Stop? = none
+  spec var odometer: List<Int> = [0]
   while done < wanted {
+    invariant 0 <= done <= wanted and identical(@scene, old @scene) and @frames.size >= known
+    invariant identical(@frames[..known], old @frames)
+    invariant has_rolled(@scene, @frames[known - 1..], move, odometer)
+      and odometer[odometer.size - 1] == done
+
     step = @scene.step(@last_frame().stance, move.direction, move.steering, wanted - done) catch e {
       stop = e
       break
     }
 
     done += step.micrometers
+    spec odometer = odometer + [done]
     @record(step.stance, move.direction, start + meters(done))
   }
 
   leg = Leg { move, driven: meters(done), stop }
   @legs.push(leg)
   leg
+}
+
+// Each frame follows from the one before it. `marks` has how many micrometers into the move each
+// is.
+spec fn has_rolled(scene: Scene, frames: [Frame], move: Move, marks: [Int]) -> Bool {
+  marks.size == frames.size
+    and marks.size > 0
+    and marks[0] == 0
+    and every mark in marks { 0 <= mark <= 1 << 56 }
+    and every i in 1..frames.size {
+      scene.rolls_to(
+        frames[i - 1].stance.pose,
+        move.direction,
+        move.steering,
+        marks[i] - marks[i - 1],
+        frames[i].stance.pose,
+      ) and identical(frames[i].distance, frames[0].distance + meters(marks[i]))
+    }
 }
 
 // Corrections are counted from frame to frame, so a move that goes nowhere can't make or hide one.
