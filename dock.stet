@@ -238,6 +238,9 @@ export fn Run.frames(self) -> [Frame] { @frames }
 // that isn't further, or else the first. Frames aren't evenly spaced, so use this to play at a
 // steady speed.
 export fn Run.frame_at(self, distance: F64) -> Int {
+  claim 0 <= result < @frames.size
+  claim result == 0 or @frames[result].distance <= distance
+
   max(@frames.partition_point(frame => frame.distance <= distance) - 1, 0)
 }
 
@@ -249,8 +252,12 @@ export fn Run.corrections(self) -> Int { @last_frame().corrections }
 
 // Returns how far the rig has reversed with the dock in no mirror.
 export fn Run.blind_distance(self) -> F64 {
+  claim identical(result, blind_up_to(@frames, @frames.size - 1))
+
   var total = 0.0
   for index in 1..@frames.size {
+    invariant identical(total, blind_up_to(@frames, index - 1))
+
     frame = @frames[index]
     if frame.direction == :backward and frame.sight_lines.is_empty() {
       total += frame.distance - @frames[index - 1].distance
@@ -258,6 +265,17 @@ export fn Run.blind_distance(self) -> F64 {
   }
 
   total
+}
+
+// A step is blind if it's in reverse, and ends with no sight line at all.
+spec fn blind_up_to(frames: [Frame], last: Int) -> F64 {
+  if not 1 <= last < frames.size { return 0.0 }
+  earlier = blind_up_to(frames, last - 1)
+  if frames[last].sight_lines.size >= 1 or frames[last].direction is not some(:backward) {
+    return earlier
+  }
+
+  earlier + (frames[last].distance - frames[last - 1].distance)
 }
 
 // Returns the ground that each mirror shows in a frame, in the order of the tractor's mirrors.

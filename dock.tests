@@ -205,6 +205,20 @@ test "only reversing without the dock in view is blind" {
   expect run.blind_distance().is_near(3.4, 0.05)
 }
 
+test "reversing isn't blind while either mirror shows the dock" {
+  side = each(1.0, -1.0)
+  var run = semi_among([fence(-25.0, 0.0, -25.0, 9.0 * side)])
+  expect run.drive(back(2.0)).driven == 2.0
+  expect run.frames().all(frame => frame.sight_lines.size == 1)
+  expect run.blind_distance() == 0.0
+}
+
+test "driving forward with the dock hidden isn't blind reversing" {
+  var run = semi_among([fence(-25.0, -9.0, -25.0, 9.0)])
+  for move in [back(1.0), ahead(4.0), back(2.0)] { _ = run.drive(move) }
+  expect run.blind_distance().is_near(3.0, 1e-9)
+}
+
 test "ground that's passed over twice counts once" {
   var run = Run(yard_with([]), semi(), Pose { ..at(0.0, 0.0), heading: each(0.0, 0.7, pi / 2.0) })
   expect 18.0 * 2.5 <= run.swept_ground().area <= 18.06 * 2.56
