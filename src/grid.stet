@@ -5,16 +5,32 @@ import ./geometry { Point, Segment, point }
 // A cell is 2 cm across.
 const cells_per_meter = 50.0
 
-// The cells of one row from `from` up to, but not including, `to`.
-data Span { from: Int, to: Int }
+// A row's or a column's number. Beyond this, a float couldn't tell one cell from the next.
+const furthest_cell = 1 << 53
+type Cell = Int where -furthest_cell <= it <= furthest_cell
 
-// Each row's spans are in order, and never touch.
-pub type Grid { rows: Map<Int, List<Span>> }
+// The cells of one row from `from` up to, but not including, `to`.
+data Span { from: Cell, to: Int } where from < to <= furthest_cell + 1
+
+pub type Grid { rows: Map<Cell, List<Span>> }
+  claim every _, spans in @rows { are_apart(spans) }
+
+// The spans are in order, and never touch.
+spec fn are_apart(spans: [Span]) -> Bool {
+  every j in 0..spans.size {
+    every i in 0..j { spans[i].to < spans[j].from }
+  }
+}
+
+spec fn has_cell(spans: [Span], x: Int) -> Bool {
+  any span in spans { span.from <= x < span.to }
+}
 
 pub fn Grid.new() -> Grid { Grid { rows: Map() } }
 
-fn cell_of(meters: F64) -> Int {
-  (meters * cells_per_meter).floor().to_int() else panic("nothing is outside the yard")
+fn cell_of(meters: F64) -> Cell {
+  (meters * cells_per_meter).floor().to_int(-furthest_cell, furthest_cell)
+    else panic("nothing is outside the yard")
 }
 
 // How far left and right some edges reach in one row.
@@ -66,6 +82,17 @@ fn x_at(lower: Point, upper: Point, y: F64) -> F64 {
 }
 
 fn add_span(edit spans: List<Span>, span: Span) {
+  proved require are_apart(spans)
+
+  claim are_apart(spans)
+
+  // **Whole sweep.** No cell is lost, and none is added but the new span's.
+  claim every x: Int {
+    has_cell(spans, x) == (has_cell(old spans, x) or span.from <= x < span.to)
+  }
+
+  claim never panics
+
   first = spans.partition_point(other => other.to < span.from)
   end = spans.partition_point(other => other.from <= span.to)
   if first == end {
