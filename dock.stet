@@ -1,6 +1,9 @@
 // Moves a tractor and its hinged trailers through a yard. Lengths are in meters, and angles are in
 // radians, counterclockwise.
 
+// A panic aborts the C program, whose numbers may come from a stranger's file.
+must only panic explicitly
+
 import ./src/grid { Grid }
 import ./src/motion { Pose }
 import ./src/problem { Problem, check_range }
@@ -59,6 +62,7 @@ pub type Run { scene: Scene, frames: List<Frame>, legs: List<Leg> } where frames
     every sight in frame.sight_lines { is_unblocked(@scene, frame.stance.bodies, sight.line) }
   }
   // **Fair count.**
+  claim every i, frame in @frames { frame.corrections <= i }
   claim @frames[0].corrections == 0 and @frames[0].direction is none
   claim every i in 1..@frames.size {
     @frames[i].corrections
@@ -326,6 +330,8 @@ fn Run.closest_of(self, body: Int) -> Closest {
 }
 
 fn Run.clearance(self, frame: Int, body: Int) -> Clearance {
+  require 0 <= frame < @frames.size, 0 <= body < @scene.shapes.size
+
   @frames[frame].stance.bodies[body].clearance
 }
 
@@ -339,16 +345,24 @@ export fn Run.closest_by_barrier(self) -> List<Closest> {
 }
 
 fn Run.closest_to(self, walls: [Wall]) -> Closest {
-  var best: Closest? = none
-  for body, shape in @scene.shapes {
-    for index, frame in @frames {
-      clearance = measure_clearance(shape.parts, frame.stance.bodies[body].place, walls)
-      if best is some(known) and known.clearance.gap <= clearance.gap { continue }
-      best = Closest { frame: index, body, clearance }
+  require walls.size > 0
+
+  var best = @measure(0, 0, walls)
+  for body in 0..@scene.shapes.size {
+    for frame in 0..@frames.size {
+      call = @measure(frame, body, walls)
+      if call.clearance.gap < best.clearance.gap { best = call }
     }
   }
 
-  best else panic("a run has a tractor and a frame")
+  best
+}
+
+fn Run.measure(self, frame: Int, body: Int, walls: [Wall]) -> Closest {
+  require 0 <= frame < @frames.size, 0 <= body < @scene.shapes.size, walls.size > 0
+
+  place = @frames[frame].stance.bodies[body].place
+  Closest { frame, body, clearance: measure_clearance(@scene.shapes[body].parts, place, walls) }
 }
 
 fn Run.last_frame(self) -> read Frame { @frames[@frames.size - 1] }

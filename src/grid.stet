@@ -1,12 +1,14 @@
 // A region of ground, kept as runs of small square cells, which can be added to and outlined.
 
+part proofs/grid
+
 import ./geometry { Point, Segment, point }
 
 // A cell is 2 cm across.
 const cells_per_meter = 50.0
 
-// A row's or a column's number. Beyond this, a float couldn't tell one cell from the next.
-const furthest_cell = 1 << 53
+// A row's or a column's number. This is 2,000 times as far out as a yard can be.
+const furthest_cell = 1 << 40
 type Cell = Int where -furthest_cell <= it <= furthest_cell
 
 // The cells of one row from `from` up to, but not including, `to`.
@@ -28,7 +30,15 @@ spec fn has_cell(spans: [Span], x: Int) -> Bool {
 
 pub fn Grid.new() -> Grid { Grid { rows: Map() } }
 
+spec fn cell_at(meters: F64) -> Int? {
+  (meters * 50.0).floor().to_int(-furthest_cell, furthest_cell)
+}
+
+spec fn is_in(meters: F64, cell: Int) -> Bool { cell_at(meters) is some(found) and found == cell }
+
 fn cell_of(meters: F64) -> Cell {
+  claim is_in(meters, result) and not meters.is_nan()
+
   (meters * cells_per_meter).floor().to_int(-furthest_cell, furthest_cell)
     else panic("nothing is outside the yard")
 }
@@ -39,24 +49,51 @@ data Extent { low: F64, high: F64 }
 // In each row, adds every cell from the leftmost to the rightmost that's within `margin` of an
 // edge. So the edges of a convex shape fill it.
 pub fn Grid.fill(edit self, edges: [Segment], margin: F64) {
+  require edges.size > 0, not margin < 0.0
+
   var bottom = F64.infinity(), top = -F64.infinity()
-  for edge in edges {
+  for done, edge in edges {
+    invariant bottom.is_nan()
+      or every seen in edges[..done] { bottom <= seen.from.y and bottom <= seen.to.y }
+    invariant top.is_nan()
+      or every seen in edges[..done] { top >= seen.from.y and top >= seen.to.y }
+
     bottom = min(bottom, min(edge.from.y, edge.to.y))
     top = max(top, max(edge.from.y, edge.to.y))
   }
 
-  first_row = cell_of(bottom - margin)
+  (first_row, last_row) = (cell_of(bottom - margin), cell_of(top + margin))
+  prove bottom <= edges[0].from.y <= top
+  proof cells_keep_order(bottom, top, margin, first_row, last_row)
   nothing = Extent { low: F64.infinity(), high: -F64.infinity() }
-  var extents = List.filled(cell_of(top + margin) - first_row + 1, nothing)
-  for edge in edges { widen(edit extents, first_row, edge, margin) }
+  var extents = List.filled(last_row - first_row + 1, nothing)
+  for edge in edges {
+    proof rows_are_between(bottom, top, margin, first_row, last_row, edge.from.y)
+    proof rows_are_between(bottom, top, margin, first_row, last_row, edge.to.y)
+    widen(edit extents, first_row, edge, margin)
+  }
 
   for index, extent in extents {
-    span = Span { from: cell_of(extent.low - margin), to: cell_of(extent.high + margin) + 1 }
+    if extent.low > extent.high { continue }  // No edge reaches this row.
+    (first, last) = (cell_of(extent.low - margin), cell_of(extent.high + margin))
+    proof cells_keep_order(extent.low, extent.high, margin, first, last)
+    span = Span { from: first, to: last + 1 }
     add_span(edit @rows.get_or_insert(first_row + index, []), span)
   }
 }
 
-fn widen(edit extents: [Extent], first_row: Int, edge: Segment, margin: F64) {
+// Every row that's within `margin` of this height has an extent.
+spec fn has_rows(first_row: Int, count: Int, y: F64, margin: F64) -> Bool {
+  every row: Int {
+    if is_in(y - margin, row) { row >= first_row }
+      and if is_in(y + margin, row) { row < first_row + count }
+  }
+}
+
+fn widen(edit extents: [Extent], first_row: Cell, edge: Segment, margin: F64) {
+  proved require has_rows(first_row, extents.size, edge.from.y, margin)
+  proved require has_rows(first_row, extents.size, edge.to.y, margin)
+
   (lower, upper) = if edge.from.y <= edge.to.y {
     (edge.from, edge.to)
   } else {
@@ -123,7 +160,7 @@ pub fn Grid.area(self) -> F64 {
 pub data Ring { corners: List<Point> }
 
 // One end of a span. An outline goes up a right side, and down a left one.
-data Side { x: Int, row: Int, is_right: Bool }
+data Side { x: Int, row: Cell, is_right: Bool }
 
 fn Side.start_y(self) -> Int {
   if @is_right { @row } else { @row + 1 }

@@ -63,3 +63,9 @@ test "an edge that just reaches a row adds only its tip there" {
   grid.fill([Segment { from: point(0.01, 0.01), to: point(1.01, 0.5) }], 0.0)
   expect grid.rows.get(25) is some([tip]) and tip == Span { from: 50, to: 51 }
 }
+
+test "rows that no edge reaches stay empty" {
+  var grid = Grid()
+  grid.fill([0, 9].map(y => Segment { from: middle_of(0, y), to: middle_of(4, y) }), 0.001)
+  expect grid.rows.keys() == [0, 9]
+}

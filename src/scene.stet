@@ -284,6 +284,8 @@ pub fn Scene.step(self, from: Stance, direction: Direction, steering: F64, limit
 
 // Short steps keep the trailers' paths accurate, and the frames close enough to play and to sweep.
 fn Scene.is_smooth(self, from: Stance, places: [Placement]) -> Bool {
+  require from.bodies.size == @shapes.size, places.size == @shapes.size
+
   for body, to in places {
     start = from.bodies[body].place
     if (to.heading - start.heading).abs() > max_turn { return false }
@@ -295,6 +297,10 @@ fn Scene.is_smooth(self, from: Stance, places: [Placement]) -> Bool {
 
 // A trailer's tail can swing out and back within one step, which the step's two ends don't show.
 fn Scene.is_even(self, from: Stance, halfway: Pose, places: [Placement]) -> Bool {
+  require from.bodies.size == @shapes.size,
+    places.size == @shapes.size,
+    halfway.hitch_angles.size == @rig.trailers.size
+
   for body, middle in place_bodies(@rig, halfway) {
     (start, end) = (from.bodies[body].place, places[body])
     slide = middle.origin - start.origin.mix(end.origin, 0.5)

@@ -20,6 +20,8 @@ const bow = 0.001
 
 // Adds the ground that's passed over in one step.
 pub fn sweep_step(edit grid: Grid, shapes: [Shape], from: Stance, to: Stance) {
+  require from.bodies.size == shapes.size, to.bodies.size == shapes.size
+
   for body, shape in shapes {
     (start, end) = (from.bodies[body].place, to.bodies[body].place)
 
@@ -32,6 +34,8 @@ pub fn sweep_step(edit grid: Grid, shapes: [Shape], from: Stance, to: Stance) {
 
 // Returns the part's sides before and after, and its corners' paths.
 fn swept_edges(part: Rectangle, from: Placement, to: Placement) -> List<Segment> {
+  claim result.size == 12
+
   (before, after) = (part.corners_at(from), part.corners_at(to))
   sides_of(before)
     + sides_of(after)

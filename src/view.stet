@@ -9,6 +9,8 @@ import ./scene { PlacedBody, Scene }
 pub data MirrorView { corners: List<Point> }
 
 pub fn mirror_views(scene: Scene, bodies: [PlacedBody]) -> List<MirrorView> {
+  require bodies.size == scene.shapes.size
+
   edges = bodies.flat_map(body => body.sides())
     + scene.walls.filter(wall => not wall.is_low).map(wall => wall.edge)
 
@@ -21,6 +23,8 @@ pub fn mirror_views(scene: Scene, bodies: [PlacedBody]) -> List<MirrorView> {
 }
 
 fn is_covered(scene: Scene, bodies: [PlacedBody], eye: Point) -> Bool {
+  require bodies.size == scene.shapes.size
+
   for index, body in bodies {
     if scene.shapes[index].outline.has(body.place.to_local(eye)) { return true }
   }
