@@ -77,6 +77,7 @@ spec fn corrections_between(before: Direction?, after: Direction?) -> Int {
 // Parks a rig in a yard. Trailers that have no hitch angle in `start` begin straight. The run keeps
 // its own copy of all three.
 export fn Run.new(yard: Yard, rig: Rig, start: Pose) -> Run fails Problem {
+  claim never panics
   claim if succeeds {
     identical(result.scene.yard, yard) and identical(result.scene.rig, rig)
   }
@@ -101,6 +102,8 @@ export fn Run.drive(edit self, move: Move) -> Leg fails Problem {
   spec is_valid =
     0.0 <= move.distance <= 1000.0 and move.steering.abs() <= (old @scene).rig.tractor.max_steering
 
+  claim never panics
+  claim terminates
   claim succeeds == is_valid
   claim if fails { identical(self, old self) }
   claim identical(@scene, old @scene)
@@ -205,6 +208,8 @@ fn Run.record(edit self, take stance: Stance, direction: Direction, distance: F6
 // is tried in full, even if it was cut short here. The trailers start at the same hitch angles, and
 // any extra ones start straight.
 export fn Run.replay_with(self, trailers: [Trailer]) -> Run fails Problem {
+  claim never panics
+
   // **Faithful replay.**
   claim if succeeds {
     result.legs.size == @legs.size
@@ -230,6 +235,9 @@ export fn Run.replay_with(self, trailers: [Trailer]) -> Run fails Problem {
 }
 
 fn micrometers_in(distance: F64) -> Size? {
+  claim if 0.0 <= distance <= 1000.0 { result is some(count) and count <= 1_000_000_000 }
+
+  prove if 0.0 <= distance <= 1000.0 { 0.0 <= (distance * micrometers_per_meter).round() <= 1e9 }
   Size.of(try (distance * micrometers_per_meter).round().to_int())
 }
 
@@ -242,6 +250,7 @@ export fn Run.frames(self) -> [Frame] { @frames }
 // that isn't further, or else the first. Frames aren't evenly spaced, so use this to play at a
 // steady speed.
 export fn Run.frame_at(self, distance: F64) -> Int {
+  claim never panics
   claim 0 <= result < @frames.size
   claim result == 0 or @frames[result].distance <= distance
 
@@ -256,6 +265,7 @@ export fn Run.corrections(self) -> Int { @last_frame().corrections }
 
 // Returns how far the rig has reversed with the dock in no mirror.
 export fn Run.blind_distance(self) -> F64 {
+  claim never panics
   claim identical(result, blind_up_to(@frames, @frames.size - 1))
 
   var total = 0.0
@@ -284,6 +294,8 @@ spec fn blind_up_to(frames: [Frame], last: Int) -> F64 {
 
 // Returns the ground that each mirror shows in a frame, in the order of the tractor's mirrors.
 export fn Run.mirror_views(self, frame: Int) -> List<MirrorView> fails Problem {
+  claim never panics
+
   shown = @frames.get(frame) else fail :no_such_frame(frame)
   mirror_views(@scene, shown.stance.bodies)
 }
@@ -300,6 +312,7 @@ export fn Run.swept_ground(self) -> SweptGround {
 
 // Returns each body's closest call, with the tractor's first. The earliest wins a tie.
 export fn Run.closest_by_body(self) -> List<Closest> {
+  claim never panics
   claim result.size == @scene.rig.trailers.size + 1
   claim every body, closest in result { @is_closest(body, closest) }
 
@@ -338,6 +351,8 @@ fn Run.clearance(self, frame: Int, body: Int) -> Clearance {
 // Returns the closest call with each side of the yard and each obstacle, nearest first. This shows
 // the near miss with a bollard that `closest_by_body` hides once the trailer is against the dock.
 export fn Run.closest_by_barrier(self) -> List<Closest> {
+  claim never panics
+
   var found = List<Closest>()
   for walls in @scene.walls.chunks_by(wall => wall.barrier) { found.push(@closest_to(walls)) }
   found.sort_by(closest => closest.clearance.gap)

@@ -162,10 +162,6 @@ pub data Ring { corners: List<Point> }
 // One end of a span. An outline goes up a right side, and down a left one.
 data Side { x: Int, row: Cell, is_right: Bool }
 
-fn Side.start_y(self) -> Int {
-  if @is_right { @row } else { @row + 1 }
-}
-
 fn Side.end_y(self) -> Int {
   if @is_right { @row + 1 } else { @row }
 }
@@ -195,24 +191,30 @@ pub fn Grid.rings(self) -> List<Ring> {
 // Returns the side that follows each side. Along a grid line, the sides that meet it pair off from
 // left to right, and one of each pair arrives as the other leaves.
 fn Grid.link_sides(self) -> Map<Side, Side> {
+  claim never panics
+
   var meeting = Map<Int, List<Side>>()
   for row, spans in @rows {
+    invariant every _, met in meeting { met.size % 2 == 0 }
+
     for span in spans {
-      for side in [
+      invariant every _, met in meeting { met.size % 2 == 0 }
+
+      sides = [
         Side { x: span.from, row, is_right: false },
         Side { x: span.to, row, is_right: true },
-      ] {
-        meeting.get_or_insert(side.start_y(), []).push(side)
-        meeting.get_or_insert(side.end_y(), []).push(side)
-      }
+      ]
+      for y in [row + 1, row] { meeting.get_or_insert(y, []).extend(sides) }
     }
   }
 
   var next = Map<Side, Side>()
   for y, sides in meeting {
     // Right sides go first, so that cells which only share a corner aren't joined.
-    for pair in sides.sorted_by(side => (side.x, not side.is_right)).chunks(2) {
-      [a, b] = pair else panic("a span has two sides")
+    sorted = sides.sorted_by(side => (side.x, not side.is_right))
+    prove sorted.size % 2 == 0  // A span has two sides, so none is left over.
+    for pair in 0..sorted.size / 2 {
+      (a, b) = (sorted[2 * pair], sorted[2 * pair + 1])
       if a.end_y() == y { next[a] = b } else { next[b] = a }
     }
   }

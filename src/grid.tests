@@ -69,3 +69,23 @@ test "rows that no edge reaches stay empty" {
   grid.fill([0, 9].map(y => Segment { from: middle_of(0, y), to: middle_of(4, y) }), 0.001)
   expect grid.rows.keys() == [0, 9]
 }
+
+// Sides are only linked between neighboring rows, so this has each way that a few can meet.
+test "every pattern of 3 rows of 4 cells is outlined exactly" {
+  for pattern in 0..1 << 12 {
+    var grid = Grid()
+    is_filled = List.filled_by(12, cell => ((pattern >> cell) & 1) == 1)
+    for cell in 0..12 {
+      if is_filled[cell] { fill_cells(edit grid, cell / 4, cell % 4, cell % 4) }
+    }
+
+    rings = grid.rings()
+    expect rings
+      .sum(ring => signed_area(ring))
+      .is_near(F64(is_filled.count(filled => filled)) / 2500.0, 1e-12)
+    for cell in 0..12 {
+      expect rings.count(ring => encloses(ring.corners, middle_of(cell % 4, cell / 4))) % 2
+        == Int(is_filled[cell])
+    }
+  }
+}

@@ -160,6 +160,20 @@ static void test_bad_input_is_a_problem_and_not_a_crash(void) {
   dock_drop_Run(&run);
 }
 
+// These two abort a viewer that doesn't use dock_TRY, so README.md tells it to.
+static void test_try_survives_a_bad_enum_and_a_lack_of_memory(void) {
+  const dock_Move moves[] = {{.direction = 7, .distance = 1}, {.distance = 1000, .steering = 0.25}};
+  const int statuses[] = {dock_PANICKED, dock_OUT_OF_MEMORY};
+  for (volatile int i = 0; i < 2; i++) {
+    static dock_Heap heap;
+    static dock_RunOrProblem made;
+    heap = (dock_Heap){.limit = 1 << 20};
+    CHECK(dock_TRY(&heap, made = dock_Run_new(&yard, &rig, &(dock_Pose){0})) == dock_RETURNED);
+    CHECK(made.kind == dock_RunOrProblem_ok);
+    CHECK((int)dock_TRY(&heap, dock_Run_drive(&made.ok, &moves[i])) == statuses[i]);
+  }
+}
+
 int main(void) {
   test_stops_before_the_wall();
   test_stops_before_a_jackknife();
@@ -169,5 +183,6 @@ int main(void) {
   test_reports_closest_clearances();
   test_a_replay_outlives_its_run();
   test_bad_input_is_a_problem_and_not_a_crash();
+  test_try_survives_a_bad_enum_and_a_lack_of_memory();
   puts("The C tests passed.");
 }
