@@ -171,6 +171,7 @@ export fn Run.drive(edit self, move: Move) -> Leg fails Problem {
     @record(step.stance, move.direction, start + meters(done))
   }
 
+  proof rounds_to_nearest(move.distance, wanted, done)
   leg = Leg { move, driven: meters(done), stop }
   @legs.push(leg)
   leg
@@ -190,7 +191,9 @@ spec fn has_rolled(scene: Scene, frames: [Frame], move: Move, marks: [Int]) -> B
         move.steering,
         marks[i] - marks[i - 1],
         frames[i].stance.pose,
-      ) and identical(frames[i].distance, frames[0].distance + meters(marks[i]))
+      )
+        and identical(frames[i].distance, frames[0].distance + meters(marks[i]))
+        and (marks[i] == marks[i - 1] + 1 or scene.is_short(frames[i - 1].stance, frames[i].stance))
     }
 }
 
@@ -242,6 +245,17 @@ fn micrometers_in(distance: F64) -> Size? {
 }
 
 fn meters(micrometers: Int) -> F64 { F64(micrometers) / micrometers_per_meter }
+
+proof fn rounds_to_nearest(distance: F64, wanted: Int, done: Int) {
+  require 0.0 <= distance <= 1000.0, 0 <= done <= wanted
+  require micrometers_in(distance) is some(all) and all == wanted
+
+  claim if done == wanted {
+    (meters(done) - distance).abs() < 6e-7
+  } else {
+    meters(done) < distance
+  }
+}
 
 // Returns every frame, from the start. They're borrowed until the run is next driven or dropped.
 export fn Run.frames(self) -> [Frame] { @frames }

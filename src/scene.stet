@@ -106,6 +106,17 @@ pub spec fn Scene.is_careful(self, from: Stance, to: Stance) -> Bool {
     }
 }
 
+// No point moves more than 5 cm, and no body turns more than 0.02 radians.
+pub spec fn Scene.is_short(self, from: Stance, to: Stance) -> Bool {
+  opaque
+  from.bodies.size == @shapes.size
+    and to.bodies.size == @shapes.size
+    and every index, body in from.bodies {
+      travel(@shapes[index], body.place, to.bodies[index].place) <= 0.05
+        and (to.bodies[index].place.heading - body.place.heading).abs() <= 0.02
+    }
+}
+
 // Rolling this many micrometers takes the rig from one pose to the other.
 pub spec fn Scene.rolls_to(
   self,
@@ -256,6 +267,7 @@ pub fn Scene.step(self, from: Stance, direction: Direction, steering: F64, limit
     @rolls_to(from.pose, direction, steering, result.micrometers, result.stance.pose)
   }
 
+  claim if succeeds { result.micrometers == 1 or @is_short(from, result.stance) }
   claim if fails stop { @is_blocked(from, direction, steering, stop) }
 
   sign = if direction == :forward { 1.0 } else { -1.0 }
@@ -286,10 +298,17 @@ pub fn Scene.step(self, from: Stance, direction: Direction, steering: F64, limit
 fn Scene.is_smooth(self, from: Stance, places: [Placement]) -> Bool {
   require from.bodies.size == @shapes.size, places.size == @shapes.size
 
+  claim if result {
+    every index, body in from.bodies {
+      travel(@shapes[index], body.place, places[index]) <= max_travel
+        and (places[index].heading - body.place.heading).abs() <= max_turn
+    }
+  }
+
   for body, to in places {
     start = from.bodies[body].place
-    if (to.heading - start.heading).abs() > max_turn { return false }
-    if travel(@shapes[body], start, to) > max_travel { return false }
+    if not (to.heading - start.heading).abs() <= max_turn { return false }
+    if not travel(@shapes[body], start, to) <= max_travel { return false }
   }
 
   true
