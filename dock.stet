@@ -376,6 +376,16 @@ export fn Run.closest_by_barrier(self) -> List<Closest> {
 fn Run.closest_to(self, walls: [Wall]) -> Closest {
   require walls.size > 0
 
+  // It really happened, and no body is nearer to these walls in any frame.
+  claim 0 <= result.frame < @frames.size
+    and 0 <= result.body < @scene.shapes.size
+    and identical(result, @measure(result.frame, result.body, walls))
+  claim every body in 0..@scene.shapes.size {
+    every frame in 0..@frames.size {
+      not @measure(frame, body, walls).clearance.gap < result.clearance.gap
+    }
+  }
+
   var best = @measure(0, 0, walls)
   for body in 0..@scene.shapes.size {
     for frame in 0..@frames.size {

@@ -8,7 +8,7 @@ import /src/geometry { Point, Segment }
 import /src/motion { Pose }
 import /src/rig { Body, Mirror, Rig, Tractor, Trailer }
 import /src/scene { Direction }
-import /src/yard { Obstacle, Yard }
+import /src/yard { Barrier, Clearance, Obstacle, Yard }
 
 // ---- Plain geometry ----
 
@@ -229,6 +229,39 @@ test "nothing is touched and no hitch passes its limit, at the frames or between
   for calls in [world.run.closest_by_body(), world.run.closest_by_barrier()] {
     expect calls.map(call => call.clearance.gap).min() is some(reported)
       and reported.is_near(least, 0.003)
+  }
+}
+
+fn World.edges_of(self, barrier: Barrier) -> List<Edge> {
+  match barrier {
+    :outline_side(side) => [edges(@yard.outline)[side]]
+    :obstacle(index) => edges(@yard.obstacles[index].corners)
+  }
+}
+
+fn World.gap_to(self, barrier: Barrier, frame: Frame) -> F64 {
+  walls = @edges_of(barrier)
+  solids(@rig, axles_in(frame)).flat_map(solid => walls.map(wall => gap(solid, wall))).min()
+    else panic("a barrier has an edge")
+}
+
+test "each barrier has one closest call, with a line from the rig to it" (seed: u32) {
+  set_time_limit(120s)
+  world = random_world(seed)
+  (calls, frames) = (world.run.closest_by_barrier(), world.run.frames())
+  expect calls.size == world.yard.outline.size + world.yard.obstacles.size
+  expect calls.map(call => call.clearance.gap).is_sorted()
+
+  for call in calls {
+    Clearance { gap: least, barrier, link } = call.clearance
+    expect calls.count(other => other.clearance.barrier == barrier) == 1
+    expect world.gap_to(barrier, frames[call.frame]).is_near(least, 1e-6)
+    for at in 0..frames.size by 25 { expect world.gap_to(barrier, frames[at]) > least - 1e-6 }
+
+    expect (link.to - link.from).length().is_near(least, 1e-6)
+    expect world.edges_of(barrier).any(edge => distance_to(link.to, edge) < 1e-6)
+    expect solids(world.rig, axles_in(frames[call.frame]))
+      .any(solid => gap(solid, (link.from, link.from)) < 1e-6)
   }
 }
 
