@@ -261,11 +261,12 @@ test "a corner's arc is swept where it bows into the next cell between two frame
 test "a tail's arc is swept even if one micrometer swings it by meters" {
   rig = rig_of(toy_body(hitch_offset: 100.0), [toy_body(rear_overhang: 100.0)])
   var run = Run(field_with([]), rig, at(0.0, 0.0))
-  expect run.drive(ahead(5e-6, 1.4)).stop is none
+  steering = each(1.4, -1.4)
+  expect run.drive(ahead(5e-6, steering)).stop is none
 
   swept = run.swept_ground()
   for frame in run.frames()[..5] {
-    halfway = place_bodies(rig, roll(rig, frame.stance.pose, 5e-7, 1.4))
+    halfway = place_bodies(rig, roll(rig, frame.stance.pose, 5e-7, steering))
     expect swept.has(halfway[1].to_world(point(-100.0, 0.0)))
   }
 }

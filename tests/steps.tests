@@ -1,0 +1,110 @@
+// Looks inside single steps of oddly proportioned rigs, which use up the margins that real rigs
+// never come near.
+
+import math { pi }
+import random { Rng }
+import /src/geometry { Placement, Point, Segment, encloses, point, unit_vector }
+import /src/grid { Grid }
+import /src/motion { Pose, place_bodies, roll }
+import /src/rig { Body }
+import /src/samples { field_with, rig_of, toy_body }
+import /src/scene { Direction, Scene, travel }
+import /src/sweep { sweep_step }
+
+fn between(edit rng: Rng, low: F64, high: F64) -> F64 { low + (high - low) * rng.float() }
+
+// Small sizes are as likely as large ones.
+fn size_up_to(edit rng: Rng, high: F64) -> F64 { 0.1 * (high / 0.1).pow(rng.float()) }
+
+fn odd_body(edit rng: Rng) -> Body {
+  wheelbase = size_up_to(edit rng, 10.0)
+  Body {
+    wheelbase,
+    front_overhang: size_up_to(edit rng, 20.0) - wheelbase,
+    rear_overhang: size_up_to(edit rng, 100.0),
+    width: size_up_to(edit rng, 10.0),
+    hitch_offset: size_up_to(edit rng, 10.0) * between(edit rng, -1.0, 1.0),
+  }
+}
+
+fn any_place(edit rng: Rng, spread: F64) -> Placement {
+  origin = unit_vector(between(edit rng, -pi, pi)) * spread
+  Placement(origin, between(edit rng, -0.1, 0.1))
+}
+
+test "no corner of any part moves further than its body's travel" (seed: u32) {
+  var rng = random.new(seed)
+  rig = rig_of(odd_body(edit rng), [odd_body(edit rng), odd_body(edit rng)])
+  for shape in rig.shapes() {
+    for spread in [0.0, 0.1, 1000.0] {
+      (from, to) = (any_place(edit rng, spread), any_place(edit rng, spread))
+      for part in shape.parts {
+        for corner in part.corners() {
+          expect (to.to_world(corner) - from.to_world(corner)).length()
+            <= travel(shape, from, to) + 1e-9
+        }
+      }
+    }
+  }
+}
+
+// Returns the way to a point from the nearest point of a line.
+fn offset_from(line: Segment, target: Point) -> Point {
+  span = line.to - line.from
+  target - line.at(((target - line.from).dot(span) / span.dot(span)).clamp(0.0, 1.0))
+}
+
+test "within a step, each corner keeps within a millimeter of a straight line" (seed: u32) {
+  var rng = random.new(seed)
+  for _ in 0..200 {
+    rig = rig_of(odd_body(edit rng), List.filled_by(rng.between(1, 3), _ => odd_body(edit rng)))
+    scene = Scene(field_with([]), rig)
+    spread = size_up_to(edit rng, 100.0) / 100.0
+    hitch_angles = rig.trailers.map(_ => between(edit rng, -spread, spread))
+    from = scene.start_at(Pose { position: Point.zero(), heading: 0.0, hitch_angles })
+
+    (direction, sign) = if rng.chance(0.5) {
+      (Direction.forward, 1.0)
+    } else {
+      (Direction.backward, -1.0)
+    }
+
+    steering = between(edit rng, -1.4, 1.4) * rng.float()
+    step = scene.step(from, direction, steering, 1_000_000)
+    if step.micrometers == 1 { continue }  // It couldn't be shortened. See NOTES.md.
+
+    var pose = copy from.pose
+    for _ in 0..8 {
+      pose = roll(rig, pose, sign * F64(step.micrometers) / 8e6, steering)
+      for body, place in place_bodies(rig, pose) {
+        for i, corner in scene.shapes[body].outline.corners_at(place) {
+          line = Segment {
+            from: from.bodies[body].corners[i],
+            to: step.stance.bodies[body].corners[i],
+          }
+
+          expect offset_from(line, corner).length() <= 0.001
+        }
+      }
+    }
+  }
+}
+
+test "a tail that swings out and back within a step is swept, though it barely enters a cell" {
+  // Over these 2.5 mm, the tail goes 0.4 mm to the left and comes back. Its left corner starts
+  // 0.3 mm short of a line of the grid.
+  rig = rig_of(toy_body(), [toy_body(rear_overhang: 100.0)])
+  (heading, steering, angle) = (F64(each(0..4)) * pi / 2.0, 0.049.atan(), -0.000615)
+  position = point(0.0, 0.0097).rotate(unit_vector(heading))
+  scene = Scene(field_with([]), rig)
+  from = scene.start_at(Pose { position, heading: heading + angle, hitch_angles: [angle] })
+  step = scene.step(from, :forward, steering, 2500)
+  expect step.micrometers == 2500
+
+  var grid = Grid()
+  sweep_step(edit grid, scene.shapes, from, step.stance)
+  corner =
+    place_bodies(rig, roll(rig, from.pose, 0.00125, steering))[1].to_world(point(-100.0, 0.05))
+  expect unit_vector(heading).cross(corner) > 0.06
+  expect grid.rings().count(ring => encloses(ring.corners, corner)) == 1
+}
