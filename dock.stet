@@ -61,6 +61,11 @@ pub type Run { scene: Scene, frames: List<Frame>, legs: List<Leg> } where frames
   claim every frame in @frames {
     every sight in frame.sight_lines { is_unblocked(@scene, frame.stance.bodies, sight.line) }
   }
+  // **Faithful replay.** Each move can be made again.
+  claim every leg in @legs {
+    0.0 <= leg.move.distance <= 1000.0
+      and leg.move.steering.abs() <= @scene.rig.tractor.max_steering
+  }
   // **Fair count.**
   claim every i, frame in @frames { frame.corrections <= i }
   claim @frames[0].corrections == 0 and @frames[0].direction is none
@@ -74,10 +79,18 @@ spec fn corrections_between(before: Direction?, after: Direction?) -> Int {
   if before is some(:backward) and after is some(:forward) { 1 } else { 0 }
 }
 
+spec fn cannot_park(yard: Yard, rig: Rig, start: Pose) -> Bool {
+  opaque
+  not yard.makes_sense() or not rig.makes_sense() or any scene: Scene {
+    identical(scene.yard, yard) and identical(scene.rig, rig) and scene.rules_out(start)
+  }
+}
+
 // Parks a rig in a yard. Trailers that have no hitch angle in `start` begin straight. The run keeps
 // its own copy of all three.
 export fn Run.new(yard: Yard, rig: Rig, start: Pose) -> Run fails Problem {
   claim never panics
+  claim if fails { cannot_park(yard, rig, start) }
   claim if succeeds {
     identical(result.scene.yard, yard) and identical(result.scene.rig, rig)
   }
@@ -227,6 +240,19 @@ export fn Run.replay_with(self, trailers: [Trailer]) -> Run fails Problem {
 
   claim if succeeds {
     starts_like(result.frames[0].stance.pose, @frames[0].stance.pose)
+  }
+
+  // It's only refused if the new rig can't be parked there.
+  claim if fails {
+    any other: Rig {
+      identical(other.tractor, @scene.rig.tractor)
+        and identical(other.trailers[..], trailers)
+        and any pose: Pose {
+          pose.hitch_angles.size == min(trailers.size, @scene.rig.trailers.size)
+            and starts_like(pose, @frames[0].stance.pose)
+            and cannot_park(@scene.yard, other, pose)
+        }
+    }
   }
 
   var start = copy @frames[0].stance.pose

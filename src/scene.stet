@@ -2,7 +2,7 @@
 
 import ./geometry { Placement, Point, Segment, encloses, sides_of }
 import ./motion { Pose, is_placed, place_bodies, roll }
-import ./problem { Problem, check_point, check_range }
+import ./problem { Problem, check_point, check_range, is_in_range, is_point_in_range }
 import ./rig { Rig, Shape }
 import ./yard { Barrier, Clearance, Wall, Yard, keeps_away, measure_clearance }
 
@@ -201,10 +201,25 @@ pub spec fn starts_like(pose: Pose, start: Pose) -> Bool {
     }
 }
 
+// The start is out of range, off open ground, within a centimeter of a barrier or past a limit.
+pub spec fn Scene.rules_out(self, start: Pose) -> Bool {
+  opaque
+  not is_point_in_range(:start_position, start.position)
+    or not is_in_range(:start_heading, start.heading)
+    or start.hitch_angles.size > @rig.trailers.size
+    or not @yard.is_open_at(start.position)
+    or any pose: Pose {
+      starts_like(pose, start) and any places: List<Placement> {
+        is_placed(@rig, pose, places) and any stop: Stop { @is_at_fault(pose, places, stop) }
+      }
+    }
+}
+
 // Puts the rig at a caller's starting pose. Trailers that have no hitch angle there start straight.
 pub fn Scene.start_at(self, start: Pose) -> Stance fails Problem {
   claim if succeeds { @allows(result) and @yard.is_open_at(start.position) }
   claim if succeeds { starts_like(result.pose, start) }
+  claim if fails { @rules_out(start) }
 
   check_point(:start_position, 0, start.position)
   check_range(:start_heading, 0, start.heading)
