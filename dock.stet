@@ -359,13 +359,17 @@ export fn Run.closest_by_body(self) -> List<Closest> {
   List.filled_by(@scene.shapes.size, body => @closest_of(body))
 }
 
-// It really happened, and that body is no nearer to anything in any other frame.
+// It really happened, and that body is no nearer to anything in any other frame, nor as near in an
+// earlier one.
 spec fn Run.is_closest(self, body: Int, closest: Closest) -> Bool {
   closest.body == body
     and 0 <= closest.frame < @frames.size
     and identical(closest.clearance, @frames[closest.frame].stance.bodies[body].clearance)
     and every frame in @frames {
       frame.stance.bodies[body].clearance.gap >= closest.clearance.gap
+    }
+    and every frame in @frames[..closest.frame] {
+      frame.stance.bodies[body].clearance.gap > closest.clearance.gap
     }
 }
 

@@ -388,3 +388,15 @@ test "only a frame of the run has mirror views" {
   expect semi_among([]).mirror_views(frame) fails problem
     and problem.message() == "the run has no frame {frame}"
 }
+
+test "an earlier frame's mirror views stay as they were" {
+  var run = semi_among([])
+  before = run.mirror_views(0)
+  _ = run.drive(back(1.0))
+  expect run.mirror_views(0) == before and run.mirror_views(run.frames().size - 1) != before
+}
+
+test "a body's corners are its rear right, front right, front left and rear left" {
+  expect semi_among([]).frames()[0].stance.bodies[0].corners
+    == [point(-1.0, -1.25), point(5.0, -1.25), point(5.0, 1.25), point(-1.0, 1.25)]
+}

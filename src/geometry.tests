@@ -15,6 +15,15 @@ test "gaps that can be worked out by hand" {
   expect gap(3.0, 3.0, 5.0, 1.0) == 0.0   // Grazing a corner.
 }
 
+test "a line that only touches a side isn't clear, and one a hair further out is" {
+  out = each(0.0, 1e-9)
+  for side in sides_of(
+    Rectangle.spanning(point(-out, -out), point(4.0 + out, 2.0 + out)).corners()
+  ) {
+    expect box.is_clear_of(side) == (out > 0.0)
+  }
+}
+
 type Coordinate = Int where -6 <= it <= 8
 
 test "a gap is the least distance of any point on the segment" (

@@ -89,3 +89,11 @@ test "every pattern of 3 rows of 4 cells is outlined exactly" {
     }
   }
 }
+
+test "the margin takes in all of a shallow edge that's near a row" {
+  // All of each edge is within 1 mm of row 1, which is from 2 cm to 4 cm.
+  (left, right) = each((0.0191, 0.0199), (0.0401, 0.0409))
+  var grid = Grid()
+  grid.fill([Segment { from: point(0.0005, left), to: point(0.9995, right) }], 0.001)
+  expect grid.rows.get(1) is some([span]) and span == Span { from: -1, to: 51 }
+}

@@ -78,3 +78,19 @@ test "a pillar beside the dock hides it from a glancing line" {
   expect mirrors_showing(Yard { ..yard_with([wall]), dock }, semi(), []) == [0]
   expect mirrors_showing(Yard { ..yard_with([wall, pillar]), dock }, semi(), []) == []
 }
+
+test "a dock within 2 cm of being edge on doesn't show either" {
+  (y, mirrors) = each((1.51, 0), (1.53, 1))
+  dock = Segment { from: point(-20.0, y), to: point(-25.0, y) }
+  expect look(Yard { ..yard_with([]), dock }, semi(), []).size == mirrors
+}
+
+test "a trailer that's beyond the dock doesn't hide it" {
+  dock = Segment { from: point(0.0, 1.3), to: point(0.0, 1.4) }
+  expect mirrors_showing(Yard { ..yard_with([]), dock }, semi(), []) == [0]
+}
+
+test "a sliver of the dock shows past a trailer that's up against it" {
+  dock = Segment { from: point(-13.01, -1.0), to: point(-13.01, 1.252) }
+  expect mirrors_showing(Yard { ..yard_with([]), dock }, semi(), []) == [0]
+}

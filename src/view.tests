@@ -42,3 +42,11 @@ test "a mirror that a trailer has swung over shows nothing" {
   rig.trailers[0].body.front_overhang = 5.0
   expect views_of(rig, [], -0.35).map(view => view.corners.is_empty()) == [true, false]
 }
+
+test "a second trailer can cover a mirror too" {
+  var rig = semi()
+  rig.trailers.push(rig.trailers[0])
+  rig.trailers[1].body.front_overhang = 18.0
+  rig.trailers[1].body.width = 3.2
+  expect views_of(rig, []).all(view => view.corners.is_empty())
+}
