@@ -79,11 +79,10 @@ spec fn corrections_between(before: Direction?, after: Direction?) -> Int {
   if before is some(:backward) and after is some(:forward) { 1 } else { 0 }
 }
 
+// The yard or the rig makes no sense, which is just when `Scene` fails, or else the start is bad.
 spec fn cannot_park(yard: Yard, rig: Rig, start: Pose) -> Bool {
   opaque
-  not yard.makes_sense() or not rig.makes_sense() or any scene: Scene {
-    identical(scene.yard, yard) and identical(scene.rig, rig) and scene.rules_out(start)
-  }
+  if Scene(yard, rig) returns scene { scene.rules_out(start) }
 }
 
 // Parks a rig in a yard. Trailers that have no hitch angle in `start` begin straight. The run keeps
