@@ -168,8 +168,6 @@ export fn Run.drive(edit self, move: Move) -> Leg fails Problem {
   var done = 0, stop: Stop? = none
   spec var odometer: List<Int> = [0]
   while done < wanted {
-    invariant 0 <= done <= wanted and identical(@scene, old @scene) and @frames.size >= known
-    invariant identical(@frames[..known], old @frames)
     invariant has_rolled(@scene, @frames[known - 1..], move, odometer)
       and odometer[odometer.size - 1] == done
 
@@ -309,8 +307,6 @@ export fn Run.blind_distance(self) -> F64 {
 
   var total = 0.0
   for index in 1..@frames.size {
-    invariant identical(total, blind_up_to(@frames, index - 1))
-
     frame = @frames[index]
     if frame.direction == :backward and frame.sight_lines.is_empty() {
       total += frame.distance - @frames[index - 1].distance

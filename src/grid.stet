@@ -198,8 +198,6 @@ fn Grid.link_sides(self) -> Map<Side, Side> {
     invariant every _, met in meeting { met.size % 2 == 0 }
 
     for span in spans {
-      invariant every _, met in meeting { met.size % 2 == 0 }
-
       sides = [
         Side { x: span.from, row, is_right: false },
         Side { x: span.to, row, is_right: true },

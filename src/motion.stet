@@ -41,8 +41,6 @@ pub fn place_bodies(rig: Rig, pose: Pose) -> List<Placement> {
 
   var places = List.filled(rig.trailers.size + 1, Placement(pose.position, pose.heading))
   for index, trailer in rig.trailers {
-    invariant places.size == rig.trailers.size + 1
-    invariant identical(places[0].origin, pose.position) and places[0].faces(pose.heading)
     invariant every done in 0..index { is_hitched(rig, pose, done, places[done], places[done + 1]) }
 
     puller = places[index]

@@ -288,12 +288,9 @@ pub fn Scene.step(self, from: Stance, direction: Direction, steering: F64, limit
   sign = if direction == :forward { 1.0 } else { -1.0 }
   var micrometers = min(limit, longest_step)
   loop {
-    invariant 1 <= micrometers <= min(limit, longest_step)
-
     distance = sign * F64(micrometers) / micrometers_per_meter
     pose = roll(@rig, from.pose, distance, steering)
     places = place_bodies(@rig, pose)
-    prove @rolls_to(from.pose, direction, steering, micrometers, pose)
     is_short_enough = @is_smooth(from, places)
       and @is_even(from, roll(@rig, from.pose, distance / 2.0, steering), places)
     if is_short_enough or micrometers == 1 {

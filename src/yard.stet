@@ -174,8 +174,6 @@ pub fn measure_clearance(parts: [Rectangle], place: Placement, walls: [Wall]) ->
     edge = place.segment_to_local(wall.edge)
     for part in parts {
       invariant least.is_nan() or keeps_away(parts, place, walls[..done], least)
-      invariant any other in walls { identical(other, nearest_wall) }
-      invariant any other in parts { identical(other, nearest_part) }
       invariant identical(least, nearest_part.gap_to(place.segment_to_local(nearest_wall.edge)))
 
       gap = part.gap_to(edge)

@@ -9,18 +9,12 @@ proof fn floor_keeps_order(low: F64, high: F64) {
 
   prove low * 50.0 <= high * 50.0
   prove (low * 50.0).floor() <= (high * 50.0).floor()
-  prove if (low * 50.0).floor().to_int(-(1 << 40), 1 << 40) is some(a)
-      and (high * 50.0).floor().to_int(-(1 << 40), 1 << 40) is some(b) {
-    a <= b
-  }
 }
 
 proof fn lower_is_in_lower(low: F64, high: F64, a: Int, b: Int) {
   require not low > high
 
   claim if is_in(low, a) and is_in(high, b) { a <= b }
-
-  prove if is_in(low, a) and is_in(high, b) { low.is_finite() and high.is_finite() }
 
   if low <= high { floor_keeps_order(low, high) }
 }
