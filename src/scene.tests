@@ -48,3 +48,11 @@ test "a step never jumps a post, though it would be clear on the other side" {
   expect scene.start_at(Pose { ..at_origin([0.0]), position: point(0.04, 0.0) }) succeeds
   expect first_step(scene, 0.0, 1_000_000) <= 5000
 }
+
+test "a step isn't even if an axle is off to one side halfway through it" {
+  scene = Scene(yard_with([]), semi())
+  from = scene.start_at(at_origin([0.0]))
+  places = place_bodies(semi(), Pose { ..from.pose, position: point(0.04, 0.0) })
+  (aside, is_even) = each((0.0004, true), (0.0006, false))
+  expect scene.is_even(from, Pose { ..from.pose, position: point(0.02, aside) }, places) == is_even
+}
