@@ -12,6 +12,8 @@ SPEC.md is a short brief, so these were decided here. The owner may want them ot
   from there, as a driver who is stuck pulls forward and tries again.
 - **How much of the dock has to show?** Any part of it. Its middle is always behind the trailer on a
   straight approach, and drivers steer by its edges.
+- **Should a thin wing wall at the very end of the dock hide all of it?** Today it doesn't. Walls
+  don't count within 2 cm of the dock's face, so a sliver of the dock shows through the wall's foot.
 - **Is a mirror or a drawbar part of a body?** Yes, for stopping and for clearances, since hitting a
   gatepost with one is still hitting it.
 - **Can the rig hit itself?** Only the hitch limit keeps a trailer off the cab. A semitrailer always
@@ -45,8 +47,8 @@ SPEC.md is a short brief, so these were decided here. The owner may want them ot
   centimeters all around.
 - The tractor, the yard's outline and any obstacle that isn't low hide the dock, as a trailer does.
   A low obstacle still stops the rig.
-- A wall within 2 cm of the dock's face doesn't hide it. A dock that's edge on to a mirror doesn't
-  show in it.
+- The part of a wall that's within 2 cm of the dock's face, and no more than 2 cm past its ends,
+  doesn't hide it. A dock doesn't show in a mirror that's within 2 cm of being edge on to it.
 - The dock itself stops nothing. The wall that it's drawn on does.
 - A mirror has to be outside the tractor's outline, and shows nothing while a trailer is swung over
   it.

@@ -85,36 +85,66 @@ describes every field, and [NOTES.md](NOTES.md) has the finer rules.
 One move may be up to 1 km. With three trailers and 1,000 edges in the yard, that takes a few
 seconds each to drive, to sweep and to list the closest calls by barrier, in about 50 MB.
 
-## What's proved, and what's tested
-Proved, for every yard, rig and series of moves, of any call that returns:
+## A stranger's file
+Three things can still abort the viewer:
 
-- **No contact.** In every frame, each body at its full size measures at least 1 cm from every side
-  of the yard and of every obstacle. From one frame to the next, it measures a move of no more than
-  half of its clearance.
-- **No jackknife.** In every frame, each hitch is within its limit.
-- **Honest mirrors.** Every sight line measures clear of the tractor and all of its trailers.
+- Running out of memory. Nothing limits a run's frames, and one long move of an oddly proportioned
+  rig can make a hundred million.
+- An enum that's none of its constants, such as a direction of 7.
+- A bug that trips either of the two run-time checks in `dock_Run_swept_ground`, described below.
+
+To survive them, make every call on a run inside `dock_TRY`, with one heap that has a `limit`, as
+the last of [the C tests](hosts/c/tests.c) does. If a call stops, all that was made with that heap
+is gone. Nothing limits a call's time.
+
+## What's proved, and what's tested
+Proved, for every yard, rig and series of moves:
+
+- **No contact.** In every frame, each body measures at least 1 cm from every side of the yard and
+  of every obstacle. That's at its full size, with its hitches and mirrors. From one frame to the
+  next, it measures a move of no more than half of its clearance. Its reach, which that measure
+  uses, covers all of its parts. The tractor's axle starts inside the yard, and outside every solid
+  obstacle.
+- **No jackknife.** In every frame, each hitch is within its limit, and the bodies are hitched
+  together at those angles.
+- **No false stop.** A move's frames roll as far as its leg says, with its steering. That's the
+  whole distance, to the micrometer, unless one more micrometer would take the body that's named
+  past its hitch's limit, within 1 cm of the barrier that's named, or more than halfway to it. Only
+  a very odd rig meets the last of those, as [NOTES.md](NOTES.md) explains.
+- **Honest mirrors.** Every sight line measures clear of the tractor and all of its trailers. The
+  blind distance adds up just the steps in reverse that end with no sight line.
 - **Fair count.** The count goes up by one where a frame in reverse is followed by a forward one,
   and nowhere else. A move adds one correction at most.
-- **Faithful replay.** A replay has the same yard, tractor and moves, and the trailers asked for.
-  All of these rules hold for it too.
-- A move is refused just when its distance or steering is out of range, and then changes nothing.
-  No move changes an earlier frame. One that's cut short always gives a reason.
-- Each body's closest call is the least of its clearances in any frame.
+- **Faithful replay.** A replay has the same yard, tractor, start and moves, and the trailers asked
+  for. All of these rules hold for it too. It's only refused if that rig can't start there.
+- A yard or a rig is refused just when it makes no sense, and a start only when it's out of range,
+  has too many hitch angles, or breaks No contact or No jackknife. A move is refused just when its
+  distance or steering is out of range, and then changes nothing. No move changes an earlier frame.
+- Each step measures no more than 5 cm and 0.02 radians, unless it's a single micrometer of driving.
+- Each clearance in a frame is that body's least gap, and is to the barrier that it names. Each
+  body's closest call is the earliest of its least clearances.
+- **No crash.** No index is out of range and no integer overflows. Given enough memory and valid
+  enums, no call but `dock_Run_swept_ground` can abort, and every move ends.
 
-The first three hold because each step and each sight line is checked at run time, before it's kept.
-The proofs show that nothing gets past those checks. The geometry that does the measuring is only
-tested.
+No contact, No jackknife and Honest mirrors hold because each step and each sight line is checked at
+run time, before it's kept. The proofs show that nothing gets past those checks, and that no move is
+stopped by anything else. They end at the geometry that does the measuring, and at the equations of
+motion, which the claims share with the code.
 
-The rest is only tested too, with cases worked out by hand, from C under the sanitizers, and against
-[a slow model](tests/model.tests) on random yards:
+Those are only tested, as is the rest. The tests have cases worked out by hand, calls from C under
+the sanitizers, [a slow model](tests/model.tests) on random yards, and [single steps of odd
+rigs](tests/steps.tests).
 
+- The geometry: a gap, whether a line is clear, whether a point is in a polygon, how far a step
+  moves a body, and that a body has no more parts than it should.
 - The paths that the bodies take, and that nothing is touched and no limit passed between frames.
-- That the rig starts inside the yard and outside every obstacle, and a replay where its run did.
-- **No false stop.** The rig stops only when it's really at a barrier or a hitch's limit.
+  Each step is also checked at run time for how far it has strayed at its halfway point. Between
+  frames, the hitch limits are only tested to within 0.00001 radians.
 - That a sight line runs from a mirror to the dock, within its view and past the walls, and that one
-  is found when there is one. The mirror views and the blind distance.
-- **Whole sweep.** The swept ground has all that was passed over, and little else.
-- The closest calls by barrier, and the refusal of a yard or a rig that makes no sense.
-
-Indexes, integer arithmetic and the enums that C passes in are checked at run time. A failed check
-aborts the process, as running out of memory does.
+  is found when there is one. The mirror views.
+- **Whole sweep.** The swept ground has all that was passed over, and little else. It's only proved
+  that merging cells into a row loses none and adds no others. Two things are checked at run time:
+  that each coordinate fits the grid, and that each side of the outline leads to another.
+- That each barrier has one closest call, nearest first. Each call is proved to be the least for the
+  walls that it was measured against.
+- A clearance's line, and which frame is shown after a distance.
