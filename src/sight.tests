@@ -94,3 +94,19 @@ test "a sliver of the dock shows past a trailer that's up against it" {
   dock = Segment { from: point(-13.01, -1.0), to: point(-13.01, 1.252) }
   expect mirrors_showing(Yard { ..yard_with([]), dock }, semi(), []) == [0]
 }
+
+test "a thin wall at the very end of the dock hides all of it" {
+  // The dock is drawn on its wall, or a centimeter to either side of it.
+  x = each(-30.0, -30.01, -29.99)
+  dock = Segment { from: point(x, 6.0), to: point(x, 9.0) }
+  expect mirrors_showing(Yard { ..yard_with([]), dock }, semi(), []) == [0]
+  expect mirrors_showing(Yard { ..yard_with([fence(-30.0, 6.0, -15.0, 6.0)]), dock }, semi(), [])
+    == []
+}
+
+test "a dock that's as wide as its platform doesn't show from behind" {
+  (x, mirrors) = each((-10.0, 1), (-25.0, 0))
+  dock = Segment { from: point(x, 6.0), to: point(x, 9.0) }
+  expect look(Yard { ..yard_with([block(-25.0, 6.0, -10.0, 9.0)]), dock }, semi(), []).size
+    == mirrors
+}
