@@ -382,3 +382,70 @@ test "a mirror's view has just the points that a clear line reaches" (seed: u32)
     }
   }
 }
+
+// A platform has a dock on its front, and a fence leaves each end of the dock at any angle. From
+// the dock's first end, x is along the platform's front and y is out from it.
+data Bay { origin: Axle, width: F64, world: World }
+
+// The rig is parked anywhere around the platform, and the dock may be drawn a little inside it.
+fn random_bay(edit rng: Rng) -> Bay {
+  at = if rng.chance(0.3) { Point { x: 500_000.0, y: 5_400_000.0 } } else { Point.zero() }
+  origin = Axle { at, heading: between(edit rng, 0.0, tau) }
+  width = between(edit rng, 2.0, 5.0)
+  spare = if rng.chance(0.5) { 0.0 } else { between(edit rng, 0.0, 3.0) }
+  inset = if rng.chance(0.5) { 0.0 } else { between(edit rng, 0.0, 0.019) }
+  platform = [(-spare, 0.0), (width + spare, 0.0), (width + spare, -4.0), (-spare, -4.0)].map(
+    ((x, y)) => origin.point(x, y)
+  )
+
+  fences = [0.0, width].map(x => {
+    tip = polar(between(edit rng, 0.5, 9.0), between(edit rng, 0.11, pi - 0.11))
+    ends: List<Point> = [origin.point(x, 0.0), origin.point(x + tip.x, tip.y)]
+    Obstacle { corners: ends, is_low: false }
+  })
+
+  yard = Yard {
+    outline: List.filled_by(4, i => at + polar(99.0, F64(i) * tau / 4.0)),
+    obstacles: fences + [Obstacle { corners: platform, is_low: false }],
+    dock: Segment { from: origin.point(0.0, -inset), to: origin.point(width, -inset) },
+  }
+
+  loop {
+    (rig, way) = (random_rig(edit rng), between(edit rng, 0.0, tau))
+    position = at + polar(between(edit rng, 5.0, 30.0), way)
+    start = Pose { position, heading: way + between(edit rng, -0.8, 0.8), hitch_angles: [] }
+    run = Run(yard, rig, start) catch :starts_blocked(_) { continue }
+    return Bay { origin, width, world: World { yard, rig, run } }
+  }
+}
+
+// How far a point is in front of the platform.
+fn Bay.height_of(self, p: Point) -> F64 { polar(1.0, @origin.heading).cross(p - @origin.at) }
+
+// The line to a point of the dock is clear all the way to the platform's front, and meets it
+// between the fences.
+fn Bay.sees(self, axles: [Axle], mirror: Mirror, target: Point) -> Bool {
+  eye = axles[0].point(mirror.position.x, mirror.position.y)
+  entry = eye.mix(target, @height_of(eye) / (@height_of(eye) - @height_of(target)))
+  @height_of(eye) > 0.0
+    and 0.0 <= polar(1.0, @origin.heading).dot(entry - @origin.at) <= @width
+    and @world.sees(axles, mirror, entry, 1e-6)
+}
+
+test "a dock in a bay shows just when a clear line reaches its front" (seed: u32) {
+  var rng = random.new(seed)
+  for _ in 0..40 {
+    bay = random_bay(edit rng)
+    (frame, dock) = (bay.world.run.frames()[0], bay.world.yard.dock)
+    axles = axles_in(frame)
+    for index, mirror in bay.world.rig.tractor.mirrors {
+      if frame.sight_lines.first_where(sight => sight.mirror == index) is some(sight) {
+        expect bay.sees(axles, mirror, sight.line.to)
+      } else if bay.height_of(axles[0].point(mirror.position.x, mirror.position.y)) > 0.02 {
+        for i in 0..20 {
+          expect not bay.sees(axles, mirror, dock.from.mix(dock.to, (F64(i) + 0.5) / 20.0))
+        }
+      }
+    }
+  }
+}
