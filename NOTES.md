@@ -12,8 +12,9 @@ SPEC.md is a short brief, so these were decided here. The owner may want them ot
   from there, as a driver who is stuck pulls forward and tries again.
 - **How much of the dock has to show?** Any part of it. Its middle is always behind the trailer on a
   straight approach, and drivers steer by its edges.
-- **Should a thin wing wall at the very end of the dock hide all of it?** Today it doesn't. Walls
-  don't count within 2 cm of the dock's face, so a sliver of the dock shows through the wall's foot.
+- **Does a dock have a front?** Not of its own, since its two ends may come in either order. One
+  that's drawn on a building is hidden from behind by the other walls, but one on a thin fence shows
+  from both sides. Fixing the order of its ends would give it a front.
 - **Is a mirror or a drawbar part of a body?** Yes, for stopping and for clearances, since hitting a
   gatepost with one is still hitting it.
 - **Can the rig hit itself?** Only the hitch limit keeps a trailer off the cab. A semitrailer always
@@ -48,7 +49,9 @@ SPEC.md is a short brief, so these were decided here. The owner may want them ot
 - The tractor, the yard's outline and any obstacle that isn't low hide the dock, as a trailer does.
   A low obstacle still stops the rig.
 - The part of a wall that's within 2 cm of the dock's face, and no more than 2 cm past its ends,
-  doesn't hide it. A dock doesn't show in a mirror that's within 2 cm of being edge on to it.
+  doesn't hide it. But a wall that juts out of that strip more steeply than 1 in 10, such as the side
+  of a bay, hides it as if it reached right to the face.
+- A dock doesn't show in a mirror that's within 2 cm of being edge on to it.
 - The dock itself stops nothing. The wall that it's drawn on does.
 - A mirror has to be outside the tractor's outline, and shows nothing while a trailer is swung over
   it.

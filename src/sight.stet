@@ -2,12 +2,15 @@
 // wall that isn't low.
 
 import ./cone { Cone, bearing, depth, keep_positive, mirror_cone, narrowest_gap }
-import ./geometry { Segment }
+import ./geometry { Point, Segment, point }
 import ./scene { PlacedBody, Scene }
 
-// The dock is usually drawn on a wall, and never exactly. So that this wall doesn't hide it, walls
-// don't count within this many meters of the dock's face. Bodies always do.
+// The dock is usually drawn on a wall, and never exactly. So that this wall doesn't hide it, a
+// wall along the dock doesn't count within this many meters of its face. Bodies always do.
 const dock_tolerance = 0.02
+
+// A wall that slants away from the dock's face more steeply than this isn't along it.
+const steepest_along = 0.1
 
 // A clear line from a mirror to a point on the dock.
 pub data SightLine { mirror: Int, line: Segment }
@@ -72,8 +75,18 @@ fn best_line_to_dock(scene: Scene, bodies: [PlacedBody], view: Cone) -> Segment?
   }
 
   wall_depth = 1.0 - dock_tolerance / distance
+  out = toward_eye(dock, view.eye)
   for wall in scene.walls {
-    if wall.is_low or cone.clip(wall.edge) is none { continue }
+    if wall.is_low { continue }
+    if footing_of(wall.edge, dock, out) is some(footing) {
+      for part in [wall.edge, footing] {
+        if shadow_of(cone, part, 1.0) is some(shadow) { shadows.push(shadow) }
+      }
+
+      continue
+    }
+
+    if cone.clip(wall.edge) is none { continue }
     if shadow_of(cone, wall.edge, wall_depth) is some(shadow) { shadows.push(shadow) }
 
     // A glancing line is within the tolerance of the dock's wall long before it gets to the dock.
@@ -86,6 +99,28 @@ fn best_line_to_dock(scene: Scene, bodies: [PlacedBody], view: Cone) -> Segment?
 
   gap = try widest_gap(shadows)
   Segment { from: view.eye, to: target.at((gap.from + gap.to) / 2.0) }
+}
+
+// Returns the unit vector that's square to the dock's face, on the eye's side of it.
+fn toward_eye(dock: Segment, eye: Point) -> Point {
+  along = (dock.to - dock.from) / dock.length()
+  left = point(-along.y, along.x)
+  if left.dot(eye - dock.from) > 0.0 { left } else { -left }
+}
+
+// A wall that juts out from the dock's face, such as the side of a bay, hides it right down to its
+// foot. For such a wall, this returns the line that closes any gap between its foot and the face.
+fn footing_of(edge: Segment, dock: Segment, out: Point) -> Segment? {
+  (foot, tip) = if (edge.to - edge.from).dot(out) > 0.0 {
+    (edge.from, edge.to)
+  } else {
+    (edge.to, edge.from)
+  }
+
+  (low, high) = ((foot - dock.from).dot(out), (tip - dock.from).dot(out))
+  if not low <= dock_tolerance < high { return none }
+  if high - low <= steepest_along * out.cross(tip - foot).abs() { return none }
+  Segment { from: foot, to: foot - out * max(low, 0.0) }
 }
 
 // Returns the part of an edge that's further along than `dock.to`, by more than the tolerance.

@@ -64,6 +64,12 @@ test "a dock may be drawn a little inside its wall, but not well behind it" {
   expect look(Yard { ..yard_with([]), dock }, semi(), []).size == mirrors
 }
 
+test "a long wall that's a little askew to its dock doesn't hide it" {
+  // The wall is 0.5 to 1.5 cm in front of the dock, and 11 cm in front at its far end.
+  wall = fence(-30.09, -40.0, -29.89, 40.0)
+  expect look(yard_with([wall]), semi(), []) == look(yard_with([]), semi(), [])
+}
+
 test "a dock that's edge on to a mirror doesn't show in it" {
   dock = Segment { from: point(-20.0, 1.5), to: point(-25.0, 1.5) }
   expect mirrors_showing(Yard { ..yard_with([]), dock }, semi(), []) == []
