@@ -1,6 +1,7 @@
+import math { pi }
 import ./geometry { point }
 import ./motion { Pose }
-import ./rig { Rig }
+import ./rig { Mirror, Rig }
 import ./samples { block, fence, road_train, semi, yard_with }
 import ./yard { Obstacle, Yard }
 
@@ -115,4 +116,15 @@ test "a dock that's as wide as its platform doesn't show from behind" {
   dock = Segment { from: point(x, 6.0), to: point(x, 9.0) }
   expect look(Yard { ..yard_with([block(-25.0, 6.0, -10.0, 9.0)]), dock }, semi(), []).size
     == mirrors
+}
+
+test "a wall hides a dock whose end is on the very edge of a mirror's view" {
+  // The view runs from 135 to 225 degrees, and its first edge meets the dock's end.
+  var rig = semi()
+  rig.tractor.mirrors = [Mirror { position: point(4.0, 2.0), aim: pi, field_of_view: pi / 2.0 }]
+  reach = F64(each(5..30))
+  end = point(4.0 - reach, 2.0 + reach)
+  wall = fence(end.x - 1.0, end.y - 1.0, end.x + 4.0, end.y - 1.0)
+  dock = Segment { from: end, to: end + point(4.0, 0.0) }
+  expect mirrors_showing(Yard { ..yard_with([wall]), dock }, rig, []) == []
 }
