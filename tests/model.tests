@@ -449,3 +449,29 @@ test "a dock in a bay shows just when a clear line reaches its front" (seed: u32
     }
   }
 }
+
+test "however little of the dock is in view, a wall in front hides it" (seed: u32) {
+  var rng = random.new(seed)
+  for _ in 0..200 {
+    rig = Rig { ..random_rig(edit rng), trailers: [] }
+    mirror = rig.tractor.mirrors[0]
+
+    // This much of the dock is within the outer edge of the left mirror's view.
+    sliver = 10.0.pow(between(edit rng, -16.0, 0.0))
+    edge = mirror.aim - mirror.field_of_view / 2.0
+    way = polar(1.0, edge + between(edit rng, 0.5, 2.5))
+    middle = mirror.position + polar(between(edit rng, 10.0, 40.0), edge)
+    rest = if rng.chance(0.5) { 3.0 } else { 0.0 }
+    dock = Segment { from: middle - way * rest, to: middle + way * sliver }
+    if dock.from == dock.to { continue }
+
+    screen = mirror.position.mix(middle, between(edit rng, 0.6, 0.9))
+    wall = Obstacle { corners: [screen - way * 2.0, screen + way * 2.0], is_low: rng.chance(0.5) }
+    outline = List.filled_by(4, i => polar(99.0, F64(i) * tau / 4.0))
+    start = Pose { position: Point.zero(), heading: 0.0, hitch_angles: [] }
+    run = Run(Yard { outline, obstacles: [wall], dock }, rig, start)
+    is_seen = run.frames()[0].sight_lines.any(sight => sight.mirror == 0)
+    if not wall.is_low { expect not is_seen }
+    if wall.is_low and sliver > 1e-5 { expect is_seen }
+  }
+}
