@@ -12,6 +12,10 @@ const dock_tolerance = 0.02
 // A wall that slants away from the dock's face more steeply than this isn't along it.
 const steepest_along = 0.1
 
+// A dock that fills no more radians of the view than this isn't seen. In a narrower cone, rounding
+// could put a wall on the wrong side of it.
+const narrowest_target = 1e-8
+
 // A clear line from a mirror to a point on the dock.
 pub data SightLine { mirror: Int, line: Segment }
 
@@ -65,7 +69,8 @@ fn best_line_to_dock(scene: Scene, bodies: [PlacedBody], view: Cone) -> Segment?
   right_of_last = try keep_positive(dock, p => view.to_local(p).x)
   target = try keep_positive(right_of_last, p => view.to_local(p).y)
   cone = Cone { eye: view.eye, first: target.from - view.eye, last: target.to - view.eye }
-  if cone.first.cross(cone.last) == 0.0 { return none }
+  spread = cone.first.cross(cone.last).abs() / (cone.first.length() * cone.last.length())
+  if not spread > narrowest_target { return none }
 
   var shadows = List<Span>()
   for body in bodies {
