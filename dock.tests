@@ -80,6 +80,24 @@ test "a rig that has been stopped by a barrier may drive along it" {
   expect run.drive(ahead(1.0)).stop is none
 }
 
+test "a rig that drifts into a fence at map coordinates stops there" {
+  // The left mirror's tip has 1 cm to go. A micrometer of that is lost in rounding its northing.
+  (x, y, heading) = (500_000.0, 5_400_000.0, 0.0003)
+  side = y + 1.51 + 4.01 * heading
+  outline = block(x - 50.0, y - 50.0, x + 50.0, side).corners
+  var run = Run(Yard { ..yard_with([]), outline }, semi(), Pose { ..at(x, y), heading })
+  leg = run.drive(ahead(0.02))
+  expect leg.stop == :too_near(Contact { body: 0, barrier: :outline_side(2) })
+  expect leg.driven.is_near(0.01, 0.001) and run.frames().size < 20
+}
+
+test "a hitch that drifts past its limit ever so slowly stops the rig" {
+  // This steering would hold the hitch a hair past its limit.
+  var run = Run(yard_with([]), semi(), at(0.0, 0.0, [1.2]))
+  leg = run.drive(ahead(0.02, (0.4 * 1.2.sin()).atan() + 1e-10))
+  expect leg.stop == :hitch_limit(1) and leg.driven < 1e-5
+}
+
 test "a rig that one micrometer swings by meters stops before it could leap a post" {
   rig = rig_of(toy_body(hitch_offset: 100.0), [toy_body(rear_overhang: 100.0)])
   var run = Run(field_with([post(-199.0, 3.0)]), rig, at(0.0, 0.0))
