@@ -1,15 +1,17 @@
-// Looks inside single steps of oddly proportioned rigs, which use up the margins that real rigs
-// never come near.
+// Looks at single steps where the margins run out: inside those of oddly proportioned rigs, and at
+// the last ones before a stop.
 
 import math { pi }
 import random { Rng }
+import /dock { Move, Run }
 import /src/geometry { Placement, Point, Segment, encloses, point, unit_vector }
 import /src/grid { Grid }
 import /src/motion { Pose, place_bodies, roll }
 import /src/rig { Body }
-import /src/samples { field_with, rig_of, toy_body }
+import /src/samples { block, field_with, rig_of, toy_body }
 import /src/scene { Direction, Scene, travel }
 import /src/sweep { sweep_step }
+import /src/yard { Yard }
 
 fn between(edit rng: Rng, low: F64, high: F64) -> F64 { low + (high - low) * rng.float() }
 
@@ -107,4 +109,32 @@ test "a tail that swings out and back within a step is swept, though it barely e
     place_bodies(rig, roll(rig, from.pose, 0.00125, steering))[1].to_world(point(-100.0, 0.05))
   expect unit_vector(heading).cross(corner) > 0.06
   expect grid.rings().count(ring => encloses(ring.corners, corner)) == 1
+}
+
+test "a rig stops where it meets a wall, however far out and however shallow the angle" (
+  seed: u32,
+) {
+  var rng = random.new(seed)
+  for _ in 0..20 {
+    center = unit_vector(between(edit rng, -pi, pi)) * 9e6 * 0.1.pow(F64(rng.below(7)))
+    bearing = if rng.chance(0.5) {
+      F64(rng.below(4)) * pi / 2.0
+    } else {
+      between(edit rng, -pi, pi)
+    }
+
+    angle = 10.0.pow(between(edit rng, -5.0, -2.0))
+    distance = between(edit rng, 0.02, 0.1)
+
+    // The front left corner is 1 cm from the wall once the rig has gone that far.
+    side = (distance + 0.1) * angle.sin() + 0.05 * angle.cos() + 0.01
+    outline = block(-9.0, -9.0, 9.0, side).corners.map(p => Placement(center, bearing).to_world(p))
+    start = Pose { position: center, heading: bearing + angle, hitch_angles: [] }
+    var run = Run(Yard { ..field_with([]), outline }, rig_of(toy_body(), []), start)
+    leg = run.drive(Move { direction: :forward, distance: distance + 0.01, steering: 0.0 })
+
+    // Each step is at least 2.5 mm, and rounds the rig's position by up to a nanometer.
+    expect leg.stop is not none and leg.driven.is_near(distance, 2e-6 + 4e-8 / angle)
+    expect F64(run.frames().size) <= distance / 0.0025 + 20.0
+  }
 }
