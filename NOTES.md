@@ -34,6 +34,8 @@ SPEC.md is a short brief, so these were decided here. The owner may want them ot
 
 ## Other rules
 - The rig stops 1 cm short of a barrier, and may still drive along it or away from it.
+- At map coordinates, positions are rounded to about a nanometer. So a rig that has stopped at a very
+  shallow angle to a wall may creep on by up to a few millimeters each time that it's driven again.
 - A start is refused if it's outside the yard, in a solid obstacle, within 1 cm of a barrier or past
   a hitch's limit. So is a replay whose trailers don't fit at the start.
 - Steering changes at once between moves, and a move's distance is rounded to the micrometer.

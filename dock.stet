@@ -137,7 +137,7 @@ export fn Run.drive(edit self, move: Move) -> Leg fails Problem {
 
   // **No false stop.** A move goes the whole way, or to where one more micrometer isn't safe.
   claim if succeeds and result.stop is some(why) {
-    @scene.is_blocked(@last_frame().stance, move.direction, move.steering, why)
+    ends_blocked(@scene, @frames[known - 1..], move, why)
   }
 
   claim if succeeds and result.stop is none {
@@ -167,14 +167,13 @@ export fn Run.drive(edit self, move: Move) -> Leg fails Problem {
   start = @last_frame().distance
   var done = 0, stop: Stop? = none
   spec var odometer: List<Int> = [0]
-  while done < wanted {
+  while done < wanted and stop is none {
     invariant has_rolled(@scene, @frames[known - 1..], move, odometer)
       and odometer[odometer.size - 1] == done
 
-    step = @scene.step(@last_frame().stance, move.direction, move.steering, wanted - done) catch e {
-      stop = e
-      break
-    }
+    step = @scene.step(@last_frame().stance, move.direction, move.steering, wanted - done)
+    stop = step.stop
+    if step.micrometers == 0 { break }
 
     done += step.micrometers
     spec odometer = odometer + [done]
@@ -185,6 +184,17 @@ export fn Run.drive(edit self, move: Move) -> Leg fails Problem {
   leg = Leg { move, driven: meters(done), stop }
   @legs.push(leg)
   leg
+}
+
+// One more micrometer isn't safe, either as a step of its own or added to the last step.
+spec fn ends_blocked(scene: Scene, frames: [Frame], move: Move, why: Stop) -> Bool {
+  last = frames.last() else return false
+  if scene.is_blocked(last.stance, move.direction, move.steering, 1, why) { return true }
+  before = frames.get(frames.size - 2) else return false
+  any length in 1..40_000 {
+    scene.rolls_to(before.stance.pose, move.direction, move.steering, length, last.stance.pose)
+      and scene.is_blocked(before.stance, move.direction, move.steering, length + 1, why)
+  }
 }
 
 // Each frame follows from the one before it. `marks` has how many micrometers into the move each

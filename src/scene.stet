@@ -58,7 +58,9 @@ pub fn PlacedBody.sides(self) -> List<Segment> { sides_of(@corners) }
 // A pose, and where it puts each body. The tractor is first.
 pub data Stance { pose: Pose, bodies: List<PlacedBody> }
 
-pub data Step { micrometers: Int, stance: Stance }
+// How far one step got, which is nowhere if the rig was blocked at once, and why it can go no
+// further.
+pub data Step { micrometers: Int, stance: Stance, stop: Stop? }
 
 pub type Scene {
   pub readonly yard: Yard,
@@ -132,6 +134,21 @@ pub spec fn Scene.rolls_to(
     and identical(to, roll(@rig, from, sign_of(direction) * F64(micrometers) / 1e6, steering))
 }
 
+// It's a safe step, of just this many micrometers.
+pub spec fn Scene.is_step(
+  self,
+  from: Stance,
+  direction: Direction,
+  steering: F64,
+  micrometers: Int,
+  to: Stance,
+) -> Bool {
+  @rolls_to(from.pose, direction, steering, micrometers, to.pose)
+    and @allows(to)
+    and @is_careful(from, to)
+    and (micrometers == 1 or @is_short(from, to))
+}
+
 spec fn sign_of(direction: Direction) -> F64 {
   match direction {
     :forward => 1.0
@@ -167,19 +184,21 @@ spec fn Scene.is_leap(self, from: Stance, places: [Placement], stop: Stop) -> Bo
       <= from.bodies[body].clearance.gap / 2.0
 }
 
-// One more micrometer isn't safe, for the reason that's given.
+// Rolling this many micrometers isn't safe, for the reason that's given.
 pub spec fn Scene.is_blocked(
   self,
   from: Stance,
   direction: Direction,
   steering: F64,
+  micrometers: Int,
   stop: Stop,
 ) -> Bool {
   opaque
   any next: Pose {
-    @rolls_to(from.pose, direction, steering, 1, next) and any places: List<Placement> {
+    @rolls_to(from.pose, direction, steering, micrometers, next) and any places: List<Placement> {
       is_placed(@rig, next, places)
-        and (@is_at_fault(next, places, stop) or @is_leap(from, places, stop))
+        and (@is_at_fault(next, places, stop)
+          or (micrometers == 1 and @is_leap(from, places, stop)))
     }
   }
 }
@@ -268,42 +287,89 @@ fn Scene.stand(self, take pose: Pose, places: [Placement]) -> Stance fails Stop 
   Stance { pose, bodies }
 }
 
-// Takes one step of at most `limit` micrometers. A step that's refused is halved, so this only
-// fails if the rig can't move a single micrometer.
-pub fn Scene.step(self, from: Stance, direction: Direction, steering: F64, limit: Int) -> Step
-    fails Stop {
+// Takes one step of at most `limit` micrometers. A step that's too long is halved. If one would end
+// somewhere unsafe, this goes as far toward there as it can, and the move has to stop. Going on in
+// ever shorter steps might never get there, since rounding can swallow a short step's drift.
+pub fn Scene.step(self, from: Stance, direction: Direction, steering: F64, limit: Int) -> Step {
   require limit >= 1,
     from.bodies.size == @shapes.size,
     from.pose.hitch_angles.size == @rig.trailers.size
 
-  claim if succeeds { 1 <= result.micrometers <= limit }
-  claim if succeeds { @allows(result.stance) and @is_careful(from, result.stance) }
-  claim if succeeds {
-    @rolls_to(from.pose, direction, steering, result.micrometers, result.stance.pose)
+  claim 0 <= result.micrometers <= limit
+  claim if result.micrometers > 0 {
+    @is_step(from, direction, steering, result.micrometers, result.stance)
   }
 
-  claim if succeeds { result.micrometers == 1 or @is_short(from, result.stance) }
-  claim if fails stop { @is_blocked(from, direction, steering, stop) }
+  claim match result.stop {
+    none => result.micrometers > 0
+    some(why) => result.micrometers < limit
+      and @is_blocked(from, direction, steering, result.micrometers + 1, why)
+  }
 
-  sign = if direction == :forward { 1.0 } else { -1.0 }
   var micrometers = min(limit, longest_step)
-  loop {
-    distance = sign * F64(micrometers) / micrometers_per_meter
-    pose = roll(@rig, from.pose, distance, steering)
-    places = place_bodies(@rig, pose)
-    is_short_enough = @is_smooth(from, places)
-      and @is_even(from, roll(@rig, from.pose, distance / 2.0, steering), places)
-    if is_short_enough or micrometers == 1 {
-      {
-        @check_travel(from, places)
-        return Step { micrometers, stance: @stand(pose, places) }
-      } catch stop {
-        if micrometers == 1 { fail stop }
-      }
+  var best = Step { micrometers: 0, stance: from, stop: none }, refused = micrometers + 1
+  while best.micrometers + 1 < refused {
+    invariant 0 <= best.micrometers < refused <= min(limit, longest_step) + 1
+    invariant best.micrometers + 1 == refused or best.micrometers < micrometers < refused
+    invariant match best.stop {
+      none => refused > 1
+      some(why) => refused <= limit and @is_blocked(from, direction, steering, refused, why)
     }
 
-    micrometers /= 2
+    decreases refused - best.micrometers
+
+    {
+      if @try_step(from, direction, steering, micrometers) is some(stance) {
+        best = Step { micrometers, stance, stop: best.stop }
+      } else {
+        (refused, best.stop) = (micrometers, none)
+      }
+    } catch stop {
+      (refused, best.stop) = (micrometers, stop)
+    }
+
+    if best.micrometers > 0 and best.stop is none { break }
+    micrometers = (best.micrometers + refused) / 2
   }
+
+  best
+}
+
+// Rolls just this far. Returns none if that's too long for one step, and fails if it isn't safe.
+fn Scene.try_step(
+  self,
+  from: Stance,
+  direction: Direction,
+  steering: F64,
+  micrometers: Int,
+) -> Stance? fails Stop {
+  require 1 <= micrometers <= longest_step,
+    from.bodies.size == @shapes.size,
+    from.pose.hitch_angles.size == @rig.trailers.size
+
+  claim if succeeds {
+    match result {
+      none => micrometers > 1
+      some(to) => @is_step(from, direction, steering, micrometers, to)
+    }
+  }
+
+  claim if fails stop { @is_blocked(from, direction, steering, micrometers, stop) }
+
+  sign = if direction == :forward { 1.0 } else { -1.0 }
+  distance = sign * F64(micrometers) / micrometers_per_meter
+  pose = roll(@rig, from.pose, distance, steering)
+  places = place_bodies(@rig, pose)
+  is_short_enough = @is_smooth(from, places)
+    and @is_even(from, roll(@rig, from.pose, distance / 2.0, steering), places)
+  if not is_short_enough and micrometers > 1 { return none }
+
+  @check_travel(from, places) catch stop {
+    if micrometers > 1 { return none }
+    fail stop
+  }
+
+  @stand(pose, places)
 }
 
 // Short steps keep the trailers' paths accurate, and the frames close enough to play and to sweep.
