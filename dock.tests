@@ -105,6 +105,20 @@ test "a rig that one micrometer swings by meters stops before it could leap a po
   expect leg.driven == 0.0 and leg.stop == :too_near(Contact { body: 1, barrier: :obstacle(0) })
 }
 
+test "a trailer can't swing through a post and past its limit within one micrometer" {
+  (long_hitch, steering) = (toy_body(hitch_offset: 100.0), 0.44)
+  rig = rig_of(long_hitch, [long_hitch, toy_body(rear_overhang: 10.0)])
+
+  // In finer steps, the last trailer swings from straight behind, over the post, to 1.5 radians.
+  var pose = at(0.0, 0.0, [0.0, 0.0])
+  for _ in 0..1000 { pose = roll(rig, pose, 1e-9, steering) }
+  expect pose.hitch_angles[1] < -1.5
+
+  var run = Run(field_with([post(-205.0, -7.0)]), rig, at(0.0, 0.0))
+  leg = run.drive(ahead(1e-6, steering))
+  expect leg.driven == 0.0 and leg.stop is not none
+}
+
 test "reversing with a bent hitch stops at its limit, and pulling forward frees it" {
   side = each(1.0, -1.0)
   var run = Run(yard_with([]), semi(), at(40.0, 0.0, [0.3 * side]))
