@@ -57,6 +57,8 @@ pub type Run { scene: Scene, frames: List<Frame>, legs: List<Leg> } where frames
   claim @scene.yard.is_open_at(@frames[0].stance.pose.position)
   // **No contact** between frames.
   claim every i in 1..@frames.size { @scene.is_careful(@frames[i - 1].stance, @frames[i].stance) }
+  // Any longer, and a step's two ends would say little about the path between them.
+  claim every i in 1..@frames.size { @scene.is_short(@frames[i - 1].stance, @frames[i].stance) }
   // **Honest mirrors.**
   claim every frame in @frames {
     every sight in frame.sight_lines { is_unblocked(@scene, frame.stance.bodies, sight.line) }
@@ -213,13 +215,13 @@ spec fn has_rolled(scene: Scene, frames: [Frame], move: Move, marks: [Int]) -> B
         frames[i].stance.pose,
       )
         and identical(frames[i].distance, frames[0].distance + meters(marks[i]))
-        and (marks[i] == marks[i - 1] + 1 or scene.is_short(frames[i - 1].stance, frames[i].stance))
     }
 }
 
 // Corrections are counted from frame to frame, so a move that goes nowhere can't make or hide one.
 fn Run.record(edit self, take stance: Stance, direction: Direction, distance: F64) {
   proved require @scene.allows(stance) and @scene.is_careful(@last_frame().stance, stance)
+  proved require @scene.is_short(@last_frame().stance, stance)
 
   is_correction = @last_frame().direction == :backward and direction == :forward
   corrections = @corrections() + Int(is_correction)

@@ -146,7 +146,7 @@ pub spec fn Scene.is_step(
   @rolls_to(from.pose, direction, steering, micrometers, to.pose)
     and @allows(to)
     and @is_careful(from, to)
-    and (micrometers == 1 or @is_short(from, to))
+    and @is_short(from, to)
 }
 
 spec fn sign_of(direction: Direction) -> F64 {

@@ -73,7 +73,6 @@ test "within a step, each corner keeps within a millimeter of a straight line" (
 
     steering = between(edit rng, -1.4, 1.4) * rng.float()
     step = scene.step(from, direction, steering, 1_000_000)
-    if step.micrometers == 1 { continue }  // It couldn't be shortened. See NOTES.md.
 
     var pose = copy from.pose
     for _ in 0..8 {
