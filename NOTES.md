@@ -3,11 +3,10 @@
 ## Open questions
 SPEC.md is a short brief, so these were decided here. The owner may want them otherwise.
 
-- **What should a rig do if one micrometer of driving moves part of it more than 5 mm?** The ranges
-  allow one, such as a 10 cm wheelbase with a 100 m overhang, and no step is shorter than that. No
-  contact wins over No false stop: it stops once a micrometer would take it halfway to a barrier,
-  even if that's meters off. Its path within a micrometer isn't checked. Narrower ranges would refuse
-  most such rigs.
+- **What should a rig do if one micrometer of driving swings it by centimeters?** The ranges allow
+  one, such as a 10 cm wheelbase with a 100 m hitch, and no step is shorter than that. No contact
+  wins over No false stop: if a micrometer is too long a step to check, the rig stops with
+  `too_sudden`, even in an empty yard. The alternative is to refuse such a rig at the start.
 - **Does a stop end the whole maneuver?** No. It cuts that one move short, and the next move starts
   from there, as a driver who is stuck pulls forward and tries again.
 - **How much of the dock has to show?** Any part of it. Its middle is always behind the trailer on a
@@ -24,7 +23,8 @@ SPEC.md is a short brief, so these were decided here. The owner may want them ot
 1. **No contact.** My rig stops before any part of it touches an obstacle or the yard's edge, however
    thin the obstacle and however long the move.
 2. **No jackknife.** My rig stops before a hitch passes its angle limit.
-3. **No false stop.** Otherwise it drives the whole distance that I asked for.
+3. **No false stop.** Otherwise it drives the whole distance that I asked for, unless it swings
+   too suddenly to be followed.
 4. **Honest mirrors.** I'm never told that I can see the dock through a trailer.
 5. **Fair count.** Each change from reversing to driving forward is exactly one correction, and
    nothing else is.
@@ -43,8 +43,7 @@ SPEC.md is a short brief, so these were decided here. The owner may want them ot
   direction. It neither makes a correction nor hides one.
 - A replay tries each move's whole distance, even one that was cut short the first time. Its trailers
   start at the same hitch angles, and any extra ones start straight.
-- No point of the rig moves more than 5 cm between frames, unless its dimensions are so odd that one
-  micrometer of driving does that.
+- No point of the rig moves more than 5 cm between frames.
 - Clearances are measured at the frames, so the true closest can be a few millimeters less.
 - The swept ground counts bodies and drawbars, but not mirrors. It errs on the large side, by a few
   centimeters all around.

@@ -213,8 +213,7 @@ spec fn has_rolled(scene: Scene, frames: [Frame], move: Move, marks: [Int]) -> B
         move.steering,
         marks[i] - marks[i - 1],
         frames[i].stance.pose,
-      )
-        and identical(frames[i].distance, frames[0].distance + meters(marks[i]))
+      ) and identical(frames[i].distance, frames[0].distance + meters(marks[i]))
     }
 }
 

@@ -102,7 +102,14 @@ test "a rig that one micrometer swings by meters stops before it could leap a po
   rig = rig_of(toy_body(hitch_offset: 100.0), [toy_body(rear_overhang: 100.0)])
   var run = Run(field_with([post(-199.0, 3.0)]), rig, at(0.0, 0.0))
   leg = run.drive(ahead(5e-6, 1.4))
-  expect leg.driven == 0.0 and leg.stop == :too_near(Contact { body: 1, barrier: :obstacle(0) })
+  expect leg.driven == 0.0 and leg.stop == :too_sudden
+}
+
+test "a rig that one micrometer swings by 4 cm only stops if that's over half of its clearance" {
+  rig = rig_of(toy_body(hitch_offset: 100.0), [toy_body(rear_overhang: 100.0)])
+  (gap, stop) = each((0.07, some(Stop.too_sudden)), (0.09, none))
+  var run = Run(field_with([post(-200.1 - gap, 0.0)]), rig, at(0.0, 0.0))
+  expect run.drive(ahead(5e-6, 0.04)).stop == stop
 }
 
 test "a trailer can't swing through a post and past its limit within one micrometer" {
@@ -116,7 +123,7 @@ test "a trailer can't swing through a post and past its limit within one microme
 
   var run = Run(field_with([post(-205.0, -7.0)]), rig, at(0.0, 0.0))
   leg = run.drive(ahead(1e-6, steering))
-  expect leg.driven == 0.0 and leg.stop is not none
+  expect leg.driven == 0.0 and leg.stop == :too_sudden
 }
 
 test "reversing with a bent hitch stops at its limit, and pulling forward frees it" {
@@ -290,10 +297,11 @@ test "a corner's arc is swept where it bows into the next cell between two frame
   expect run.swept_ground().has(way * (8.0 + 5e-8))
 }
 
-test "a tail's arc is swept even if one micrometer swings it by meters" {
+test "a tail's arc is swept even if one micrometer swings it by centimeters" {
   rig = rig_of(toy_body(hitch_offset: 100.0), [toy_body(rear_overhang: 100.0)])
   var run = Run(field_with([]), rig, at(0.0, 0.0))
-  steering = each(1.4, -1.4)
+  expect run.drive(ahead(5e-6, each(1.4, -1.4))).stop == :too_sudden
+  steering = each(0.04, -0.04)
   expect run.drive(ahead(5e-6, steering)).stop is none
 
   swept = run.swept_ground()

@@ -26,14 +26,21 @@ pub type Direction = forward | backward
 // The tractor is body 0, and the first trailer is body 1.
 pub data Contact { body: Int, barrier: Barrier }
 
-// Why a rig can go no further. `hitch_limit` has the body that has swung as far as it may.
-pub type Stop = too_near(Contact) | hitch_limit(Int)
+// Why a rig can go no further.
+pub type Stop =
+  | too_near(Contact)
+  // This body has swung as far as it may.
+  | hitch_limit(Int)
+  // One micrometer of driving would swing the rig too far for its path to be checked. That takes
+  // proportions like no real vehicle's.
+  | too_sudden
 
 pub Stop is Shown {
   fn text(self) -> Text {
     match self {
       :too_near(Contact { body, barrier }) => "{body_name(body)} is too near {barrier}"
       :hitch_limit(body) => "{body_name(body)} is swung too far"
+      :too_sudden => "the rig swings too suddenly to be followed"
     }
   }
 }
@@ -170,18 +177,43 @@ spec fn Scene.is_at_fault(self, pose: Pose, places: [Placement], stop: Stop) -> 
           and clearance.is_real(@shapes[body].parts, places[body], @walls)
           and not clearance.gap >= 0.01
       }
+    :too_sudden => false
   }
 }
 
-// The body that's named would go more than half of the way to the barrier that's named.
-spec fn Scene.is_leap(self, from: Stance, places: [Placement], stop: Stop) -> Bool {
-  stop is :too_near(Contact { body, barrier })
-    and 0 <= body < @shapes.size
-    and body < places.size
-    and body < from.bodies.size
-    and from.bodies[body].clearance.barrier == barrier
-    and not travel(@shapes[body], from.bodies[body].place, places[body])
-      <= from.bodies[body].clearance.gap / 2.0
+// Some body would move more than 5 cm or half of its clearance, or turn more than 0.02 radians.
+spec fn Scene.is_leap(self, from: Stance, places: [Placement]) -> Bool {
+  from.bodies.size == @shapes.size
+    and places.size == @shapes.size
+    and any index, body in from.bodies {
+      not travel(@shapes[index], body.place, places[index]) <= 0.05
+        or not travel(@shapes[index], body.place, places[index]) <= body.clearance.gap / 2.0
+        or not (places[index].heading - body.place.heading).abs() <= 0.02
+    }
+}
+
+// Rolling this many micrometers is a leap, or is uneven halfway.
+spec fn Scene.is_too_long(
+  self,
+  from: Stance,
+  direction: Direction,
+  steering: F64,
+  micrometers: Int,
+) -> Bool {
+  opaque
+  from.bodies.size == @shapes.size
+    and from.pose.hitch_angles.size == @rig.trailers.size
+    and any next: Pose {
+      @rolls_to(from.pose, direction, steering, micrometers, next) and any places: List<Placement> {
+        is_placed(@rig, next, places)
+          and (@is_leap(from, places)
+            or not @is_even(
+              from,
+              roll(@rig, from.pose, sign_of(direction) * F64(micrometers) / 1e6 / 2.0, steering),
+              places,
+            ))
+      }
+    }
 }
 
 // Rolling this many micrometers isn't safe, for the reason that's given.
@@ -194,11 +226,13 @@ pub spec fn Scene.is_blocked(
   stop: Stop,
 ) -> Bool {
   opaque
+  if stop is :too_sudden {
+    return micrometers == 1 and @is_too_long(from, direction, steering, 1)
+  }
+
   any next: Pose {
     @rolls_to(from.pose, direction, steering, micrometers, next) and any places: List<Placement> {
-      is_placed(@rig, next, places)
-        and (@is_at_fault(next, places, stop)
-          or (micrometers == 1 and @is_leap(from, places, stop)))
+      is_placed(@rig, next, places) and @is_at_fault(next, places, stop)
     }
   }
 }
@@ -322,7 +356,8 @@ pub fn Scene.step(self, from: Stance, direction: Direction, steering: F64, limit
       if @try_step(from, direction, steering, micrometers) is some(stance) {
         best = Step { micrometers, stance, stop: best.stop }
       } else {
-        (refused, best.stop) = (micrometers, none)
+        refused = micrometers
+        best.stop = if micrometers == 1 { :too_sudden } else { none }
       }
     } catch stop {
       (refused, best.stop) = (micrometers, stop)
@@ -349,7 +384,7 @@ fn Scene.try_step(
 
   claim if succeeds {
     match result {
-      none => micrometers > 1
+      none => @is_too_long(from, direction, steering, micrometers)
       some(to) => @is_step(from, direction, steering, micrometers, to)
     }
   }
@@ -360,33 +395,25 @@ fn Scene.try_step(
   distance = sign * F64(micrometers) / micrometers_per_meter
   pose = roll(@rig, from.pose, distance, steering)
   places = place_bodies(@rig, pose)
-  is_short_enough = @is_smooth(from, places)
-    and @is_even(from, roll(@rig, from.pose, distance / 2.0, steering), places)
-  if not is_short_enough and micrometers > 1 { return none }
-
-  @check_travel(from, places) catch stop {
-    if micrometers > 1 { return none }
-    fail stop
-  }
-
+  if not @is_short_enough(from, places) { return none }
+  if not @is_even(from, roll(@rig, from.pose, distance / 2.0, steering), places) { return none }
   @stand(pose, places)
 }
 
 // Short steps keep the trailers' paths accurate, and the frames close enough to play and to sweep.
-fn Scene.is_smooth(self, from: Stance, places: [Placement]) -> Bool {
+// And being clear before and after a step isn't enough, since a corner could clip a post on the
+// way. So no body may use up more than half of its clearance. The other half covers the curve of
+// its path.
+fn Scene.is_short_enough(self, from: Stance, places: [Placement]) -> Bool {
   require from.bodies.size == @shapes.size, places.size == @shapes.size
 
-  claim if result {
-    every index, body in from.bodies {
-      travel(@shapes[index], body.place, places[index]) <= max_travel
-        and (places[index].heading - body.place.heading).abs() <= max_turn
-    }
-  }
+  claim result == not @is_leap(from, places)
 
   for body, to in places {
-    start = from.bodies[body].place
-    if not (to.heading - start.heading).abs() <= max_turn { return false }
-    if not travel(@shapes[body], start, to) <= max_travel { return false }
+    PlacedBody { place, clearance, .. } = from.bodies[body]
+    moved = travel(@shapes[body], place, to)
+    if not (moved <= max_travel and moved <= clearance.gap / 2.0) { return false }
+    if not (to.heading - place.heading).abs() <= max_turn { return false }
   }
 
   true
@@ -406,26 +433,6 @@ fn Scene.is_even(self, from: Stance, halfway: Pose, places: [Placement]) -> Bool
   }
 
   true
-}
-
-// Being clear before and after a step isn't enough, since a corner could clip a post on the way. So
-// no body may use up more than half of its clearance. The other half covers the curve of its path.
-fn Scene.check_travel(self, from: Stance, places: [Placement]) fails Stop {
-  require from.bodies.size == @shapes.size, places.size == @shapes.size
-
-  claim if fails stop { @is_leap(from, places, stop) }
-  claim if succeeds {
-    every index, body in from.bodies {
-      travel(@shapes[index], body.place, places[index]) <= body.clearance.gap / 2.0
-    }
-  }
-
-  for body, to in places {
-    PlacedBody { place, clearance, .. } = from.bodies[body]
-    if not travel(@shapes[body], place, to) <= clearance.gap / 2.0 {
-      fail :too_near(Contact { body, barrier: clearance.barrier })
-    }
-  }
 }
 
 // Returns a distance that no point of the shape moves beyond, as it slides and turns evenly.

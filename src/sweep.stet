@@ -3,7 +3,7 @@
 import ./geometry { Placement, Rectangle, Segment, sides_of }
 import ./grid { Grid, Ring }
 import ./rig { Shape }
-import ./scene { Stance, travel }
+import ./scene { Stance }
 
 // The ground that a run's bodies and drawbars passed over. Mirrors are too high to count. It errs
 // on the large side, by a few centimeters all around.
@@ -24,11 +24,7 @@ pub fn sweep_step(edit grid: Grid, shapes: [Shape], from: Stance, to: Stance) {
 
   for body, shape in shapes {
     (start, end) = (from.bodies[body].place, to.bodies[body].place)
-
-    // A step of one micrometer can't be shortened, however far it swings a body. An arc bows by an
-    // eighth of its length times its turn, and this allows for twice that.
-    margin = max(bow, travel(shape, start, end) * (end.heading - start.heading).abs() / 4.0)
-    for part in shape.footprint { grid.fill(swept_edges(part, start, end), margin) }
+    for part in shape.footprint { grid.fill(swept_edges(part, start, end), bow) }
   }
 }
 

@@ -274,6 +274,7 @@ test "a move is driven in full unless the rig is really at a limit" (seed: u32) 
     match leg.stop {
       none => expect leg.driven.is_near(leg.move.distance, 1e-6)
       some(:too_near(_)) => expect world.least_gap(axles).is_near(0.01, 1e-5)
+      some(:too_sudden) => panic("only a very odd rig is too sudden")
       some(:hitch_limit(body)) => {
         angle = (axles[body - 1].heading - axles[body].heading).abs()
         expect angle.is_near(world.rig.trailers[body - 1].max_hitch_angle, 1e-5)

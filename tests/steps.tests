@@ -7,7 +7,7 @@ import /dock { Move, Run }
 import /src/geometry { Placement, Point, Segment, encloses, point, unit_vector }
 import /src/grid { Grid }
 import /src/motion { Pose, place_bodies, roll }
-import /src/rig { Body }
+import /src/rig { Body, Rig }
 import /src/samples { block, field_with, rig_of, toy_body }
 import /src/scene { Direction, Scene, travel }
 import /src/sweep { sweep_step }
@@ -52,6 +52,7 @@ test "no corner of any part moves further than its body's travel" (seed: u32) {
 
 // Returns the way to a point from the nearest point of a line.
 fn offset_from(line: Segment, target: Point) -> Point {
+  if line.from == line.to { return target - line.from }
   span = line.to - line.from
   target - line.at(((target - line.from).dot(span) / span.dot(span)).clamp(0.0, 1.0))
 }
@@ -87,6 +88,38 @@ test "within a step, each corner keeps within a millimeter of a straight line" (
           expect offset_from(line, corner).length() <= 0.001
         }
       }
+    }
+  }
+}
+
+// Rolls on in a thousand small parts.
+fn roll_finely(rig: Rig, from: Pose, distance: F64, steering: F64) -> Pose {
+  var pose = copy from
+  for _ in 0..1000 { pose = roll(rig, pose, distance / 1000.0, steering) }
+  pose
+}
+
+test "even with the longest hitches, a step ends where finer ones do" (seed: u32) {
+  var rng = random.new(seed)
+  for _ in 0..20 {
+    bodies = List.filled_by(rng.between(2, 4), _ => {
+      toy_body(size_up_to(edit rng, 100.0), between(edit rng, -100.0, 100.0))
+    })
+
+    scene = Scene(field_with([]), rig_of(bodies[0], bodies[1..]))
+    from = scene.start_at(Pose {
+      position: Point.zero(),
+      heading: 0.0,
+      hitch_angles: [],
+    }) catch :starts_blocked(_) {
+      continue
+    }
+
+    steering = 1.4 * 0.1.pow(between(edit rng, 0.0, 5.0))
+    step = scene.step(from, :forward, steering, 1_000_000)
+    truth = roll_finely(scene.rig, from.pose, F64(step.micrometers) / 1e6, steering)
+    for i, angle in step.stance.pose.hitch_angles {
+      expect angle.is_near(truth.hitch_angles[i], 1e-4)
     }
   }
 }
