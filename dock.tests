@@ -141,6 +141,15 @@ test "a second trailer has a limit of its own" {
   expect run.drive(back(100.0)).stop == :hitch_limit(2)
 }
 
+test "a hitch can't pass its limit and come back between two frames" {
+  // As the first trailer straightens, the second swings out to 0.26195407 radians and back.
+  (limit, stop) = each((0.261954, some(Stop.hitch_limit(2))), (0.2619541, none))
+  var rig = road_train()
+  rig.trailers[1].max_hitch_angle = limit
+  var run = Run(field_with([]), rig, at(0.0, 0.0, [0.6, 0.0]))
+  expect run.drive(ahead(20.0)).stop == stop
+}
+
 test "a tractor can drive without a trailer" {
   var run = Run(yard_with([]), Rig { ..semi(), trailers: [] }, at(0.0, 0.0))
   expect run.drive(back(100.0)).driven.is_near(28.99, 2e-6)
