@@ -9,7 +9,7 @@ import /src/grid { Grid }
 import /src/motion { Pose, place_bodies, roll }
 import /src/rig { Body, Rig }
 import /src/samples { block, field_with, rig_of, toy_body }
-import /src/scene { Direction, Scene, travel }
+import /src/scene { Direction, Scene, Stop, travel }
 import /src/sweep { sweep_step }
 import /src/yard { Yard }
 
@@ -121,6 +121,38 @@ test "even with the longest hitches, a step ends where finer ones do" (seed: u32
     for i, angle in step.stance.pose.hitch_angles {
       expect angle.is_near(truth.hitch_angles[i], 1e-4)
     }
+  }
+}
+
+test "a move stops just when a hitch's widest swing is past its limit" (seed: u32) {
+  var rng = random.new(seed)
+  bodies = List.filled_by(rng.between(3, 4), _ => Body {
+    ..toy_body(hitch_offset: between(edit rng, -1.0, 3.0)),
+    wheelbase: between(edit rng, 2.0, 6.0),
+  })
+
+  // The first trailer starts bent, so the last one swings out and back as the rig straightens.
+  var rig = rig_of(bodies[0], bodies[1..])
+  last = rig.trailers.size - 1
+  var start = Pose {
+    position: Point.zero(),
+    heading: 0.0,
+    hitch_angles: rig.trailers.map(_ => 0.0),
+  }
+
+  start.hitch_angles[0] = between(edit rng, 0.3, 0.6) * each(1.0, -1.0)
+
+  var pose = copy start, widest = 0.0
+  for _ in 0..20_000 {
+    pose = roll(rig, pose, 0.0005, 0.0)
+    widest = max(widest, pose.hitch_angles[last].abs())
+  }
+
+  for spare in [-1e-7, 1e-7] {
+    rig.trailers[last].max_hitch_angle = widest + spare
+    var run = Run(field_with([]), rig, start)
+    stop = run.drive(Move { direction: :forward, distance: 10.0, steering: 0.0 }).stop
+    expect stop == if spare < 0.0 { some(Stop.hitch_limit(last + 1)) } else { none }
   }
 }
 
