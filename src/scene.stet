@@ -17,6 +17,9 @@ const max_turn = 0.02
 // and turned evenly.
 const max_stray = 0.0005
 
+// Rounding moves an angle by far fewer radians than this.
+const angle_rounding = 1e-12
+
 // Steps are whole micrometers of the tractor's rear axle, so that they add up to a move exactly.
 pub const micrometers_per_meter = 1e6
 const longest_step = 40_000
@@ -192,7 +195,7 @@ spec fn Scene.is_leap(self, from: Stance, places: [Placement]) -> Bool {
     }
 }
 
-// Rolling this many micrometers is a leap, or is uneven halfway.
+// Rolling this many micrometers is a leap, or fails one of the code's two checks halfway.
 spec fn Scene.is_too_long(
   self,
   from: Stance,
@@ -201,19 +204,19 @@ spec fn Scene.is_too_long(
   micrometers: Int,
 ) -> Bool {
   opaque
-  from.bodies.size == @shapes.size
-    and from.pose.hitch_angles.size == @rig.trailers.size
-    and any next: Pose {
-      @rolls_to(from.pose, direction, steering, micrometers, next) and any places: List<Placement> {
-        is_placed(@rig, next, places)
-          and (@is_leap(from, places)
-            or not @is_even(
-              from,
-              roll(@rig, from.pose, sign_of(direction) * F64(micrometers) / 1e6 / 2.0, steering),
-              places,
-            ))
-      }
+  if from.bodies.size != @shapes.size { return false }
+  if from.pose.hitch_angles.size != @rig.trailers.size { return false }
+  if not 1 <= micrometers <= 40_000 { return false }
+
+  halfway = roll(@rig, from.pose, sign_of(direction) * F64(micrometers) / 1e6 / 2.0, steering)
+  any next: Pose {
+    @rolls_to(from.pose, direction, steering, micrometers, next) and any places: List<Placement> {
+      is_placed(@rig, next, places)
+        and (@is_leap(from, places)
+          or not @is_even(from, halfway, places)
+          or @may_overshoot(from.pose, halfway, next))
     }
+  }
 }
 
 // Rolling this many micrometers isn't safe, for the reason that's given.
@@ -396,7 +399,9 @@ fn Scene.try_step(
   pose = roll(@rig, from.pose, distance, steering)
   places = place_bodies(@rig, pose)
   if not @is_short_enough(from, places) { return none }
-  if not @is_even(from, roll(@rig, from.pose, distance / 2.0, steering), places) { return none }
+
+  halfway = roll(@rig, from.pose, distance / 2.0, steering)
+  if not @is_even(from, halfway, places) or @may_overshoot(from.pose, halfway, pose) { return none }
   @stand(pose, places)
 }
 
@@ -433,6 +438,25 @@ fn Scene.is_even(self, from: Stance, halfway: Pose, places: [Placement]) -> Bool
   }
 
   true
+}
+
+// A hitch can pass its limit and come back within one step. Its angle follows very nearly a
+// parabola, which never goes beyond its ends and the apex where their tangents meet.
+fn Scene.may_overshoot(self, from: Pose, halfway: Pose, to: Pose) -> Bool {
+  require from.hitch_angles.size == @rig.trailers.size,
+    halfway.hitch_angles.size == @rig.trailers.size,
+    to.hitch_angles.size == @rig.trailers.size
+
+  for index, trailer in @rig.trailers {
+    (start, end) = (from.hitch_angles[index], to.hitch_angles[index])
+    apex = 2.0 * halfway.hitch_angles[index] - (start + end) / 2.0
+
+    // A step that ends past the limit isn't just too long. It's unsafe, which ends the move.
+    limit = trailer.max_hitch_angle
+    if end.abs() <= limit and apex.abs() > limit + angle_rounding { return true }
+  }
+
+  false
 }
 
 // Returns a distance that no point of the shape moves beyond, as it slides and turns evenly.
