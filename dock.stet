@@ -250,6 +250,14 @@ export fn Run.replay_with(self, trailers: [Trailer]) -> Run fails Problem {
     starts_like(result.frames[0].stance.pose, @frames[0].stance.pose)
   }
 
+  // Each move is really driven, so its leg is what came of it here.
+  claim if succeeds { Run.drive.calls.size == @legs.size }
+  claim if succeeds {
+    every i, leg in result.legs {
+      Run.drive.calls[i].result is some(made) and identical(leg, made)
+    }
+  }
+
   // It's only refused if the new rig can't be parked there.
   claim if fails {
     any other: Rig {
