@@ -7,6 +7,9 @@ SPEC.md is a short brief, so these were decided here. The owner may want them ot
   one, such as a 10 cm wheelbase with a 100 m hitch, and no step is shorter than that. No contact
   wins over No false stop: if a micrometer is too long a step to check, the rig stops with
   `too_sudden`, even in an empty yard. The alternative is to refuse such a rig at the start.
+- **Should a run have a limit on its size?** It has none, so a stranger's file can keep a call busy
+  for as long as it likes. A heap limit only bounds the memory. A limit on frames would bound both
+  for a given yard, but would refuse some honest long runs, and the spec gives no number.
 - **Does a stop end the whole maneuver?** No. It cuts that one move short, and the next move starts
   from there, as a driver who is stuck pulls forward and tries again.
 - **How much of the dock has to show?** Any part of it. Its middle is always behind the trailer on a
@@ -38,6 +41,9 @@ SPEC.md is a short brief, so these were decided here. The owner may want them ot
   shallow angle to a wall may creep on by up to a few millimeters each time that it's driven again.
 - A start is refused if it's outside the yard, in a solid obstacle, within 1 cm of a barrier or past
   a hitch's limit. So is a replay whose trailers don't fit at the start.
+- Where a polygon crosses itself, ground that it goes around twice is outside it.
+- A mirror's arm is the straight line to it from the nearest side of the tractor. If the mirror is
+  beyond a corner, the arm is the whole rectangle between that corner and the mirror.
 - Steering changes at once between moves, and a move's distance is rounded to the micrometer.
 - A move that goes nowhere, because it has no length or is blocked at once, isn't a change of
   direction. It neither makes a correction nor hides one.

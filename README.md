@@ -109,18 +109,20 @@ Proved, for every yard, rig and series of moves:
   together at those angles.
 - **No false stop.** A move's frames roll as far as its leg says, with its steering. That's the
   whole distance, to the micrometer, unless one more micrometer would take the body that's named
-  past its hitch's limit, within 1 cm of the barrier that's named, or more than halfway to it. Only
-  a very odd rig meets the last of those, as [NOTES.md](NOTES.md) explains.
+  past its hitch's limit, or within 1 cm of the barrier that's named. Or else the stop is
+  `too_sudden`, and one micrometer fails the checks on a step's length. That only a very odd rig
+  fails them, as [NOTES.md](NOTES.md) explains, is only tested.
 - **Honest mirrors.** Every sight line measures clear of the tractor and all of its trailers. The
   blind distance adds up just the steps in reverse that end with no sight line.
 - **Fair count.** The count goes up by one where a frame in reverse is followed by a forward one,
   and nowhere else. A move adds one correction at most.
 - **Faithful replay.** A replay has the same yard, tractor, start and moves, and the trailers asked
-  for. All of these rules hold for it too. It's only refused if that rig can't start there.
+  for. Each move is driven again, so all of these rules hold for it too. It's only refused if that
+  rig can't start there.
 - A yard or a rig is refused just when it makes no sense, and a start only when it's out of range,
   has too many hitch angles, or breaks No contact or No jackknife. A move is refused just when its
   distance or steering is out of range, and then changes nothing. No move changes an earlier frame.
-- Each step measures no more than 5 cm and 0.02 radians, unless it's a single micrometer of driving.
+- Each step measures no more than 5 cm and 0.02 radians.
 - Each clearance in a frame is that body's least gap, and is to the barrier that it names. Each
   body's closest call is the earliest of its least clearances.
 - **No crash.** No index is out of range and no integer overflows. Given enough memory and valid
@@ -128,18 +130,20 @@ Proved, for every yard, rig and series of moves:
 
 No contact, No jackknife and Honest mirrors hold because each step and each sight line is checked at
 run time, before it's kept. The proofs show that nothing gets past those checks, and that no move is
-stopped by anything else. They end at the geometry that does the measuring, and at the equations of
-motion, which the claims share with the code.
+stopped by anything else. They end at the geometry that does the measuring, at the equations of motion
+and at the checks halfway through a step, which the claims share with the code.
 
 Those are only tested, as is the rest. The tests have cases worked out by hand, calls from C under
 the sanitizers, [a slow model](tests/model.tests) on random yards, and [single steps of odd
-rigs](tests/steps.tests).
+rigs and near a stop](tests/steps.tests).
 
 - The geometry: a gap, whether a line is clear, whether a point is in a polygon, how far a step
   moves a body, and that a body has no more parts than it should.
 - The paths that the bodies take, and that nothing is touched and no limit passed between frames.
-  Each step is also checked at run time for how far it has strayed at its halfway point. Between
-  frames, the hitch limits are only tested to within 0.00001 radians.
+  Each step is also checked at run time, at its halfway point, for how far it has strayed and
+  whether a hitch might pass its limit. Between frames, the hitch limits are tested to within
+  0.0000001 radians.
+- That a rig which meets a wall at a very shallow angle stops there, even at map coordinates.
 - That a sight line runs from a mirror to the dock, within its view and past the walls, and that one
   is found when there is one. The mirror views.
 - **Whole sweep.** The swept ground has all that was passed over, and little else. It's only proved

@@ -103,6 +103,7 @@ test "a rig that one micrometer swings by meters stops before it could leap a po
   var run = Run(field_with([post(-199.0, 3.0)]), rig, at(0.0, 0.0))
   leg = run.drive(ahead(5e-6, 1.4))
   expect leg.driven == 0.0 and leg.stop == :too_sudden
+  expect Stop.too_sudden.message() == "the rig swings too suddenly to be followed"
 }
 
 test "a rig that one micrometer swings by 4 cm only stops if that's over half of its clearance" {

@@ -15,7 +15,7 @@ pub data Body {
   rear_overhang: F64,
   width: F64,
   // How far the next trailer's hitch is behind the rear axle. It's negative for a fifth wheel
-  // that's ahead of the axle, and is ignored on the last body.
+  // that's ahead of the axle. The last body's isn't used, but still has to be in range.
   hitch_offset: F64,
 }
 

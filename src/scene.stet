@@ -348,6 +348,8 @@ pub fn Scene.step(self, from: Stance, direction: Direction, steering: F64, limit
   while best.micrometers + 1 < refused {
     invariant 0 <= best.micrometers < refused <= min(limit, longest_step) + 1
     invariant best.micrometers + 1 == refused or best.micrometers < micrometers < refused
+
+    // The stop is what's wrong with the shortest step that has been refused so far.
     invariant match best.stop {
       none => refused > 1
       some(why) => refused <= limit and @is_blocked(from, direction, steering, refused, why)
