@@ -394,6 +394,17 @@ fn Run.closest_of(self, body: Int) -> Closest {
 
   var frame = 0
   for index in 1..@frames.size {
+    // So far, no frame is nearer, and no earlier one is as near.
+    invariant 0 <= frame < index
+      and every seen in 0..index {
+        @frames[seen].stance.bodies[body].clearance.gap
+          >= @frames[frame].stance.bodies[body].clearance.gap
+      }
+      and every seen in 0..frame {
+        @frames[seen].stance.bodies[body].clearance.gap
+          > @frames[frame].stance.bodies[body].clearance.gap
+      }
+
     if @clearance(index, body).gap < @clearance(frame, body).gap { frame = index }
   }
 
