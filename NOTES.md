@@ -1,26 +1,17 @@
 # Notes
 
 ## Open questions
-SPEC.md is a short brief, so these were decided here. The owner may want them otherwise.
+These were decided here. The owner may want them otherwise.
 
-- **What should a rig do if one micrometer of driving swings it by centimeters?** The ranges allow
-  one, such as a 10 cm wheelbase with a 100 m hitch, and no step is shorter than that. No contact
-  wins over No false stop: if a micrometer is too long a step to check, the rig stops with
-  `too_sudden`, even in an empty yard. The alternative is to refuse such a rig at the start.
-- **Should a run have a limit on its size?** It has none, so a stranger's file can keep a call busy
-  for as long as it likes. A heap limit only bounds the memory. A limit on frames would bound both
-  for a given yard, but would refuse some honest long runs, and the spec gives no number.
-- **Does a stop end the whole maneuver?** No. It cuts that one move short, and the next move starts
-  from there, as a driver who is stuck pulls forward and tries again.
-- **How much of the dock has to show?** Any part of it. Its middle is always behind the trailer on a
-  straight approach, and drivers steer by its edges.
-- **Does a dock have a front?** Not of its own, since its two ends may come in either order. One
-  that's drawn on a building is hidden from behind by the other walls, but one on a thin fence shows
-  from both sides. Fixing the order of its ends would give it a front.
-- **Is a mirror or a drawbar part of a body?** Yes, for stopping and for clearances, since hitting a
-  gatepost with one is still hitting it.
-- **Can the rig hit itself?** Only the hitch limit keeps a trailer off the cab. A semitrailer always
-  overlaps its tractor when seen from above, so overlap can't be the test.
+- **With my own trailers, what if skipping a stretch would spoil the rest?** A stretch of under 1 cm
+  starts level with its end, but reversing magnifies what skipping it changes. "Always finishes,
+  within 1 cm" wins, so then no stretch is skipped. If even my own moves, cut to what was driven,
+  can't be shown to keep to that, I get a copy of my run, with any stops that it had.
+- **Which crossing of its line ends a stretch?** A loop crosses it more than once. Only the last
+  approach counts, from where the original last came within a right angle of its final heading.
+  There, a rig that starts level with the line or past it has already reached the end.
+- **What if one move ends in two ways?** A stop that's over 10 cm from the end is stopped, wherever
+  the axle is. Otherwise an axle that's over 1 m off is lost, even at the end of the stretch.
 
 ## Rules that must always hold
 1. **No contact.** My rig stops before any part of it touches an obstacle or the yard's edge, however
@@ -34,8 +25,21 @@ SPEC.md is a short brief, so these were decided here. The owner may want them ot
 6. **Whole sweep.** All the ground that a body passed over is in the swept area.
 7. **Faithful replay.** A replay has my steering inputs, is held to the same rules with its own
    trailers, and leaves my run as it was.
+8. **Real following.** A followed run is real driving. All of these rules hold for it, and driving
+   its moves myself, from its start with its trailers, gives exactly its frames.
+9. **Honest finish.** A followed run is only called finished if it completed every stretch, and it
+   never has more corrections than the original.
+10. **Untouched original.** Following and judging the docking leave my run as it was.
 
 ## Other rules
+- A stop cuts one move short, and the next move starts from there.
+- A rig that one micrometer of driving swings too far to check, such as a 10 cm wheelbase with a
+  100 m hitch, isn't refused. It stops with `too_sudden`, even in an empty yard.
+- A run's size has no limit, and nor has a call's time.
+- Mirrors and drawbars are part of a body, for stopping and for clearances.
+- The rig can't hit itself. Only the hitch limit keeps a trailer off the cab.
+- The dock is visible if any part of it shows. It has no front, so one on a thin fence shows from
+  both sides.
 - The rig stops 1 cm short of a barrier, and may still drive along it or away from it.
 - At map coordinates, positions are rounded to about a nanometer. So a rig that has stopped at a very
   shallow angle to a wall may creep on by up to a few millimeters each time that it's driven again.
@@ -64,3 +68,10 @@ SPEC.md is a short brief, so these were decided here. The owner may want them ot
   it.
 - Each number has a range, far wider than a real vehicle needs, which src/problem.stet lists. There's
   no limit on how many trailers, mirrors, obstacles or moves there are.
+- Following uses my own moves, as far as each was driven, if they finish within 1 cm of the track.
+  Otherwise it steers anew every half meter, and only a stretch's last move is shorter.
+- Following gives up some closeness to the track to steer smoothly, to keep a hitch off its limit
+  and to line up for the next stretch.
+- The axle's distance from its track is to the part that it has got to, and not to another lap.
+- A rig makes no headway if it drives twice the length of both rigs together while its axle gets no
+  further along the original's path, or if the move that should bring it level doesn't.
