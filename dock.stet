@@ -4,6 +4,7 @@
 // A panic aborts the C program, whose numbers may come from a stranger's file.
 must only panic explicitly
 
+import ./src/docking { Docking, Tolerances, judge_docking }
 import ./src/grid { Grid }
 import ./src/motion { Pose }
 import ./src/problem { Problem, check_range }
@@ -318,6 +319,27 @@ export fn Run.legs(self) -> [Leg] { @legs }
 
 // Returns how many times the rig has changed from reversing to driving forward.
 export fn Run.corrections(self) -> Int { @last_frame().corrections }
+
+// Measures the last frame against the dock. It's refused if a tolerance is negative or not finite.
+export fn Run.docking(self, within: Tolerances) -> Docking fails Problem {
+  claim never panics
+  claim succeeds == (within.is_valid(:gap) and within.is_valid(:offset) and within.is_valid(:skew))
+  claim if fails problem {
+    problem is :bad_tolerance(which) and not within.is_valid(which)
+  }
+
+  claim if succeeds {
+    result.is_docked
+      == (result.gap.abs() <= within.gap
+        and result.offset.abs() <= within.offset
+        and result.skew.abs() <= within.skew)
+  }
+
+  within.validate()
+  last = @scene.rig.trailers.size
+  place = @last_frame().stance.bodies[last].place
+  judge_docking(@scene.yard.dock, @scene.rig.body(last), place, within)
+}
 
 // Returns how far the rig has reversed with the dock in no mirror.
 export fn Run.blind_distance(self) -> F64 {

@@ -2,6 +2,7 @@
 // failure that C can show, and not a broken `where`, which would abort the process.
 
 import math { pi, tau }
+import ./docking { Tolerance }
 import ./geometry { Point }
 import ./scene { Stop }
 
@@ -51,6 +52,8 @@ pub type Problem =
   // The move turns the wheels further than the tractor's `max_steering`.
   | steering_past_lock
   | no_such_frame(Int)
+  // This tolerance for docking is negative, or isn't finite.
+  | bad_tolerance(Tolerance)
 
 Problem is Shown {
   fn text(self) -> Text {
@@ -67,6 +70,7 @@ Problem is Shown {
       :starts_blocked(stop) => "at the start, {stop}"
       :steering_past_lock => "the steering is past the tractor's lock"
       :no_such_frame(frame) => "the run has no frame {frame}"
+      :bad_tolerance(which) => "the {which.name} tolerance must be finite, and not negative"
     }
   }
 }

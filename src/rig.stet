@@ -1,7 +1,7 @@
 // Describes a tractor and its trailers. Each body is measured from the middle of its rear axle,
 // with x ahead and y to the left.
 
-import ./geometry { Point, Rectangle, point }
+import ./geometry { Placement, Point, Rectangle, point }
 import ./problem { Problem, check_point, check_range, is_in_range, is_point_in_range }
 
 // The dimensions of a tractor or a trailer, in meters. A group of axles counts as one, at its
@@ -51,6 +51,9 @@ pub fn Body.outline(self) -> Rectangle {
     high: point(@wheelbase + @front_overhang, @width / 2.0),
   }
 }
+
+// Returns the middle of its rear edge.
+pub fn Body.tail_at(self, place: Placement) -> Point { place.to_world(point(-@rear_overhang, 0.0)) }
 
 // What one body takes up, in its own coordinates.
 pub type Shape {

@@ -1,0 +1,97 @@
+// Runs that the tests of docking and of following share.
+
+import math { pi }
+import /dock { Move, Run }
+import /src/docking { Tolerances }
+import /src/geometry { Segment, point }
+import /src/motion { Pose }
+import /src/rig { Body, Mirror, Rig, Tractor, Trailer }
+import /src/samples { block, post, semi, semitrailer, yard_with }
+import /src/yard { Obstacle, Yard }
+
+pub const usual = Tolerances { gap: 0.1, offset: 0.1, skew: 0.02 }
+
+pub fn ahead(distance: F64, steering: F64 = 0.0) -> Move {
+  Move { direction: :forward, distance, steering }
+}
+
+pub fn back(distance: F64, steering: F64 = 0.0) -> Move {
+  Move { direction: :backward, distance, steering }
+}
+
+pub fn driven(take run: Run, moves: [Move]) -> Run {
+  for move in moves { _ = run.drive(move) }
+  run
+}
+
+// Unless it's told otherwise, this is the trailer of README.md's example.
+pub fn trailer(wheelbase: F64 = 10.0, rear_overhang: F64 = 3.0, width: F64 = 2.5) -> Trailer {
+  body = Body { wheelbase, front_overhang: 1.0, rear_overhang, width, hitch_offset: 0.0 }
+  Trailer { ..semitrailer(), body }
+}
+
+fn parked_in(yard: Yard, heading: F64) -> Run {
+  start = Pose { position: point(0.0, 0.0), heading, hitch_angles: [] }
+  Run(yard, Rig { ..semi(), trailers: [trailer()] }, start)
+}
+
+// README.md's example. The dock is on x = -30, and the tail starts at (-13, 0).
+pub fn example(obstacles: [Obstacle] = [], heading: F64 = 0.0) -> Run {
+  outline = block(-30.0, -15.0, 30.0, 15.0).corners
+  parked_in(Yard { ..yard_with(obstacles), outline }, heading)
+}
+
+pub fn demo_trailer(wheelbase: F64, rear_overhang: F64, width: F64 = 2.55) -> Trailer {
+  Trailer { ..trailer(wheelbase, rear_overhang, width), max_hitch_angle: 1.3 }
+}
+
+// The maneuver in hosts/c/viewer.c.
+pub fn demo() -> Run {
+  island = [
+    (-32.0, 16.0),
+    (-12.0, 16.0),
+    (-10.0, 18.0),
+    (-10.0, 20.0),
+    (-12.0, 22.0),
+    (-32.0, 22.0),
+  ]
+  yard = Yard {
+    outline: block(-32.0, 0.0, 12.0, 36.0).corners,
+    obstacles: [
+      block(-5.9, 0.0, -3.35, 8.0),
+      block(2.7, 0.0, 5.25, 13.6),
+      Obstacle { corners: island.map(((x, y)) => point(x, y)), is_low: true },
+      post(4.2, 18.5),
+    ],
+    dock: Segment { from: point(-1.6, 0.0), to: point(1.6, 0.0) },
+  }
+
+  tractor = Tractor {
+    body: Body {
+      wheelbase: 3.9,
+      front_overhang: 1.3,
+      rear_overhang: 0.9,
+      width: 2.5,
+      hitch_offset: -0.3,
+    },
+    max_steering: 0.7,
+    mirrors: [1.0, -1.0].map(side => Mirror {
+      position: point(4.3, 1.5 * side),
+      aim: pi - 0.35 * side,
+      field_of_view: 0.9,
+    }),
+  }
+
+  start = Pose { position: point(-22.91, 28.38), heading: 3.1905, hitch_angles: [0.1672] }
+  moves = [
+    back(6.0, -0.12),
+    back(5.0),
+    back(5.0, 0.25),
+    back(7.0, 0.5),
+    back(4.0, 0.3),
+    back(3.0, 0.1),
+    ahead(4.0, -0.1),
+    back(15.0),
+  ]
+  driven(Run(yard, Rig { tractor, trailers: [demo_trailer(10.2, 2.4)] }, start), moves)
+}
