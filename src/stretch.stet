@@ -1,0 +1,95 @@
+// A part of a run that's all in one direction, and how far another rig has got along it.
+
+import math { pi }
+import ./geometry { Placement }
+import ./motion { Pose, place_bodies }
+import ./rig { Rig }
+import ./scene { Direction }
+import ./track { Track }
+
+// A rig is level with a stretch's end if it's within this many meters of it.
+pub const level_within = 0.01
+
+// The middle of the last axle keeps to the track. The marker says when a stretch ends, and is the
+// tail in reverse, or else the middle of the tractor's rear axle. Both face the way of travel.
+data Landmarks { axle: Placement, marker: Placement }
+
+fn Landmarks.new(rig: Rig, pose: Pose, direction: Direction) -> Landmarks {
+  require pose.hitch_angles.size == rig.trailers.size
+
+  places = place_bodies(rig, pose)
+  last = places[rig.trailers.size]
+  match direction {
+    :forward => Landmarks { axle: last, marker: places[0] }
+    :backward => {
+      axle = Placement { origin: last.origin, heading: last.heading + pi, forward: -last.forward }
+      tail = rig.body(rig.trailers.size).tail_at(last)
+      Landmarks { axle, marker: Placement { ..axle, origin: tail } }
+    }
+  }
+}
+
+pub type Stretch {
+  pub readonly direction: Direction,
+  pub readonly track: Track,
+  marker_path: Track,
+  // A loop crosses the end's line too, so it only counts once the marker or the axle has passed
+  // this many stations. The axle is for a rig that turns well inside the original tractor's path.
+  marker_approach: Size,
+  axle_approach: Size,
+  // It's 1 if the marker came up to the end's line from behind. A trailer that's bent past a right
+  // angle rolls the other way, and then it's -1.
+  side: F64,
+}
+
+// `poses` has each frame of the stretch, beginning with the one that it starts from.
+pub fn Stretch.new(rig: Rig, direction: Direction, poses: [Pose]) -> Stretch {
+  require poses.size > 0
+  proved require every pose in poses { pose.hitch_angles.size == rig.trailers.size }
+
+  claim result.direction == direction
+
+  landmarks = poses.map(pose => Landmarks(rig, pose, direction))
+  track = Track { stations: landmarks.map(each => each.axle) }
+  marker_path = Track { stations: landmarks.map(each => each.marker) }
+
+  end = marker_path.end()
+  marker_approach = marker_path.stations_before_facing(end.forward)
+  axle_approach = max(marker_approach, track.stations_before_facing(end.forward))
+  is_from_beyond = marker_path.stations.get(marker_approach) is some(entry)
+    and end.to_local(entry.origin).x > level_within
+  side = if is_from_beyond { -1.0 } else { 1.0 }
+  Stretch { direction, track, marker_path, marker_approach, axle_approach, side }
+}
+
+// Where a rig is on a stretch. The default is for one that hasn't been measured yet.
+pub data Progress {
+  axle_passed: Size = 0,
+  marker_passed: Size = 0,
+  // How far the last axle is from the track.
+  stray: F64 = 0.0,
+  // How far the marker is short of the end's line. It's infinite before the last approach.
+  remaining: F64 = F64.infinity(),
+}
+
+// The rig is level with the end, or past it.
+pub fn Progress.has_reached_end(self) -> Bool { @remaining <= level_within }
+
+// Measures a rig that was at `before` a moment ago.
+pub fn Stretch.measure(self, rig: Rig, pose: Pose, before: Progress = Progress {}) -> Progress {
+  require pose.hitch_angles.size == rig.trailers.size
+
+  claim before.axle_passed <= result.axle_passed <= max(before.axle_passed, @track.stations.size)
+
+  Landmarks { axle, marker } = Landmarks(rig, pose, @direction)
+  axle_passed = @track.advance(before.axle_passed, axle.origin)
+  marker_passed = @marker_path.advance(before.marker_passed, marker.origin)
+  stray = (axle.origin - @track.beside(axle_passed, axle.origin).origin).length()
+  remaining = if marker_passed >= @marker_approach or axle_passed >= @axle_approach {
+    -@side * @marker_path.end().to_local(marker.origin).x
+  } else {
+    F64.infinity()
+  }
+
+  Progress { axle_passed, marker_passed, stray, remaining }
+}
