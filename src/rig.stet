@@ -198,6 +198,16 @@ pub fn Rig.body(self, index: Int) -> Body {
   if index == 0 { @tractor.body } else { @trailers[index - 1].body }
 }
 
+// Returns the length of the chain from the tractor's front axle, by each hitch, to the last axle.
+pub fn Rig.chain_length(self) -> F64 {
+  var length = @tractor.body.wheelbase
+  for index, trailer in @trailers {
+    length += @body(index).hitch_offset.abs() + trailer.body.wheelbase
+  }
+
+  length
+}
+
 // Every number is in its range, so none is NaN, and each mirror sticks out.
 pub spec fn Rig.makes_sense(self) -> Bool {
   @tractor.body.makes_sense()

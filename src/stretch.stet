@@ -68,6 +68,9 @@ pub data Progress {
   marker_passed: Size = 0,
   // How far the last axle is from the track.
   stray: F64 = 0.0,
+  // How far it's to the left of the track, and how far its body is turned to the left of it.
+  sideways: F64 = 0.0,
+  turned: F64 = 0.0,
   // How far the marker is short of the end's line. It's infinite before the last approach.
   remaining: F64 = F64.infinity(),
 }
@@ -84,12 +87,20 @@ pub fn Stretch.measure(self, rig: Rig, pose: Pose, before: Progress = Progress {
   Landmarks { axle, marker } = Landmarks(rig, pose, @direction)
   axle_passed = @track.advance(before.axle_passed, axle.origin)
   marker_passed = @marker_path.advance(before.marker_passed, marker.origin)
-  stray = (axle.origin - @track.beside(axle_passed, axle.origin).origin).length()
+  beside = @track.beside(axle_passed, axle.origin)
+  (offset, turned) = (beside.to_local(axle.origin), axle.heading - beside.heading)
   remaining = if marker_passed >= @marker_approach or axle_passed >= @axle_approach {
     -@side * @marker_path.end().to_local(marker.origin).x
   } else {
     F64.infinity()
   }
 
-  Progress { axle_passed, marker_passed, stray, remaining }
+  Progress {
+    axle_passed,
+    marker_passed,
+    stray: offset.length(),
+    sideways: offset.y,
+    turned,
+    remaining,
+  }
 }
