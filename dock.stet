@@ -5,6 +5,7 @@
 must only panic explicitly
 
 import ./src/docking { Docking, Tolerances, judge_docking }
+import ./src/follow { Ending, steer_along }
 import ./src/grid { Grid }
 import ./src/motion { Pose }
 import ./src/problem { Problem, check_range }
@@ -272,12 +273,27 @@ export fn Run.replay_with(self, trailers: [Trailer]) -> Run fails Problem {
     }
   }
 
-  var start = copy @frames[0].stance.pose
-  start.hitch_angles.truncate(trailers.size)
-
-  var replay = Run(@scene.yard, Rig { tractor: @scene.rig.tractor, trailers }, start)
+  var replay = @restart_with(trailers)
   for leg in @legs { _ = replay.drive(leg.move) }
   replay
+}
+
+// Parks this run's tractor at its start again, with other trailers.
+fn Run.restart_with(self, trailers: [Trailer]) -> Run fails Problem {
+  var start = copy @frames[0].stance.pose
+  start.hitch_angles.truncate(trailers.size)
+  Run(@scene.yard, Rig { tractor: @scene.rig.tractor, trailers }, start)
+}
+
+// A run that was steered along another's track, and how that ended.
+pub data Followed { run: Run, ending: Ending }
+
+// Returns a new run with other trailers, steered to keep its last axle on the path of this one's.
+// It starts, or is refused, just as a replay does.
+export fn Run.follow_with(self, trailers: [Trailer]) -> Followed fails Problem {
+  var run = @restart_with(trailers)
+  ending = steer_along(edit run, self)
+  Followed { run, ending }
 }
 
 fn micrometers_in(distance: F64) -> Size? {
@@ -481,4 +497,6 @@ fn Run.measure(self, frame: Int, body: Int, walls: [Wall]) -> Closest {
   Closest { frame, body, clearance: measure_clearance(@scene.shapes[body].parts, place, walls) }
 }
 
-fn Run.last_frame(self) -> read Frame { @frames[@frames.size - 1] }
+internal fn Run.rig(self) -> read Rig { @scene.rig }
+
+internal fn Run.last_frame(self) -> read Frame { @frames[@frames.size - 1] }

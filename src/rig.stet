@@ -198,9 +198,9 @@ pub fn Rig.body(self, index: Int) -> Body {
   if index == 0 { @tractor.body } else { @trailers[index - 1].body }
 }
 
-// Returns the length of the chain from the tractor's front axle, by each hitch, to the last axle.
+// Returns the length of the chain from the tractor's front axle, by each hitch, to the tail.
 pub fn Rig.chain_length(self) -> F64 {
-  var length = @tractor.body.wheelbase
+  var length = @tractor.body.wheelbase + @body(@trailers.size).rear_overhang
   for index, trailer in @trailers {
     length += @body(index).hitch_offset.abs() + trailer.body.wheelbase
   }

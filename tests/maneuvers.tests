@@ -41,6 +41,11 @@ pub fn example(obstacles: [Obstacle] = [], heading: F64 = 0.0) -> Run {
   parked_in(Yard { ..yard_with(obstacles), outline }, heading)
 }
 
+// The example, with its outline 100 m each way from the origin.
+pub fn open_yard() -> Run {
+  parked_in(Yard { ..yard_with([]), outline: block(-100.0, -100.0, 100.0, 100.0).corners }, 0.0)
+}
+
 pub fn demo_trailer(wheelbase: F64, rear_overhang: F64, width: F64 = 2.55) -> Trailer {
   Trailer { ..trailer(wheelbase, rear_overhang, width), max_hitch_angle: 1.3 }
 }
