@@ -5,7 +5,7 @@
 must only panic explicitly
 
 import ./src/docking { Docking, Tolerances, judge_docking }
-import ./src/follow { Ending, steer_along }
+import ./src/follow { Followed, follow_track }
 import ./src/grid { Grid }
 import ./src/motion { Pose }
 import ./src/problem { Problem, check_range }
@@ -285,15 +285,10 @@ fn Run.restart_with(self, trailers: [Trailer]) -> Run fails Problem {
   Run(@scene.yard, Rig { tractor: @scene.rig.tractor, trailers }, start)
 }
 
-// A run that was steered along another's track, and how that ended.
-pub data Followed { run: Run, ending: Ending }
-
 // Returns a new run with other trailers, steered to keep its last axle on the path of this one's.
 // It starts, or is refused, just as a replay does.
 export fn Run.follow_with(self, trailers: [Trailer]) -> Followed fails Problem {
-  var run = @restart_with(trailers)
-  ending = steer_along(edit run, self)
-  Followed { run, ending }
+  follow_track(self, @restart_with(trailers))
 }
 
 fn micrometers_in(distance: F64) -> Size? {

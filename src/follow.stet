@@ -13,6 +13,9 @@ const stop_within = 0.1
 // A rig is lost once its last axle is more than this many meters from the track.
 const lost_beyond = 1.0
 
+// The original's own moves are used if they keep within this many meters of its track.
+const repeat_within = 0.01
+
 pub data Stopped { stretch: Int, reason: Stop }
 
 // How following ended. Stretches count from 0.
@@ -35,6 +38,9 @@ pub Ending is Shown {
 // Says how following ended, in English.
 export fn Ending.message(self) -> Text { "{self}" }
 
+// A run that was steered along another's track, and how that ended.
+pub data Followed { run: Run, ending: Ending }
+
 // Cuts a run at each change of direction. That goes by its frames, which a move that went nowhere
 // doesn't have.
 fn stretches_of(run: Run) -> List<Stretch> {
@@ -53,8 +59,50 @@ fn stretches_of(run: Run) -> List<Stretch> {
 }
 
 // Drives a rig that's parked at the original's start along each of its stretches.
-pub fn steer_along(edit run: Run, original: Run) -> Ending {
-  (rig, stretches) = (copy run.rig(), stretches_of(original))
+pub fn follow_track(original: Run, take parked: Run) -> Followed {
+  stretches = stretches_of(original)
+  if repeat_moves(parked, original, stretches, may_skip: true) is some(run) {
+    return Followed { run, ending: :finished }
+  }
+
+  if parked.rig().trailers == original.rig().trailers {
+    // These have to finish. But reversing can magnify a skipped millimeter, or even the rounding in
+    // a move that's cut to its driven length. The original itself is always on its own track.
+    run = repeat_moves(parked, original, stretches, may_skip: false) else original
+    return Followed { run, ending: :finished }
+  }
+
+  ending = steer_along(edit parked, original, stretches)
+  Followed { run: parked, ending }
+}
+
+// Makes the original's moves, as far as each was driven. Returns none unless that completes every
+// stretch, and keeps within a centimeter of the track.
+fn repeat_moves(take run: Run, original: Run, stretches: [Stretch], may_skip: Bool) -> Run? {
+  legs = original.legs().filter(leg => leg.driven > 0.0)
+  var next = 0
+  for stretch in stretches {
+    var progress = stretch.measure(run.rig(), run.last_frame().stance.pose), stop: Stop? = none
+    is_skipped = may_skip and progress.has_reached_end()
+    while legs.get(next) is some(leg) and leg.move.direction == stretch.direction {
+      next += 1
+      if is_skipped or stop is not none { continue }
+
+      stop = drive_on(edit run, stretch, Move { ..leg.move, distance: leg.driven }, edit progress)
+      if not progress.widest_stray <= repeat_within { return none }
+    }
+
+    if not is_skipped and (not completes(progress, stop) or progress.remaining < -level_within) {
+      return none
+    }
+  }
+
+  run
+}
+
+// Lets the pilot choose each move.
+fn steer_along(edit run: Run, original: Run, stretches: [Stretch]) -> Ending {
+  rig = copy run.rig()
 
   // An axle may have a rig's length to go before the track's first station, or after its last.
   both_rigs = rig.chain_length() + original.rig().chain_length()

@@ -66,8 +66,9 @@ pub fn Stretch.new(rig: Rig, direction: Direction, poses: [Pose]) -> Stretch {
 pub data Progress {
   axle_passed: Size = 0,
   marker_passed: Size = 0,
-  // How far the last axle is from the track.
+  // How far the last axle is from the track, and the furthest that it has been.
   stray: F64 = 0.0,
+  widest_stray: F64 = 0.0,
   // How far it's to the left of the track, and how far its body is turned to the left of it.
   sideways: F64 = 0.0,
   turned: F64 = 0.0,
@@ -99,6 +100,7 @@ pub fn Stretch.measure(self, rig: Rig, pose: Pose, before: Progress = Progress {
     axle_passed,
     marker_passed,
     stray: offset.length(),
+    widest_stray: max(before.widest_stray, offset.length()),
     sideways: offset.y,
     turned,
     remaining,

@@ -1,6 +1,6 @@
 import math { pi }
-import /dock { Followed, Run }
-import /src/follow { Stopped }
+import /dock { Run }
+import /src/follow { Followed, Stopped }
 import /src/geometry { point }
 import /src/motion { Pose }
 import /src/rig { Body, Rig, Tractor, Trailer }
@@ -89,4 +89,41 @@ test "a rig is lost as soon as a move leaves it over a meter from the track" {
   original = driven(Run(field_with([]), Rig { ..semi(), tractor }, start), [back(3.0)])
   Followed { run, ending } = original.follow_with([])
   expect ending == :lost(0) and ending.message() == "lost in stretch 0" and run.legs().size == 1
+}
+
+test "a move that goes nowhere doesn't cut a stretch in two" {
+  original = driven(example(), [back(5.0), ahead(0.0), back(5.0)])
+  Followed { run, ending } = original.follow_with([trailer(each(10.0, 9.0))])
+  expect ending == :finished and run.corrections() == 0
+
+  corners = run.frames()[run.frames().size - 1].stance.bodies[1].corners
+  expect (corners[0].mix(corners[3], 0.5) - point(-23.0, 0.0)).length() <= 0.01
+}
+
+test "a trailer that rolls like the original's makes its moves, as far as each was driven" {
+  // The first move ends at the hitch's limit, and the second is blocked at once.
+  original =
+    driven(open_yard(), [back(30.0, 0.3), back(1.0, 0.3), back(5.0, -0.7), ahead(9.0, 0.5)])
+  expect original.legs()[0].stop is not none and original.legs()[1].driven == 0.0
+
+  Followed { run, ending } = original.follow_with([trailer(width: each(2.5, 2.6))])
+  expect ending == :finished and run.legs().all(leg => leg.stop is none)
+  expect run.legs().map(leg => leg.move)
+    == [back(original.legs()[0].driven, 0.3), back(5.0, -0.7), ahead(9.0, 0.5)]
+}
+
+test "its own trailer skips a stretch of 5 mm, unless that would take it off the track" {
+  (steering, corrections) = each((0.0, 0), (0.7, 1))
+  original = driven(open_yard(), [back(1.0), ahead(0.005, steering), back(40.0)])
+  Followed { run, ending } = original.follow_with([trailer()])
+  expect ending == :finished and run.corrections() == corrections
+}
+
+test "its own trailer finishes a track that doubles back on itself" {
+  // Once the hitch is past a right angle, the trailer rolls against the tractor.
+  rig = Rig { ..semi(), trailers: [Trailer { ..trailer(), max_hitch_angle: 3.0 }] }
+  start = Pose { position: point(0.0, 0.0), heading: 0.0, hitch_angles: [] }
+  original = driven(Run(field_with([]), rig, start), [each(ahead(40.0, 0.7), back(40.0, 0.7))])
+  Followed { run, ending } = original.follow_with(rig.trailers)
+  expect ending == :finished and distance_of(run) == distance_of(original)
 }
