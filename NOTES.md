@@ -73,5 +73,6 @@ These were decided here. The owner may want them otherwise.
 - Following gives up some closeness to the track to steer smoothly, to keep a hitch off its limit
   and to line up for the next stretch.
 - The axle's distance from its track is to the part that it has got to, and not to another lap.
-- A rig makes no headway if it drives twice the length of both rigs together while its axle gets no
-  further along the original's path, or if the move that should bring it level doesn't.
+- A rig makes no headway if the move that should bring it level doesn't, if its axle is past the end
+  of the original's path and a move brings it no nearer to level, or if it drives twice the length
+  of both rigs together while its axle gets no further along that path.

@@ -77,7 +77,8 @@ pub fn follow_track(original: Run, take parked: Run) -> Followed {
 }
 
 // Makes the original's moves, as far as each was driven. Returns none unless that completes every
-// stretch, and keeps within a centimeter of the track.
+// stretch, and keeps within a centimeter of the track. With `may_skip`, it leaves out each move
+// that would start with its stretch's end already reached.
 fn repeat_moves(take run: Run, original: Run, stretches: [Stretch], may_skip: Bool) -> Run? {
   legs = original.legs().filter(leg => leg.driven > 0.0)
   var next = 0
@@ -86,7 +87,7 @@ fn repeat_moves(take run: Run, original: Run, stretches: [Stretch], may_skip: Bo
     is_skipped = may_skip and progress.has_reached_end()
     while legs.get(next) is some(leg) and leg.move.direction == stretch.direction {
       next += 1
-      if is_skipped or stop is not none { continue }
+      if stop is not none or (may_skip and progress.has_reached_end()) { continue }
 
       stop = drive_on(edit run, stretch, Move { ..leg.move, distance: leg.driven }, edit progress)
       if not progress.widest_stray <= repeat_within { return none }
@@ -130,7 +131,10 @@ fn steer_along(edit run: Run, original: Run, stretches: [Stretch]) -> Ending {
       }
 
       idle_moves = if progress.axle_passed > spot.progress.axle_passed { 0 } else { idle_moves + 1 }
-      has_missed_end = move.distance < full_move or progress.has_reached_end()
+      has_missed_end = move.distance < full_move
+        or progress.has_reached_end()
+        or (spot.progress.axle_passed == stretch.track.stations.size
+          and progress.remaining >= spot.progress.remaining)
       if not progress.stray <= lost_beyond or has_missed_end or idle_moves >= patience {
         return :lost(index)
       }

@@ -7,6 +7,7 @@ import /src/rig { Body, Rig, Tractor, Trailer }
 import /src/scene { Contact, Stop }
 import /src/samples { field_with, post, semi }
 import ./maneuvers { ahead, back, demo, demo_trailer, driven, example, open_yard, trailer, usual }
+import ./referee { referee, widest_stray }
 
 fn distance_of(run: Run) -> F64 { run.frames()[run.frames().size - 1].distance }
 
@@ -16,7 +17,7 @@ test "the demo is followed into the dock by shorter and longer trailers" {
   for other in others + [demo_trailer(11.4, 3.7, 2.6)] {
     followed = run.follow_with([other])
     expect followed.ending == :finished and followed.run.corrections() == 1
-    expect followed.run.docking(usual).is_docked
+    expect followed.run.docking(usual).is_docked and referee(run, followed) <= 0.15
   }
 }
 
@@ -52,9 +53,10 @@ test "a stop only completes a stretch if it's within 10 cm of the end" {
 }
 
 test "neither of two laps is skipped" {
-  Followed { run, ending } =
-    driven(open_yard(), [ahead(250.0, 0.2)]).follow_with([trailer(8.0, 2.0)])
+  original = driven(open_yard(), [ahead(250.0, 0.2)])
+  Followed { run, ending } = original.follow_with([trailer(8.0, 2.0)])
   expect ending == :finished and 230.0 <= distance_of(run) <= 250.0
+  expect widest_stray(original, run) <= 0.15
 }
 
 test "a stiff hitch can't get around a lap" {
@@ -67,7 +69,7 @@ test "a stiff hitch can't get around a lap" {
 test "two trailers are reversed along the track of one" {
   original = driven(open_yard(), [back(10.0), back(20.0, 0.02)])
   Followed { run, ending } = original.follow_with([trailer(4.0, 1.0), trailer(6.0, 3.0)])
-  expect ending == :finished and run.corrections() == 0
+  expect ending == :finished and run.corrections() == 0 and widest_stray(original, run) <= 0.15
 }
 
 test "a stretch whose end is already reached is skipped" {
@@ -126,4 +128,23 @@ test "its own trailer finishes a track that doubles back on itself" {
   original = driven(Run(field_with([]), rig, start), [each(ahead(40.0, 0.7), back(40.0, 0.7))])
   Followed { run, ending } = original.follow_with(rig.trailers)
   expect ending == :finished and distance_of(run) == distance_of(original)
+}
+
+test "a last tiny move isn't repeated once the rig is level" {
+  original = driven(example(), [back(5.0), back(0.007, 0.3), ahead(2.0)])
+  expect original.follow_with([trailer()]).run.legs().map(leg => leg.move)
+    == [back(5.0), ahead(2.0)]
+}
+
+test "a rig whose track never leads to the end's line makes no headway" {
+  // The original tractor turns by just over or under a right angle, but its far trailer hardly
+  // turns.
+  (distance, least, most) = each((7.7, 0.0, 2.0), (7.45, 100.0, 200.0))
+  link = Trailer { ..trailer(), max_hitch_angle: 2.0 }
+  start = Pose { position: point(0.0, 0.0), heading: 0.0, hitch_angles: [] }
+  parked = Run(field_with([]), Rig { ..semi(), trailers: List.filled(5, link) }, start)
+  original = driven(parked, [ahead(distance, 0.7)])
+  Followed { run, ending } = original.follow_with([])
+  expect ending == :lost(0) and widest_stray(original, run) < 0.1
+  expect least < distance_of(run) < most
 }

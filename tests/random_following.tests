@@ -1,0 +1,92 @@
+// Follows random maneuvers, and has the referee judge each.
+
+import random { Rng }
+import /dock { Move, Run }
+import /src/geometry { point, unit_vector }
+import /src/motion { Pose }
+import /src/rig { Body, Rig, Trailer }
+import /src/samples { block, field_with, post, tractor }
+import /src/yard { Yard }
+import ./maneuvers { driven }
+import ./referee { referee, widest_stray_in_step }
+
+fn between(edit rng: Rng, low: F64, high: F64) -> F64 { low + (high - low) * rng.float() }
+
+fn random_trailers(edit rng: Rng) -> List<Trailer> {
+  List.filled_by(rng.below(4), _ => {
+    body = Body {
+      wheelbase: between(edit rng, 2.0, 10.0),
+      front_overhang: 0.0,
+      rear_overhang: between(edit rng, 0.0, 3.0),
+      width: 2.5,
+      hitch_offset: between(edit rng, -0.8, 2.5),
+    }
+
+    Trailer { body, max_hitch_angle: between(edit rng, 0.5, 2.0) }
+  })
+}
+
+data World { yard: Yard, rig: Rig, start: Pose, run: Run }
+
+fn random_world(edit rng: Rng) -> World {
+  center = if rng.chance(0.3) { point(500_000.0, 5_400_000.0) } else { point(0.0, 0.0) }
+  heading = between(edit rng, -7.0, 7.0)
+
+  // The posts leave room for any of these rigs to start.
+  obstacles = List.filled_by(6, i => {
+    side = between(edit rng, 2.0, 8.0) * if i % 2 == 0 { 1.0 } else { -1.0 }
+    place = center + point(between(edit rng, -25.0, 15.0), side).rotate(unit_vector(heading))
+    post(place.x, place.y)
+  })
+
+  outline = block(-99.0, -99.0, 99.0, 99.0).corners.map(corner => center + corner)
+  yard = Yard { ..field_with(obstacles), outline }
+  var rig = Rig { tractor: tractor(), trailers: random_trailers(edit rng) }
+  rig.tractor.body.hitch_offset = between(edit rng, -0.8, 2.0)
+
+  // Some moves are only a few millimeters long.
+  moves = List.filled_by(4, _ => Move {
+    direction: if rng.chance(0.5) { :forward } else { :backward },
+    distance: rng.float() * if rng.chance(0.15) { 0.02 } else { 8.0 },
+    steering: between(edit rng, -0.7, 0.7) * rng.float(),
+  })
+
+  start = Pose { position: center, heading, hitch_angles: [] }
+  World { yard, rig, start, run: driven(Run(yard, rig, start), moves) }
+}
+
+// Drives a run's moves afresh.
+fn World.redriven(self, trailers: [Trailer], run: Run) -> Run {
+  driven(Run(@yard, Rig { ..@rig, trailers }, @start), run.legs().map(leg => leg.move))
+}
+
+test "other trailers end as the rules say, by moves that I could make myself" (seed: u32) {
+  set_time_limit(120s)
+  var rng = random.new(seed)
+  (world, trailers) = (random_world(edit rng), random_trailers(edit rng))
+  followed = world.run.follow_with(trailers)
+  _ = referee(world.run, followed)
+  expect world.redriven(trailers, followed.run) == followed.run
+  expect world.run.follow_with(trailers) == followed
+  expect followed.run.follow_with(trailers).ending == :finished
+}
+
+fn moves_driven(run: Run) -> List<Move> {
+  run.legs().filter(leg => leg.driven > 0.0).map(leg => Move { ..leg.move, distance: leg.driven })
+}
+
+test "its own trailers finish, within a centimeter of the track" (seed: u32) {
+  set_time_limit(120s)
+  var rng = random.new(seed)
+  world = random_world(edit rng)
+  followed = world.run.follow_with(world.rig.trailers)
+  expect followed.ending == :finished
+  expect world.redriven(world.rig.trailers, followed.run) == followed.run
+
+  // They may have to make every move to stay on the track, where the referee would skip a tiny one.
+  if moves_driven(followed.run) == moves_driven(world.run) {
+    expect widest_stray_in_step(world.run, followed.run) <= 0.01
+  } else {
+    expect referee(world.run, followed) <= 0.01
+  }
+}
