@@ -78,24 +78,21 @@ pub fn follow_track(original: Run, take parked: Run) -> Followed {
 
 // Makes the original's moves, as far as each was driven. Returns none unless that completes every
 // stretch, and keeps within a centimeter of the track. With `may_skip`, it leaves out each move
-// that would start with its stretch's end already reached.
+// that would start level with its stretch's end.
 fn repeat_moves(take run: Run, original: Run, stretches: [Stretch], may_skip: Bool) -> Run? {
   legs = original.legs().filter(leg => leg.driven > 0.0)
   var next = 0
   for stretch in stretches {
     var progress = stretch.measure(run.rig(), run.last_frame().stance.pose), stop: Stop? = none
-    is_skipped = may_skip and progress.has_reached_end()
     while legs.get(next) is some(leg) and leg.move.direction == stretch.direction {
       next += 1
-      if stop is not none or (may_skip and progress.has_reached_end()) { continue }
+      if stop is not none or (may_skip and progress.is_level()) { continue }
 
       stop = drive_on(edit run, stretch, Move { ..leg.move, distance: leg.driven }, edit progress)
       if not progress.widest_stray <= repeat_within { return none }
     }
 
-    if not is_skipped and (not completes(progress, stop) or progress.remaining < -level_within) {
-      return none
-    }
+    if not completes(progress, stop) or progress.remaining < -level_within { return none }
   }
 
   run

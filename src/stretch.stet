@@ -37,9 +37,6 @@ pub type Stretch {
   // this many stations. The axle is for a rig that turns well inside the original tractor's path.
   marker_approach: Size,
   axle_approach: Size,
-  // It's 1 if the marker came up to the end's line from behind. A trailer that's bent past a right
-  // angle rolls the other way, and then it's -1.
-  side: F64,
 }
 
 // `poses` has each frame of the stretch, beginning with the one that it starts from.
@@ -56,10 +53,7 @@ pub fn Stretch.new(rig: Rig, direction: Direction, poses: [Pose]) -> Stretch {
   end = marker_path.end()
   marker_approach = marker_path.stations_before_facing(end.forward)
   axle_approach = max(marker_approach, track.stations_before_facing(end.forward))
-  is_from_beyond = marker_path.stations.get(marker_approach) is some(entry)
-    and end.to_local(entry.origin).x > level_within
-  side = if is_from_beyond { -1.0 } else { 1.0 }
-  Stretch { direction, track, marker_path, marker_approach, axle_approach, side }
+  Stretch { direction, track, marker_path, marker_approach, axle_approach }
 }
 
 // Where a rig is on a stretch. The default is for one that hasn't been measured yet.
@@ -76,6 +70,8 @@ pub data Progress {
   remaining: F64 = F64.infinity(),
 }
 
+pub fn Progress.is_level(self) -> Bool { @remaining.abs() <= level_within }
+
 // The rig is level with the end, or past it.
 pub fn Progress.has_reached_end(self) -> Bool { @remaining <= level_within }
 
@@ -91,7 +87,7 @@ pub fn Stretch.measure(self, rig: Rig, pose: Pose, before: Progress = Progress {
   beside = @track.beside(axle_passed, axle.origin)
   (offset, turned) = (beside.to_local(axle.origin), axle.heading - beside.heading)
   remaining = if marker_passed >= @marker_approach or axle_passed >= @axle_approach {
-    -@side * @marker_path.end().to_local(marker.origin).x
+    -@marker_path.end().to_local(marker.origin).x
   } else {
     F64.infinity()
   }

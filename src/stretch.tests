@@ -39,10 +39,3 @@ test "the end of two laps is only reached at the end of the second" {
     expect progress.has_reached_end() == (i == 1000) and progress.stray < 1e-9
   }
 }
-
-test "a trailer that's bent so far that it rolls the other way doesn't start at its end" {
-  poses = poses_over(-1.0, 0.0, at(0.0, 0.0, 2.0))
-  stretch = Stretch(semi(), :backward, poses)
-  expect not stretch.measure(semi(), poses[0]).has_reached_end()
-  expect stretch.measure(semi(), poses[1000]).has_reached_end()
-}

@@ -148,3 +148,13 @@ test "a rig whose track never leads to the end's line makes no headway" {
   expect ending == :lost(0) and widest_stray(original, run) < 0.1
   expect least < distance_of(run) < most
 }
+
+test "where the original's trailer rolled against its tractor, past the end is still behind it" {
+  // Reversing with the hitch at 2 radians takes the tail forward.
+  bent = Trailer { ..trailer(), max_hitch_angle: 3.0 }
+  start = Pose { position: point(0.0, 0.0), heading: 0.0, hitch_angles: [2.0] }
+  original = driven(Run(field_with([]), Rig { ..semi(), trailers: [bent] }, start), [back(1.0)])
+  (trailers, distance) = each(([bent][..], 1.0), ([bent, bent][..], 0.0))
+  Followed { run, ending } = original.follow_with(trailers)
+  expect ending == :finished and distance_of(run) == distance
+}
