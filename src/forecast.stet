@@ -15,12 +15,13 @@ const end_margin = 0.0005
 
 // Each of these is how many meters off the track are as bad as one radian of something else.
 const turned_weight = 2.0
+const marker_turned_weight = 0.2
 const steering_change_weight = 0.2
 const steering_weight = 0.001
-const hitch_weight = 10.0
+const swing_weight = 0.5
 
-// A hitch's angle only costs anything past this part of its limit.
-const easy_swing = 0.95
+// A hitch's angle is free until this part of its limit is left. The limit is as bad as a meter.
+const hitch_margin = 0.05
 
 // Rates are found by adding this to one number at a time. It's far above a map's rounding.
 const nudge = 1e-5
@@ -96,20 +97,31 @@ fn forecast_over(rig: Rig, stretch: Stretch, from: Spot, distance: F64, steering
 fn Forecast.errors(self, rig: Rig) -> List<F64> {
   proved require @suits(rig)
 
-  claim result.size == 4 + rig.trailers.size
+  claim result.size == 5 + 2 * rig.trailers.size
 
   share = @distance.sqrt()
-  swings = List.filled_by(rig.trailers.size, index => {
-    excess = @to.pose.hitch_angles[index].abs() - easy_swing * rig.trailers[index].max_hitch_angle
-    max(excess, 0.0) * hitch_weight
+  (before, after) = (@from.pose.hitch_angles, @to.pose.hitch_angles)
+
+  // Without this, a plan for several trailers would fold the rig up to gain a few millimeters.
+  swings = List.filled_by(after.size, i => (after[i] - before[i]) * swing_weight)
+  excesses = List.filled_by(after.size, i => {
+    spare = 1.0 - after[i].abs() / rig.trailers[i].max_hitch_angle
+    max(1.0 - spare / hitch_margin, 0.0)
   })
 
+  // The track says little of the tractor's last few meters, where it could miss the end's line. So
+  // it's also drawn to face as the original did, less and less as it's further from that one's
+  // path.
+  nearness = 1.0 / (1.0 + @to.progress.marker_stray.powi(2))
   [
     @to.progress.sideways * share,
     @to.progress.turned * turned_weight * share,
+    @to.progress.marker_turned * marker_turned_weight * nearness * share,
     (@steering - (@from.steering else @steering)) * steering_change_weight,
     @steering * steering_weight,
-  ] + swings
+  ]
+    + swings
+    + excesses
 }
 
 pub fn Forecast.cost(self, rig: Rig) -> F64 {
@@ -147,7 +159,7 @@ pub fn Forecast.model(self, rig: Rig, stretch: Stretch) -> Model {
 fn Forecast.rates_from(self, base: Outcome, rig: Rig) -> Outcome {
   proved require @suits(rig)
     and base.state.size == 4 + rig.trailers.size
-    and base.errors.size == base.state.size
+    and base.errors.size == 5 + 2 * rig.trailers.size
 
   claim result.state.size == base.state.size and result.errors.size == base.errors.size
 

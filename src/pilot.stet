@@ -14,6 +14,10 @@ const most_moves = 160
 // Reversing magnifies any error, so a plan grows by only this many moves before it's improved.
 const growth = 2
 
+// A plan stops growing this many meters off a later stretch's track, so that one which can't be
+// followed doesn't spoil the stretch before it.
+const hopeless_stray = 0.5
+
 // Improving ends after this many rounds, or when a round saves next to nothing.
 const most_rounds = 10
 const least_saving = 1e-6
@@ -31,7 +35,13 @@ pub fn Pilot.next_move(edit self, stretch: Size, from: Spot) -> Forecast {
   @plan = @revised(stretch, from, 0.0, max(@plan.size, 1))
 
   horizon = (2.0 * @rig.chain_length() / full_move).to_int_clamped(fewest_moves, most_moves)
-  while @plan.size < horizon {
+  for _ in 0..horizon {
+    last = @plan[@plan.size - 1]
+    if @plan.size >= horizon
+        or (last.stretch > stretch and last.move.to.progress.stray > hopeless_stray) {
+      break
+    }
+
     longer = @revised(stretch, from, 0.0, @plan.size + growth)
     if longer.size <= @plan.size { break }
     @plan = longer

@@ -66,6 +66,9 @@ pub data Progress {
   // How far it's to the left of the track, and how far its body is turned to the left of it.
   sideways: F64 = 0.0,
   turned: F64 = 0.0,
+  // How far the marker is from the original's path, and its body is turned from the original's.
+  marker_stray: F64 = 0.0,
+  marker_turned: F64 = 0.0,
   // How far the marker is short of the end's line. It's infinite before the last approach.
   remaining: F64 = F64.infinity(),
 }
@@ -86,6 +89,7 @@ pub fn Stretch.measure(self, rig: Rig, pose: Pose, before: Progress = Progress {
   marker_passed = @marker_path.advance(before.marker_passed, marker.origin)
   beside = @track.beside(axle_passed, axle.origin)
   (offset, turned) = (beside.to_local(axle.origin), axle.heading - beside.heading)
+  beside_marker = @marker_path.beside(marker_passed, marker.origin)
   remaining = if marker_passed >= @marker_approach or axle_passed >= @axle_approach {
     -@marker_path.end().to_local(marker.origin).x
   } else {
@@ -99,6 +103,8 @@ pub fn Stretch.measure(self, rig: Rig, pose: Pose, before: Progress = Progress {
     widest_stray: max(before.widest_stray, offset.length()),
     sideways: offset.y,
     turned,
+    marker_stray: (marker.origin - beside_marker.origin).length(),
+    marker_turned: marker.heading - beside_marker.heading,
     remaining,
   }
 }

@@ -158,3 +158,31 @@ test "where the original's trailer rolled against its tractor, past the end is s
   Followed { run, ending } = original.follow_with(trailers)
   expect ending == :finished and distance_of(run) == distance
 }
+
+test "a stretch that can't be followed doesn't spoil the one before it" {
+  original = driven(open_yard(), [back(each(3.0, 10.0, 40.0)), ahead(40.0, each(0.2, 0.35))])
+  stiff = Trailer { ..trailer(each(10.0, 8.0)), max_hitch_angle: each(0.02, 0.1, 0.3) }
+  expect original.follow_with([stiff]).ending is :lost(1) | :stopped(Stopped { stretch: 1, .. })
+}
+
+test "a tractor alone gets to the end, though it turns well inside the original one" {
+  original = driven(open_yard(), [ahead(20.0), ahead(6.0, 0.7), ahead(20.0, 0.36), ahead(40.0)])
+  expect original.legs().all(leg => leg.stop is none)
+  followed = original.follow_with([])
+  expect followed.ending == :finished and referee(original, followed) <= 0.15
+}
+
+test "both loops of a figure of eight are driven" {
+  // Without the straight, a shorter trailer would start partway into the bend, and off the track.
+  original = driven(open_yard(), [ahead(5.0), ahead(82.0, 0.3), ahead(82.0, -0.3)])
+  Followed { run, ending } = original.follow_with([trailer(each(6.0, 11.0))])
+  expect ending == :finished and distance_of(run) > 120.0 and widest_stray(original, run) <= 0.15
+}
+
+test "two trailers and a dolly are reversed around a bend" {
+  original = driven(open_yard(), [back(15.0), back(20.0, 0.02)])
+  var trailers = [trailer(7.0), trailer(2.0, 0.0), trailer(7.0)]
+  trailers[0].body.hitch_offset = 1.0
+  followed = original.follow_with(trailers)
+  expect followed.ending == :finished and referee(original, followed) <= 0.15
+}

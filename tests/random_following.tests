@@ -7,7 +7,7 @@ import /src/motion { Pose }
 import /src/rig { Body, Rig, Trailer }
 import /src/samples { block, field_with, post, tractor }
 import /src/yard { Yard }
-import ./maneuvers { driven }
+import ./maneuvers { ahead, back, driven, trailer }
 import ./referee { referee, widest_stray_in_step }
 
 fn between(edit rng: Rng, low: F64, high: F64) -> F64 { low + (high - low) * rng.float() }
@@ -89,4 +89,28 @@ test "its own trailers finish, within a centimeter of the track" (seed: u32) {
   } else {
     expect referee(world.run, followed) <= 0.01
   }
+}
+
+test "a last trailer that's a little longer or shorter finishes any easy maneuver" (seed: u32) {
+  set_time_limit(120s)
+  var rng = random.new(seed)
+  var trailers = copy [trailer(5.0), trailer(7.0)][rng.below(2)..]
+  start = Pose { position: point(0.0, 0.0), heading: 0.0, hitch_angles: [] }
+  var original = Run(field_with([]), Rig { tractor: tractor(), trailers }, start)
+
+  // Each move is kept unless it bends a hitch by over three quarters of its limit.
+  for _ in 0..4 {
+    (distance, steering) =
+      (between(edit rng, 1.0, 10.0), between(edit rng, -0.6, 0.6) * rng.float())
+    next = driven(original, [
+      if rng.chance(0.5) { ahead(distance, steering) } else { back(distance, steering) },
+    ])
+    if next.frames().all(frame => frame.stance.pose.hitch_angles.all(angle => angle.abs() < 0.9)) {
+      original = next
+    }
+  }
+
+  trailers[trailers.size - 1].body.wheelbase += between(edit rng, -0.3, 0.3)
+  followed = original.follow_with(trailers)
+  expect followed.ending == :finished and referee(original, followed) <= 0.15
 }
