@@ -2,6 +2,7 @@
 
 import random { Rng }
 import /dock { Move, Run }
+import /src/follow { Followed }
 import /src/geometry { point, unit_vector }
 import /src/motion { Pose }
 import /src/rig { Body, Rig, Trailer }
@@ -60,19 +61,29 @@ fn World.redriven(self, trailers: [Trailer], run: Run) -> Run {
   driven(Run(@yard, Rig { ..@rig, trailers }, @start), run.legs().map(leg => leg.move))
 }
 
+fn moves_driven(run: Run) -> List<Move> {
+  run.legs().filter(leg => leg.driven > 0.0).map(leg => Move { ..leg.move, distance: leg.driven })
+}
+
+// Referees a followed run, and returns the furthest that it was from the track. The original's own
+// trailers may have to make every move to stay there, where the referee would skip a tiny one.
+fn World.judge(self, trailers: [Trailer], followed: Followed) -> F64 {
+  if trailers == @rig.trailers and moves_driven(followed.run) == moves_driven(@run) {
+    widest_stray_in_step(@run, followed.run)
+  } else {
+    referee(@run, followed)
+  }
+}
+
 test "other trailers end as the rules say, by moves that I could make myself" (seed: u32) {
   set_time_limit(120s)
   var rng = random.new(seed)
   (world, trailers) = (random_world(edit rng), random_trailers(edit rng))
   followed = world.run.follow_with(trailers)
-  _ = referee(world.run, followed)
+  _ = world.judge(trailers, followed)
   expect world.redriven(trailers, followed.run) == followed.run
   expect world.run.follow_with(trailers) == followed
   expect followed.run.follow_with(trailers).ending == :finished
-}
-
-fn moves_driven(run: Run) -> List<Move> {
-  run.legs().filter(leg => leg.driven > 0.0).map(leg => Move { ..leg.move, distance: leg.driven })
 }
 
 test "its own trailers finish, within a centimeter of the track" (seed: u32) {
@@ -80,15 +91,8 @@ test "its own trailers finish, within a centimeter of the track" (seed: u32) {
   var rng = random.new(seed)
   world = random_world(edit rng)
   followed = world.run.follow_with(world.rig.trailers)
-  expect followed.ending == :finished
+  expect followed.ending == :finished and world.judge(world.rig.trailers, followed) <= 0.01
   expect world.redriven(world.rig.trailers, followed.run) == followed.run
-
-  // They may have to make every move to stay on the track, where the referee would skip a tiny one.
-  if moves_driven(followed.run) == moves_driven(world.run) {
-    expect widest_stray_in_step(world.run, followed.run) <= 0.01
-  } else {
-    expect referee(world.run, followed) <= 0.01
-  }
 }
 
 test "a last trailer that's a little longer or shorter finishes any easy maneuver" (seed: u32) {
