@@ -94,5 +94,17 @@ int main(void) {
   lap("replay_with");
 
   dock_drop_Run(&replay.ok);
+
+  trailers[trailer_count - 1].body.wheelbase = 8;
+  dock_FollowedOrProblem followed = dock_Run_follow_with(run, (dock_TrailerSlice){trailers, trailer_count});
+  assert(followed.kind == dock_FollowedOrProblem_ok && followed.ok.ending.kind == dock_Ending_finished);
+  assert(dock_Run_legs(&followed.ok.run).size > 1990 && dock_Run_legs(&followed.ok.run).size <= 2000);
+  lap("follow_with");
+
+  dock_DockingOrProblem docking = dock_Run_docking(&followed.ok.run, &(dock_Tolerances){0});
+  assert(docking.kind == dock_DockingOrProblem_ok && !docking.ok.is_docked);
+  lap("docking");
+
+  dock_drop_Followed(&followed.ok);
   dock_drop_Run(run);
 }

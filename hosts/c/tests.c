@@ -145,6 +145,43 @@ static void test_a_replay_outlives_its_run(void) {
   dock_drop_Run(&replay.ok);
 }
 
+static void test_a_followed_run_outlives_its_original_and_can_be_driven_on(void) {
+  dock_Run run = park_at(0, 0);
+  drive(&run, dock_Direction_backward, 50, 0);
+  size_t frame_count = dock_Run_frames(&run).size;
+
+  dock_Trailer shorter = trailers[0];
+  shorter.body.wheelbase -= 2;
+  dock_FollowedOrProblem followed = dock_Run_follow_with(&run, (dock_TrailerSlice){&shorter, 1});
+  CHECK(dock_Run_frames(&run).size == frame_count && dock_Run_legs(&run).size == 1);
+  dock_drop_Run(&run);
+
+  CHECK(followed.kind == dock_FollowedOrProblem_ok && followed.ok.ending.kind == dock_Ending_finished);
+  dock_Tolerances within = {.gap = 0.1, .offset = 0.1, .skew = 0.02};
+  dock_DockingOrProblem docking = dock_Run_docking(&followed.ok.run, &within);
+  CHECK(docking.kind == dock_DockingOrProblem_ok && docking.ok.is_docked);
+
+  drive(&followed.ok.run, dock_Direction_forward, 1, 0);
+  docking = dock_Run_docking(&followed.ok.run, &within);
+  CHECK(!docking.ok.is_docked && fabs(docking.ok.gap - 1.01) < 0.01);
+  dock_drop_Followed(&followed.ok);
+}
+
+static void test_following_says_where_it_was_stopped(void) {
+  dock_Run run = park_at(0, 0);
+  drive(&run, dock_Direction_backward, 5, 0);
+  drive(&run, dock_Direction_forward, 30, 0.2);
+
+  dock_Trailer huge = trailers[0];
+  huge.body.front_overhang = 45;
+  dock_FollowedOrProblem followed = dock_Run_follow_with(&run, (dock_TrailerSlice){&huge, 1});
+  CHECK(followed.kind == dock_FollowedOrProblem_ok && followed.ok.ending.kind == dock_Ending_stopped);
+  CHECK(followed.ok.ending.stopped.stretch == 1);
+  CHECK(followed.ok.ending.stopped.reason.kind == dock_Stop_too_near);
+  dock_drop_Followed(&followed.ok);
+  dock_drop_Run(&run);
+}
+
 static void test_bad_input_is_a_problem_and_not_a_crash(void) {
   dock_RunOrProblem made = dock_Run_new(&yard, &(dock_Rig){0}, &(dock_Pose){0});
   CHECK(made.kind == dock_RunOrProblem_failed);
@@ -157,6 +194,15 @@ static void test_bad_input_is_a_problem_and_not_a_crash(void) {
   dock_LegOrProblem leg = dock_Run_drive(&run, &(dock_Move){.distance = NAN});
   CHECK(leg.kind == dock_LegOrProblem_failed && leg.failed.kind == dock_Problem_out_of_range);
   CHECK(drive(&run, dock_Direction_forward, 1, 0).driven == 1);
+
+  dock_Trailer flat = trailers[0];
+  flat.body.width = 0;
+  dock_FollowedOrProblem followed = dock_Run_follow_with(&run, (dock_TrailerSlice){&flat, 1});
+  CHECK(followed.kind == dock_FollowedOrProblem_failed && followed.failed.kind == dock_Problem_out_of_range);
+
+  dock_DockingOrProblem docking = dock_Run_docking(&run, &(dock_Tolerances){.offset = NAN});
+  CHECK(docking.kind == dock_DockingOrProblem_failed && docking.failed.kind == dock_Problem_bad_tolerance);
+  CHECK(docking.failed.bad_tolerance == dock_Tolerance_offset);
   dock_drop_Run(&run);
 }
 
@@ -182,6 +228,8 @@ int main(void) {
   test_sweeps_a_strip();
   test_reports_closest_clearances();
   test_a_replay_outlives_its_run();
+  test_a_followed_run_outlives_its_original_and_can_be_driven_on();
+  test_following_says_where_it_was_stopped();
   test_bad_input_is_a_problem_and_not_a_crash();
   test_try_survives_a_bad_enum_and_a_lack_of_memory();
   puts("The C tests passed.");

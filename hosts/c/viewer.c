@@ -1,5 +1,5 @@
-// A small viewer. It backs a semitrailer into a bay, tries the same steering with a longer trailer,
-// says how each went, and draws both side by side in an SVG file.
+// A small viewer. It backs a semitrailer into a bay, and tries a longer trailer with the same
+// steering, and then on the same track. It says how each went, and draws them in an SVG file.
 #include "dock.h"
 
 #include <math.h>
@@ -72,6 +72,8 @@ static const dock_Move moves[] = {
     {.direction = dock_Direction_backward, .distance = 15, .steering = 0},
 };
 
+static const dock_Tolerances tolerances = {.gap = 0.10, .offset = 0.10, .skew = 0.02};
+
 // ---- The report ----
 
 // Prints a message from the library, and frees it.
@@ -88,6 +90,11 @@ static void give_up(const dock_Problem *problem) {
 static void report(const char *title, const dock_Run *run, const dock_SweptGround *swept) {
   printf("%s\n  swept %.0f m2, corrections: %d, reversed blind for %.1f m\n", title, swept->area,
          (int)dock_Run_corrections(run), dock_Run_blind_distance(run));
+
+  dock_DockingOrProblem docking = dock_Run_docking(run, &tolerances);
+  if (docking.kind != dock_DockingOrProblem_ok) give_up(&docking.failed);
+  printf("  %s: gap %.2f m, offset %.2f m, skew %.3f\n", docking.ok.is_docked ? "docked" : "not docked",
+         docking.ok.gap, docking.ok.offset, docking.ok.skew);
 
   dock_LegSlice legs = dock_Run_legs(run);
   for (size_t i = 0; i < legs.size; i++) {
@@ -204,20 +211,27 @@ int main(int argc, char **argv) {
   dock_RunOrProblem replay = dock_Run_replay_with(&run.ok, (dock_TrailerSlice){longer, COUNT(longer)});
   if (replay.kind != dock_RunOrProblem_ok) give_up(&replay.failed);
 
+  dock_FollowedOrProblem followed = dock_Run_follow_with(&run.ok, (dock_TrailerSlice){longer, COUNT(longer)});
+  if (followed.kind != dock_FollowedOrProblem_ok) give_up(&followed.failed);
+
   FILE *svg = fopen(argv[1], "w");
   if (svg == NULL) {
     perror(argv[1]);
     return 1;
   }
 
-  fputs("<svg xmlns='http://www.w3.org/2000/svg' viewBox='0 0 95 42' font-family='sans-serif'"
+  fputs("<svg xmlns='http://www.w3.org/2000/svg' viewBox='0 0 142 42' font-family='sans-serif'"
         " stroke-linecap='round' stroke-linejoin='round'>\n", svg);
   show(svg, 0, "A 13.6 m trailer", &run.ok, 22);
   show(svg, 1, "The same steering with a 16.1 m trailer", &replay.ok, 17);
+  show(svg, 2, "The same track with a 16.1 m trailer", &followed.ok.run, 22);
+  printf("  following ended: ");
+  print_text(stdout, dock_Ending_message(&followed.ok.ending));
   fputs("</svg>\n", svg);
 
   dock_drop_Run(&run.ok);
   dock_drop_Run(&replay.ok);
+  dock_drop_Followed(&followed.ok);
   if (ferror(svg) || fclose(svg) != 0) {
     perror(argv[1]);
     return 1;
