@@ -92,8 +92,10 @@ fn Pilot.revised(self, first: Size, start: Spot, part: F64, count: Size) -> List
       expected = planned.move.from.state()
       drift = List.filled_by(state.size, i => state[i] - expected[i])
       advice = planned.advice
-      steering =
-        (planned.move.steering + part * advice.change + advice.feedback(drift)).clamp(-lock, lock)
+      advised = planned.move.steering + part * advice.change + advice.feedback(drift)
+
+      // A very odd rig can overflow the advice, and then there's none to take.
+      steering = if advised.is_nan() { planned.move.steering } else { advised.clamp(-lock, lock) }
       next += 1
     }
 

@@ -5,7 +5,7 @@ import /src/geometry { point }
 import /src/motion { Pose }
 import /src/rig { Body, Rig, Tractor, Trailer }
 import /src/scene { Contact, Stop }
-import /src/samples { field_with, post, semi }
+import /src/samples { field_with, post, semi, toy_body }
 import ./maneuvers { ahead, back, demo, demo_trailer, driven, example, open_yard, trailer, usual }
 import ./referee { referee, widest_stray }
 
@@ -185,4 +185,14 @@ test "two trailers and a dolly are reversed around a bend" {
   trailers[0].body.hitch_offset = 1.0
   followed = original.follow_with(trailers)
   expect followed.ending == :finished and referee(original, followed) <= 0.15
+}
+
+test "trailers that are too odd to plan for are stopped or lost, and not refused" {
+  // Each of these magnifies a swing a thousand times, which overflows the plan's arithmetic.
+  odd = Trailer { body: toy_body(hitch_offset: 100.0), max_hitch_angle: pi }
+  folded = Trailer { ..odd, body: toy_body(hitch_offset: -100.0) }
+  trailers = List.filled_by(each(2, 6, 12), i => if i % 2 == 0 { odd } else { folded })
+  start = Pose { position: point(0.0, 0.0), heading: 0.0, hitch_angles: [0.1] }
+  original = driven(Run(field_with([]), semi(), start), [ahead(50.0, 0.1)])
+  expect original.follow_with(trailers).ending is :lost(0) | :stopped(Stopped { stretch: 0, .. })
 }
