@@ -55,18 +55,23 @@ pub data Forecast { from: Spot, distance: F64, steering: F64, to: Spot }
 
 pub spec fn Forecast.suits(self, rig: Rig) -> Bool { @from.suits(rig) and @to.suits(rig) }
 
+pub spec fn Forecast.is_drivable(self, rig: Rig) -> Bool {
+  0.0 <= @distance <= 0.5 and @steering.abs() <= rig.tractor.max_steering
+}
+
 // Forecasts a full move, or else as many whole millimeters as stay short of the stretch's end.
 pub fn forecast(rig: Rig, stretch: Stretch, from: Spot, steering: F64) -> Forecast {
-  proved require from.suits(rig)
+  proved require from.suits(rig) and steering.abs() <= rig.tractor.max_steering
 
-  claim result.suits(rig) and 0.0 <= result.distance <= full_move
-  claim identical(result.steering, steering)
+  claim result.suits(rig) and result.is_drivable(rig)
 
   full = forecast_over(rig, stretch, from, full_move, steering)
   if full.to.progress.remaining > end_margin { return full }
 
   var short = 0, long = 500
   while short + 1 < long {
+    invariant 0 <= short < long <= 500
+
     middle = (short + long) / 2
     part = forecast_over(rig, stretch, from, F64(middle) / 1000.0, steering)
     if part.to.progress.remaining > end_margin { short = middle } else { long = middle }

@@ -24,13 +24,33 @@ const least_saving = 1e-6
 
 data Planned { stretch: Size, move: Forecast, advice: Advice }
 
-pub type Pilot { rig: read Rig, stretches: [Stretch], plan: List<Planned> }
+spec fn Planned.suits(self, rig: Rig, stretches: [Stretch]) -> Bool {
+  @stretch < stretches.size
+    and @move.suits(rig)
+    and @move.is_drivable(rig)
+    and @advice.gains.size == 4 + rig.trailers.size
+}
 
-pub fn Pilot.new(rig: Rig, stretches: [Stretch]) -> Pilot { Pilot { rig, stretches, plan: [] } }
+pub type Pilot {
+  pub readonly rig: read Rig,
+  pub readonly stretches: [Stretch],
+  plan: List<Planned>,
+}
+  claim @rig.tractor.max_steering > 0.0
+  claim every planned in @plan { planned.suits(@rig, @stretches) }
+
+pub fn Pilot.new(rig: Rig, stretches: [Stretch]) -> Pilot {
+  proved require rig.makes_sense()
+
+  Pilot { rig, stretches, plan: [] }
+}
 
 // Returns the move to make from here, and expects it to be made.
 pub fn Pilot.next_move(edit self, stretch: Size, from: Spot) -> Forecast {
-  require stretch < @stretches.size
+  proved require stretch < @stretches.size and from.suits(@rig)
+
+  claim result.is_drivable(@rig)
+  claim identical(@rig, old @rig) and identical(@stretches, old @stretches)
 
   @plan = @revised(stretch, from, 0.0, max(@plan.size, 1))
 
@@ -57,6 +77,10 @@ pub fn Pilot.next_move(edit self, stretch: Size, from: Spot) -> Forecast {
 
 // Returns true if it made the plan enough better to be worth trying again.
 fn Pilot.improve(edit self, stretch: Size, from: Spot) -> Bool {
+  proved require stretch < @stretches.size and from.suits(@rig) and @plan.size > 0
+
+  claim @plan.size > 0 and identical(@rig, old @rig) and identical(@stretches, old @stretches)
+
   var outlook = Outlook(from.state().size)
   for index in reverse 0..@plan.size {
     model = @plan[index].move.model(@rig, @stretches[@plan[index].stretch])
@@ -80,6 +104,10 @@ fn Pilot.improve(edit self, stretch: Size, from: Spot) -> Bool {
 // Forecasts the plan again, with a part of each advised change. A stretch may now take more moves
 // or fewer. Where the plan has no move to go by, the wheel is held as it is.
 fn Pilot.revised(self, first: Size, start: Spot, part: F64, count: Size) -> List<Planned> {
+  proved require first < @stretches.size and start.suits(@rig) and count > 0
+
+  claim result.size > 0 and every planned in result { planned.suits(@rig, @stretches) }
+
   var plan = List<Planned>(), stretch = first, from = copy start, next = 0
   lock = @rig.tractor.max_steering
   for _ in 0..count {
@@ -92,13 +120,12 @@ fn Pilot.revised(self, first: Size, start: Spot, part: F64, count: Size) -> List
       expected = planned.move.from.state()
       drift = List.filled_by(state.size, i => state[i] - expected[i])
       advice = planned.advice
-      advised = planned.move.steering + part * advice.change + advice.feedback(drift)
-
-      // A very odd rig can overflow the advice, and then there's none to take.
-      steering = if advised.is_nan() { planned.move.steering } else { advised.clamp(-lock, lock) }
+      steering = planned.move.steering + part * advice.change + advice.feedback(drift)
       next += 1
     }
 
+    // A very odd rig can overflow the advice. Then no steering is known to be better than none.
+    steering = if steering.is_nan() { 0.0 } else { steering.clamp(-lock, lock) }
     move = forecast(@rig, @stretches[stretch], from, steering)
     plan.push(Planned { stretch, move, advice })
     (stretch, from) = @onward(stretch, move.to) else break
@@ -109,6 +136,10 @@ fn Pilot.revised(self, first: Size, start: Spot, part: F64, count: Size) -> List
 
 // Returns where the next move starts, or none if no stretch is left.
 fn Pilot.onward(self, stretch: Size, from: Spot) -> (Size, Spot)? {
+  proved require stretch < @stretches.size and from.suits(@rig)
+
+  claim if result is some((later, spot)) { later < @stretches.size and spot.suits(@rig) }
+
   if not from.progress.has_reached_end() { return (stretch, from) }
   for later in stretch + 1..@stretches.size {
     progress = @stretches[later].measure(@rig, from.pose)
@@ -121,6 +152,8 @@ fn Pilot.onward(self, stretch: Size, from: Spot) -> (Size, Spot)? {
 }
 
 fn Pilot.cost_of(self, plan: [Planned]) -> F64 {
+  proved require every planned in plan { planned.move.suits(@rig) }
+
   var cost = 0.0
   for planned in plan { cost += planned.move.cost(@rig) }
   cost

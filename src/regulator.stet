@@ -75,10 +75,14 @@ pub fn Outlook.prepend(edit self, model: Model) -> Advice {
 }
 
 fn Outlook.weigh(self, rates: Outcome) -> Outcome {
+  require rates.state.size == @size
+
   Outcome { state: @curvature.map(row => dot(row, rates.state)), errors: rates.errors }
 }
 
 fn Outcome.dot(self, other: Outcome) -> F64 {
+  require @state.size == other.state.size, @errors.size == other.errors.size
+
   dot(@state, other.state) + dot(@errors, other.errors)
 }
 

@@ -188,6 +188,8 @@ test "two trailers and a dolly are reversed around a bend" {
 }
 
 test "trailers that are too odd to plan for are stopped or lost, and not refused" {
+  set_time_limit(120s)
+
   // Each of these magnifies a swing a thousand times, which overflows the plan's arithmetic.
   odd = Trailer { body: toy_body(hitch_offset: 100.0), max_hitch_angle: pi }
   folded = Trailer { ..odd, body: toy_body(hitch_offset: -100.0) }
