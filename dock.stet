@@ -70,6 +70,8 @@ pub type Run { scene: Scene, frames: List<Frame>, legs: List<Leg> } where frames
     0.0 <= leg.move.distance <= 1000.0
       and leg.move.steering.abs() <= @scene.rig.tractor.max_steering
   }
+  // Following may repeat just the part that was driven.
+  claim every leg in @legs { leg.driven <= 1000.0 }
   // **Fair count.**
   claim every i, frame in @frames { frame.corrections <= i }
   claim @frames[0].corrections == 0 and @frames[0].direction is none
@@ -261,21 +263,23 @@ export fn Run.replay_with(self, trailers: [Trailer]) -> Run fails Problem {
   }
 
   // It's only refused if the new rig can't be parked there.
-  claim if fails {
-    any other: Rig {
-      identical(other.tractor, @scene.rig.tractor)
-        and identical(other.trailers[..], trailers)
-        and any pose: Pose {
-          pose.hitch_angles.size == min(trailers.size, @scene.rig.trailers.size)
-            and starts_like(pose, @frames[0].stance.pose)
-            and cannot_park(@scene.yard, other, pose)
-        }
-    }
-  }
+  claim if fails { @cannot_restart_with(trailers) }
 
   var replay = @restart_with(trailers)
   for leg in @legs { _ = replay.drive(leg.move) }
   replay
+}
+
+spec fn Run.cannot_restart_with(self, trailers: [Trailer]) -> Bool {
+  any other: Rig {
+    identical(other.tractor, @scene.rig.tractor)
+      and identical(other.trailers[..], trailers)
+      and any pose: Pose {
+        pose.hitch_angles.size == min(trailers.size, @scene.rig.trailers.size)
+          and starts_like(pose, @frames[0].stance.pose)
+          and cannot_park(@scene.yard, other, pose)
+      }
+  }
 }
 
 // Parks this run's tractor at its start again, with other trailers.
@@ -288,6 +292,21 @@ fn Run.restart_with(self, trailers: [Trailer]) -> Run fails Problem {
 // Returns a new run with other trailers, steered to keep its last axle on the path of this one's.
 // It starts, or is refused, just as a replay does.
 export fn Run.follow_with(self, trailers: [Trailer]) -> Followed fails Problem {
+  claim never panics
+  claim terminates
+  claim if fails { @cannot_restart_with(trailers) }
+
+  // **Real following.**
+  claim if succeeds {
+    identical(result.run.scene.yard, @scene.yard)
+      and identical(result.run.scene.rig.tractor, @scene.rig.tractor)
+      and result.run.scene.rig.trailers[..] == trailers
+  }
+
+  claim if succeeds {
+    starts_like(result.run.frames[0].stance.pose, @frames[0].stance.pose)
+  }
+
   follow_track(self, @restart_with(trailers))
 }
 
@@ -490,6 +509,13 @@ fn Run.measure(self, frame: Int, body: Int, walls: [Wall]) -> Closest {
 
   place = @frames[frame].stance.bodies[body].place
   Closest { frame, body, clearance: measure_clearance(@scene.shapes[body].parts, place, walls) }
+}
+
+// It's the same rig in the same yard, and has all of the earlier run's frames.
+internal spec fn Run.continues(self, earlier: Run) -> Bool {
+  identical(@scene, earlier.scene)
+    and @frames.size >= earlier.frames.size
+    and identical(@frames[..earlier.frames.size], earlier.frames[..])
 }
 
 internal fn Run.rig(self) -> read Rig { @scene.rig }

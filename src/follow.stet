@@ -60,6 +60,13 @@ fn stretches_of(run: Run) -> List<Stretch> {
 
 // Drives a rig that's parked at the original's start along each of its stretches.
 pub fn follow_track(original: Run, take parked: Run) -> Followed {
+  proved require identical(parked.rig().tractor, original.rig().tractor)
+
+  claim succeeds
+    and (result.run.continues(old parked)
+      or (identical(result.run, original)
+        and (old parked).rig().trailers == original.rig().trailers))
+
   stretches = stretches_of(original)
   if repeat_moves(parked, original, stretches, may_skip: true) is some(run) {
     return Followed { run, ending: :finished }
@@ -80,6 +87,10 @@ pub fn follow_track(original: Run, take parked: Run) -> Followed {
 // stretch, and keeps within a centimeter of the track. With `may_skip`, it leaves out each move
 // that would start level with its stretch's end.
 fn repeat_moves(take run: Run, original: Run, stretches: [Stretch], may_skip: Bool) -> Run? {
+  proved require identical(run.rig().tractor, original.rig().tractor)
+
+  claim succeeds and if result is some(done) { done.continues(old run) }
+
   legs = original.legs().filter(leg => leg.driven > 0.0)
   var next = 0
   for stretch in stretches {
@@ -92,7 +103,7 @@ fn repeat_moves(take run: Run, original: Run, stretches: [Stretch], may_skip: Bo
       if not progress.widest_stray <= repeat_within { return none }
     }
 
-    if not completes(progress, stop) or progress.remaining < -level_within { return none }
+    if not is_at_end(progress, stop) or progress.remaining < -level_within { return none }
   }
 
   run
@@ -100,51 +111,82 @@ fn repeat_moves(take run: Run, original: Run, stretches: [Stretch], may_skip: Bo
 
 // Lets the pilot choose each move.
 fn steer_along(edit run: Run, original: Run, stretches: [Stretch]) -> Ending {
-  rig = copy run.rig()
+  claim succeeds and run.continues(old run)
 
   // An axle may have a rig's length to go before the track's first station, or after its last.
+  rig = copy run.rig()
   both_rigs = rig.chain_length() + original.rig().chain_length()
   patience = (2.0 * both_rigs / full_move).ceil().to_int_clamped(1, Int.max_value())
 
   var pilot = Pilot(rig, stretches)
-  for index, stretch in stretches {
-    var progress = stretch.measure(rig, run.last_frame().stance.pose)
-    var steering: F64? = none, idle_moves = 0
-    if progress.has_reached_end() { continue }
+  for index in 0..stretches.size {
+    invariant run.continues(old run)
+      and identical(pilot.rig, rig)
+      and identical(pilot.stretches, stretches)
 
-    loop {
-      spot = Spot { pose: run.last_frame().stance.pose, progress, steering }
-      planned = pilot.next_move(index, spot)
-      move = Move {
-        direction: stretch.direction,
-        distance: planned.distance,
-        steering: planned.steering,
-      }
-
-      stop = drive_on(edit run, stretch, move, edit progress)
-      if completes(progress, stop) { break }
-      if stop is some(reason) and not is_at_end(progress, stop) {
-        return :stopped(Stopped { stretch: index, reason })
-      }
-
-      idle_moves = if progress.axle_passed > spot.progress.axle_passed { 0 } else { idle_moves + 1 }
-      has_missed_end = move.distance < full_move
-        or progress.has_reached_end()
-        or (spot.progress.axle_passed == stretch.track.stations.size
-          and progress.remaining >= spot.progress.remaining)
-      if not progress.stray <= lost_beyond or has_missed_end or idle_moves >= patience {
-        return :lost(index)
-      }
-
-      steering = move.steering
-    }
+    ending = steer_stretch(edit run, edit pilot, index, patience)
+    if ending is not :finished { return ending }
   }
 
   :finished
 }
 
+// Drives one stretch. It gives up after `patience` moves in which the axle passes no station.
+fn steer_stretch(edit run: Run, edit pilot: Pilot, index: Size, patience: Int) -> Ending {
+  proved require index < pilot.stretches.size and identical(pilot.rig, run.rig()) and patience > 0
+
+  claim succeeds and run.continues(old run)
+  claim identical(pilot.rig, old pilot.rig) and identical(pilot.stretches, old pilot.stretches)
+
+  stretch = pilot.stretches[index]
+  stations = stretch.track.stations.size
+  var progress = stretch.measure(run.rig(), run.last_frame().stance.pose)
+  if progress.has_reached_end() { return :finished }
+
+  var steering: F64? = none, idle_moves = 0
+  loop {
+    invariant run.continues(old run)
+      and progress.axle_passed <= stations
+      and 0 <= idle_moves < patience
+    decreases (stations - progress.axle_passed, patience - idle_moves)
+
+    before = progress
+    planned =
+      pilot.next_move(index, Spot { pose: run.last_frame().stance.pose, progress, steering })
+    move = Move {
+      direction: stretch.direction,
+      distance: planned.distance,
+      steering: planned.steering,
+    }
+
+    stop = drive_on(edit run, stretch, move, edit progress)
+    if stop is some(reason) and not is_at_end(progress, stop) {
+      return :stopped(Stopped { stretch: index, reason })
+    }
+
+    if not progress.stray <= lost_beyond { return :lost(index) }
+    if is_at_end(progress, stop) { return :finished }
+
+    // These are the three ways to make no headway.
+    idle_moves = if progress.axle_passed > before.axle_passed { 0 } else { idle_moves + 1 }
+    has_missed_end = move.distance < full_move or progress.has_reached_end()
+    is_leaving = before.axle_passed == stations and progress.remaining >= before.remaining
+    if idle_moves == patience or has_missed_end or is_leaving { return :lost(index) }
+
+    steering = move.steering
+  }
+}
+
 // Makes a move, keeps count of the rig's progress through its frames, and returns what stopped it.
 fn drive_on(edit run: Run, stretch: Stretch, move: Move, edit progress: Progress) -> Stop? {
+  proved require 0.0 <= move.distance <= 1000.0
+    and move.steering.abs() <= run.rig().tractor.max_steering
+
+  claim succeeds and run.continues(old run)
+  claim old progress.axle_passed
+    <= progress.axle_passed
+    <= max(old progress.axle_passed, stretch.track.stations.size)
+
   known = run.frames().size
   leg = run.drive(move)
   for frame in run.frames()[known..] {
@@ -154,11 +196,7 @@ fn drive_on(edit run: Run, stretch: Stretch, move: Move, edit progress: Progress
   leg.stop
 }
 
-// Returns true if a move that ended like this completes its stretch.
-fn completes(progress: Progress, stop: Stop?) -> Bool {
-  is_at_end(progress, stop) and progress.stray <= lost_beyond
-}
-
+// Returns true if a move that ended like this is near enough to complete its stretch.
 fn is_at_end(progress: Progress, stop: Stop?) -> Bool {
-  progress.remaining.abs() <= if stop is none { level_within } else { stop_within }
+  if stop is none { progress.is_level() } else { progress.remaining.abs() <= stop_within }
 }
