@@ -5,7 +5,7 @@
 must only panic explicitly
 
 import ./src/docking { Docking, Tolerances, judge_docking }
-import ./src/follow { Followed, follow_track }
+import ./src/follow { Followed, completes_all, follow_track, stretches_of }
 import ./src/grid { Grid }
 import ./src/motion { Pose }
 import ./src/problem { Problem, check_range }
@@ -75,6 +75,7 @@ pub type Run { scene: Scene, frames: List<Frame>, legs: List<Leg> } where frames
   // **Fair count.**
   claim every i, frame in @frames { frame.corrections <= i }
   claim @frames[0].corrections == 0 and @frames[0].direction is none
+  claim every i in 1..@frames.size { @frames[i].direction is not none }
   claim every i in 1..@frames.size {
     @frames[i].corrections
       == @frames[i - 1].corrections
@@ -306,6 +307,14 @@ export fn Run.follow_with(self, trailers: [Trailer]) -> Followed fails Problem {
   claim if succeeds {
     starts_like(result.run.frames[0].stance.pose, @frames[0].stance.pose)
   }
+
+  // **Honest finish.** With its own trailers, the result may be a copy of this run.
+  claim if succeeds { result.run.corrections() <= @corrections() }
+  claim if succeeds and result.ending is :finished {
+    identical(result.run, self) or completes_all(result.run, stretches_of(self))
+  }
+
+  claim if succeeds and trailers == @scene.rig.trailers[..] { result.ending is :finished }
 
   follow_track(self, @restart_with(trailers))
 }

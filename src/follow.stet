@@ -1,10 +1,12 @@
 // Drives a rig along another run's track. From outside dock.stet, a run can only be changed by
 // `drive`, so whatever is done here is real driving.
 
+part proofs/follow
+
 import ../dock { Move, Run }
 import ./forecast { Spot, full_move }
 import ./pilot { Pilot }
-import ./scene { Stop }
+import ./scene { Direction, Stop }
 import ./stretch { Progress, Stretch, level_within }
 
 // A stop that's within this many meters of a stretch's end completes it.
@@ -43,10 +45,23 @@ pub data Followed { run: Run, ending: Ending }
 
 // Cuts a run at each change of direction. That goes by its frames, which a move that went nowhere
 // doesn't have.
-fn stretches_of(run: Run) -> List<Stretch> {
+pub fn stretches_of(run: Run) -> List<Stretch> {
+  claim never panics
+  claim terminates
+  claim corrections_over(result) == run.corrections()
+
   frames = run.frames()
   var stretches = List<Stretch>(), start = 0
   for end in 1..frames.size {
+    invariant 0 <= start < end and corrections_over(stretches) == frames[start].corrections
+    invariant ends_in_reverse(stretches) == (frames[start].direction == :backward)
+    invariant start == end - 1
+      or (end < frames.size
+        and frames[end].direction == frames[end - 1].direction
+        and frames[end - 1].corrections
+          == frames[start].corrections
+            + Int(ends_in_reverse(stretches) and frames[end].direction == :forward))
+
     direction = frames[end].direction else continue
     if frames.get(end + 1)?.direction == direction { continue }
 
@@ -60,12 +75,18 @@ fn stretches_of(run: Run) -> List<Stretch> {
 
 // Drives a rig that's parked at the original's start along each of its stretches.
 pub fn follow_track(original: Run, take parked: Run) -> Followed {
+  proved require parked.frames().size == 1
   proved require identical(parked.rig().tractor, original.rig().tractor)
 
   claim succeeds
     and (result.run.continues(old parked)
       or (identical(result.run, original)
         and (old parked).rig().trailers == original.rig().trailers))
+
+  claim if succeeds { result.run.corrections() <= original.corrections() }
+  claim if succeeds and result.ending is :finished {
+    identical(result.run, original) or completes_all(result.run, stretches_of(original))
+  }
 
   stretches = stretches_of(original)
   if repeat_moves(parked, original, stretches, may_skip: true) is some(run) {
@@ -87,15 +108,26 @@ pub fn follow_track(original: Run, take parked: Run) -> Followed {
 // stretch, and keeps within a centimeter of the track. With `may_skip`, it leaves out each move
 // that would start level with its stretch's end.
 fn repeat_moves(take run: Run, original: Run, stretches: [Stretch], may_skip: Bool) -> Run? {
-  proved require identical(run.rig().tractor, original.rig().tractor)
+  proved require run.frames().size == 1 and identical(run.rig().tractor, original.rig().tractor)
 
-  claim succeeds and if result is some(done) { done.continues(old run) }
+  claim succeeds
+    and if result is some(done) {
+      done.continues(old run) and is_as_direct(done, stretches) and completes_all(done, stretches)
+    }
 
   legs = original.legs().filter(leg => leg.driven > 0.0)
   var next = 0
-  for stretch in stretches {
+  spec var ends: List<Int> = []
+  for index, stretch in stretches {
+    invariant run.continues(old run) and is_as_direct(run, stretches[..index])
+    invariant has_completed(run, stretches[..index], ends)
+
+    spec earlier = run
     var progress = stretch.measure(run.rig(), run.last_frame().stance.pose), stop: Stop? = none
     while legs.get(next) is some(leg) and leg.move.direction == stretch.direction {
+      invariant has_driven(run, earlier, stretch.direction)
+      invariant progress.describes(stretch, run.rig(), run.last_frame().stance.pose)
+
       next += 1
       if stop is not none or (may_skip and progress.is_level()) { continue }
 
@@ -104,6 +136,7 @@ fn repeat_moves(take run: Run, original: Run, stretches: [Stretch], may_skip: Bo
     }
 
     if not is_at_end(progress, stop) or progress.remaining < -level_within { return none }
+    spec ends = ends + [run.frames().size - 1]
   }
 
   run
@@ -111,7 +144,10 @@ fn repeat_moves(take run: Run, original: Run, stretches: [Stretch], may_skip: Bo
 
 // Lets the pilot choose each move.
 fn steer_along(edit run: Run, original: Run, stretches: [Stretch]) -> Ending {
-  claim succeeds and run.continues(old run)
+  proved require run.frames().size == 1
+
+  claim succeeds and run.continues(old run) and run.corrections() <= corrections_over(stretches)
+  claim if succeeds and result is :finished { completes_all(run, stretches) }
 
   // An axle may have a rig's length to go before the track's first station, or after its last.
   rig = copy run.rig()
@@ -119,13 +155,17 @@ fn steer_along(edit run: Run, original: Run, stretches: [Stretch]) -> Ending {
   patience = (2.0 * both_rigs / full_move).ceil().to_int_clamped(1, Int.max_value())
 
   var pilot = Pilot(rig, stretches)
+  spec var ends: List<Int> = []
   for index in 0..stretches.size {
+    invariant is_as_direct(run, stretches[..index]) and has_completed(run, stretches[..index], ends)
     invariant run.continues(old run)
       and identical(pilot.rig, rig)
       and identical(pilot.stretches, stretches)
 
     ending = steer_stretch(edit run, edit pilot, index, patience)
+    proof fewer_stretches_have_no_more(stretches, index + 1)
     if ending is not :finished { return ending }
+    spec ends = ends + [run.frames().size - 1]
   }
 
   :finished
@@ -135,7 +175,11 @@ fn steer_along(edit run: Run, original: Run, stretches: [Stretch]) -> Ending {
 fn steer_stretch(edit run: Run, edit pilot: Pilot, index: Size, patience: Int) -> Ending {
   proved require index < pilot.stretches.size and identical(pilot.rig, run.rig()) and patience > 0
 
-  claim succeeds and run.continues(old run)
+  claim succeeds and has_driven(run, old run, pilot.stretches[index].direction)
+  claim if succeeds and result is :finished {
+    pilot.stretches[index].shortfall(run.rig(), run.last_frame().stance.pose) <= 0.1
+  }
+
   claim identical(pilot.rig, old pilot.rig) and identical(pilot.stretches, old pilot.stretches)
 
   stretch = pilot.stretches[index]
@@ -145,7 +189,8 @@ fn steer_stretch(edit run: Run, edit pilot: Pilot, index: Size, patience: Int) -
 
   var steering: F64? = none, idle_moves = 0
   loop {
-    invariant run.continues(old run)
+    invariant progress.describes(stretch, run.rig(), run.last_frame().stance.pose)
+    invariant has_driven(run, old run, stretch.direction)
       and progress.axle_passed <= stations
       and 0 <= idle_moves < patience
     decreases (stations - progress.axle_passed, patience - idle_moves)
@@ -179,18 +224,22 @@ fn steer_stretch(edit run: Run, edit pilot: Pilot, index: Size, patience: Int) -
 
 // Makes a move, keeps count of the rig's progress through its frames, and returns what stopped it.
 fn drive_on(edit run: Run, stretch: Stretch, move: Move, edit progress: Progress) -> Stop? {
+  proved require progress.describes(stretch, run.rig(), run.last_frame().stance.pose)
   proved require 0.0 <= move.distance <= 1000.0
     and move.steering.abs() <= run.rig().tractor.max_steering
 
-  claim succeeds and run.continues(old run)
+  claim succeeds and has_driven(run, old run, move.direction)
+  claim progress.describes(stretch, run.rig(), run.last_frame().stance.pose)
   claim old progress.axle_passed
     <= progress.axle_passed
     <= max(old progress.axle_passed, stretch.track.stations.size)
 
   known = run.frames().size
   leg = run.drive(move)
-  for frame in run.frames()[known..] {
-    progress = stretch.measure(run.rig(), frame.stance.pose, progress)
+  for at in known..run.frames().size {
+    invariant progress.describes(stretch, run.rig(), run.frames()[at - 1].stance.pose)
+
+    progress = stretch.measure(run.rig(), run.frames()[at].stance.pose, progress)
   }
 
   leg.stop

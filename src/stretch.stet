@@ -78,11 +78,23 @@ pub fn Progress.is_level(self) -> Bool { @remaining.abs() <= level_within }
 // The rig is level with the end, or past it.
 pub fn Progress.has_reached_end(self) -> Bool { @remaining <= level_within }
 
+// How far a rig's tail, in reverse, or else its tractor's rear axle, is short of the end's line.
+pub spec fn Stretch.shortfall(self, rig: Rig, pose: Pose) -> F64 {
+  opaque
+  if pose.hitch_angles.size != rig.trailers.size { return F64.infinity() }
+  -@marker_path.end().to_local(Landmarks(rig, pose, @direction).marker.origin).x
+}
+
+pub spec fn Progress.describes(self, stretch: Stretch, rig: Rig, pose: Pose) -> Bool {
+  @remaining == F64.infinity() or identical(@remaining, stretch.shortfall(rig, pose))
+}
+
 // Measures a rig that was at `before` a moment ago.
 pub fn Stretch.measure(self, rig: Rig, pose: Pose, before: Progress = Progress {}) -> Progress {
   require pose.hitch_angles.size == rig.trailers.size
 
   claim before.axle_passed <= result.axle_passed <= max(before.axle_passed, @track.stations.size)
+  claim result.describes(self, rig, pose)
 
   Landmarks { axle, marker } = Landmarks(rig, pose, @direction)
   axle_passed = @track.advance(before.axle_passed, axle.origin)
