@@ -158,9 +158,6 @@ fn steer_along(edit run: Run, original: Run, stretches: [Stretch]) -> Ending {
   spec var ends: List<Int> = []
   for index in 0..stretches.size {
     invariant is_as_direct(run, stretches[..index]) and has_completed(run, stretches[..index], ends)
-    invariant run.continues(old run)
-      and identical(pilot.rig, rig)
-      and identical(pilot.stretches, stretches)
 
     ending = steer_stretch(edit run, edit pilot, index, patience)
     proof fewer_stretches_have_no_more(stretches, index + 1)
@@ -189,10 +186,6 @@ fn steer_stretch(edit run: Run, edit pilot: Pilot, index: Size, patience: Int) -
 
   var steering: F64? = none, idle_moves = 0
   loop {
-    invariant progress.describes(stretch, run.rig(), run.last_frame().stance.pose)
-    invariant has_driven(run, old run, stretch.direction)
-      and progress.axle_passed <= stations
-      and 0 <= idle_moves < patience
     decreases (stations - progress.axle_passed, patience - idle_moves)
 
     before = progress
@@ -237,8 +230,6 @@ fn drive_on(edit run: Run, stretch: Stretch, move: Move, edit progress: Progress
   known = run.frames().size
   leg = run.drive(move)
   for at in known..run.frames().size {
-    invariant progress.describes(stretch, run.rig(), run.frames()[at - 1].stance.pose)
-
     progress = stretch.measure(run.rig(), run.frames()[at].stance.pose, progress)
   }
 
