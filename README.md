@@ -3,7 +3,8 @@
 A library for C programs that moves a tractor and its hinged trailers through a tight yard. You give
 it the yard, the rig and the steering. It stops the rig before it touches anything or jackknifes,
 and gives back the frames to play, the ground swept, the closest clearances, what each mirror shows
-and the number of corrections. The same steering can then be replayed with other trailers.
+and the number of corrections. The same steering can then be replayed with other trailers, or the
+library can steer them along the same track. It also judges how well any run is docked.
 
 ## Run the demo
 ```sh
@@ -12,8 +13,9 @@ cc -iquote out hosts/c/viewer.c out/libdock.a -pthread -lm -o out/viewer
 out/viewer out/maneuver.svg
 ```
 
-[The viewer](hosts/c/viewer.c) backs a semitrailer into a bay, and tries the same steering with a
-longer one. It says how each went, and draws both in out/maneuver.svg.
+[The viewer](hosts/c/viewer.c) backs a semitrailer into a bay, and tries a longer one with the same
+steering, and then on the same track. It says how each went and how it docked, and draws all three
+in out/maneuver.svg.
 
 ## Call it
 Lengths are in meters, and angles are in radians, counterclockwise. Each body is measured from the
@@ -68,6 +70,8 @@ Stopped after 16.99 m: trailer 1 is too near side 3 of the yard
 | `dock_Run_new` | A rig parked in a yard | `dock_drop_Run` |
 | `dock_Run_drive` | How far one move got, and what stopped it | |
 | `dock_Run_replay_with` | A new run of the same moves, with other trailers | `dock_drop_Run` |
+| `dock_Run_follow_with` | A new run on the same track, with other trailers, and how it ended | `dock_drop_Followed` |
+| `dock_Run_docking` | The last frame's gap, offset and skew, and whether that's docked | |
 | `dock_Run_frames` | Each moment's corners, clearances and sight lines to the dock | Borrowed |
 | `dock_Run_legs` | What came of each move | Borrowed |
 | `dock_Run_frame_at` | The frame to show after a distance | |
@@ -83,7 +87,52 @@ NaN or a width of 0, comes back as a problem that `dock_Problem_message` explain
 describes every field, and [NOTES.md](NOTES.md) has the finer rules.
 
 One move may be up to 1 km. With three trailers and 1,000 edges in the yard, that takes a few
-seconds each to drive, to sweep and to list the closest calls by barrier, in about 50 MB.
+seconds each to drive, to sweep and to list the closest calls by barrier, in about 50 MB. Following it
+takes about three times as long as driving it.
+
+## Follow the track
+A replay repeats the steering blindly. `dock_Run_follow_with` starts, or is refused, the same way,
+but steers for you. It gives a `run`, which works like any other, and an `ending`, which
+`dock_Ending_message` puts in words.
+
+The original is cut into *stretches* at each change of direction. A stretch's *track* is the path of
+the middle of the last axle, continued straight past both ends. The stretches are driven in order,
+with the new last axle kept close to the track. A reverse one ends when the *tail*, the middle of
+the last body's rear edge, is within 1 cm of level with where the original's ended. A forward one
+goes by the tractor's rear axle. One whose end is already reached is skipped.
+
+| Ending | When |
+| --- | --- |
+| `finished` | Every stretch was completed. With the original's own trailers it always is, within 1 cm of the track |
+| `stopped` | The rig was stopped more than 10 cm from a stretch's end. It has the stretch, from 0, and the reason |
+| `lost` | A move left the axle over 1 m from the track, or the rig made no headway. It has the stretch |
+
+The legs are your own moves if those keep to the track, and otherwise half a meter each. There are
+at most as many as the original's, plus two per meter driven.
+
+**Stopped or lost doesn't prove that no driver could do it.** Following tries one line, and finds
+good steering for it but not always the best. Its limits are:
+
+- It doesn't steer around obstacles, or pull forward to try again. The tractor goes wherever the
+  track needs it, which can be wide of the original's path.
+- A bend may need more lock or hitch angle than the new rig has, or come on too quickly for it.
+  That's likeliest when reversing several trailers, or one that's shorter than about a meter.
+- A rig of another length starts each stretch with its axle somewhere else. On a bend, that can be
+  well off the track before it has moved. So it may finish without being close, or docked.
+- If the original tractor ends near a right angle to its last trailer, another rig may never come
+  level. A track that doubles back, as it does with a hitch past a right angle, isn't steered along.
+- Any number of trailers is allowed, but the time grows with the cube of it. Following 30 m takes
+  0.04 s with three, 1 s with 30 and half a minute with 100.
+
+## Judge the docking
+`dock_Run_docking` measures a run's last frame. "Out" is square to the dock's line, toward the middle
+of the last body's outline.
+
+- `gap` is how far out the tail is from that line, and is negative if it's past it.
+- `offset` is how far the tail is along the line from the dock's middle, to the left when facing out.
+- `skew` is the angle from out to the last body's heading, from -pi to pi.
+- `is_docked` says that the size of each is at most your tolerance for it. A tolerance that's
+  negative or not finite is refused, as a `bad_tolerance` that names it.
 
 ## A stranger's file
 Three things can still abort the viewer:
@@ -119,6 +168,14 @@ Proved, for every yard, rig and series of moves:
 - **Faithful replay.** A replay has the same yard, tractor, start and moves, and the trailers asked
   for. Each move is driven again, so all of these rules hold for it too. It's only refused if that
   rig can't start there.
+- **Real following.** A followed run has the same yard, tractor and start, and the trailers asked
+  for. The rules above on frames and corrections hold for it. It's only refused if that rig can't
+  start there, and following always ends.
+- **Honest finish.** A followed run never has more corrections than the original. A finished one is
+  a copy of the original, or else has a frame for each stretch, in order, that's no more than 10 cm
+  short of that stretch's end line. The original's own trailers always finish, if only by that copy.
+- A run is called docked just when the gap, offset and skew that it reports are within their
+  tolerances. It's refused just when a tolerance is bad, and names one that is.
 - A yard or a rig is refused just when it makes no sense, and a start only when it's out of range,
   has too many hitch angles, or breaks No contact or No jackknife. A move is refused just when its
   distance or steering is out of range, and then changes nothing. No move changes an earlier frame.
@@ -127,6 +184,9 @@ Proved, for every yard, rig and series of moves:
   body's closest call is the earliest of its least clearances.
 - **No crash.** No index is out of range and no integer overflows. Given enough memory and valid
   enums, no call but `dock_Run_swept_ground` can abort, and every move ends.
+
+Following and judging only read the original, and use no clock or chance, which the compiler checks.
+So they leave it as it was, and the same input gives the same answer.
 
 No contact, No jackknife and Honest mirrors hold because each step and each sight line is checked at
 run time, before it's kept. The proofs show that nothing gets past those checks, and that no move is
@@ -152,3 +212,9 @@ rigs and near a stop](tests/steps.tests).
 - That each barrier has one closest call, nearest first. Each call is proved to be the least for the
   walls that it was measured against.
 - A clearance's line, and which frame is shown after a distance.
+- The rest of following, by [worked cases](tests/following.tests) and by
+  [a slow referee](tests/referee.tests) on random runs: where the stretches and their end lines are,
+  that each ends level and on its last lap, when it's stopped or lost, how close it keeps, how many
+  legs it has, and that driving its moves again gives exactly its frames. That the original's own
+  moves keep within 1 cm is checked on every call, before they're used.
+- The values of the gap, the offset and the skew.
