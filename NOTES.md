@@ -3,15 +3,10 @@
 ## Open questions
 These were decided here. The owner may want them otherwise.
 
-- **With my own trailers, what if skipping a stretch would spoil the rest?** A stretch of under 1 cm
-  starts level with its end, but reversing magnifies what skipping it changes. "Always finishes,
-  within 1 cm" wins, so then no stretch is skipped. If even my own moves, cut to what was driven,
-  can't be shown to keep to that, I get a copy of my run, with any stops that it had.
-- **Which crossing of its line ends a stretch?** A loop crosses it more than once. Only the last
-  approach counts, from where the original last came within a right angle of its final heading.
-  There, a rig that starts level with the line or past it has already reached the end.
-- **What if one move ends in two ways?** A stop that's over 10 cm from the end is stopped, wherever
-  the axle is. Otherwise an axle that's over 1 m off is lost, even at the end of the stretch.
+- **Does the rig hide the dock from a camera?** The ticket only names walls and obstacles, but rule 4
+  says that I never see the dock through a trailer. So every body hides the dock and the ground from
+  a camera, as it does from a mirror. That includes its own trailer, so it only shows what's behind
+  the line of that trailer's rear edge. One that's aimed forward isn't refused, but shows nothing.
 
 ## Rules that must always hold
 1. **No contact.** My rig stops before any part of it touches an obstacle or the yard's edge, however
@@ -19,7 +14,7 @@ These were decided here. The owner may want them otherwise.
 2. **No jackknife.** My rig stops before a hitch passes its angle limit.
 3. **No false stop.** Otherwise it drives the whole distance that I asked for, unless it swings
    too suddenly to be followed.
-4. **Honest mirrors.** I'm never told that I can see the dock through a trailer.
+4. **Honest mirrors and cameras.** I'm never told that I can see the dock through a trailer.
 5. **Fair count.** Each change from reversing to driving forward is exactly one correction, and
    nothing else is.
 6. **Whole sweep.** All the ground that a body passed over is in the swept area.
@@ -30,6 +25,11 @@ These were decided here. The owner may want them otherwise.
 9. **Honest finish.** A followed run is only called finished if it completed every stretch, and it
    never has more corrections than the original.
 10. **Untouched original.** Following and judging the docking leave my run as it was.
+11. **Cameras only look.** Fitting or removing a camera never changes where the rig goes, its stops,
+    its clearances or its swept ground, whether it's driven, replayed or followed. Nor does it change
+    what the mirrors show.
+12. **No blinder.** Fitting a camera never adds to the blind distance.
+13. **Optional cameras.** With no cameras, every answer is as it would be if they didn't exist.
 
 ## Other rules
 - A stop cuts one move short, and the next move starts from there.
@@ -62,10 +62,11 @@ These were decided here. The owner may want them otherwise.
 - The part of a wall that's within 2 cm of the dock's face, and no more than 2 cm past its ends,
   doesn't hide it. But a wall that juts out of that strip more steeply than 1 in 10, such as the side
   of a bay, hides it as if it reached right to the face.
-- A dock doesn't show in a mirror that's within 2 cm of being edge on to it.
+- A dock doesn't show in a mirror or a camera that's within 2 cm of being edge on to it.
 - The dock itself stops nothing. The wall that it's drawn on does.
 - A mirror has to be outside the tractor's outline, and shows nothing while a trailer is swung over
   it.
+- A camera shows nothing while another body is over it, or within a micrometer of it.
 - Each number has a range, far wider than a real vehicle needs, which src/problem.stet lists. There's
   no limit on how many trailers, mirrors, obstacles or moves there are.
 - Following uses my own moves, as far as each was driven, if they finish within 1 cm of the track.
@@ -76,3 +77,13 @@ These were decided here. The owner may want them otherwise.
 - A rig makes no headway if the move that should bring it level doesn't, if its axle is past the end
   of the original's path and a move brings it no nearer to level, or if it drives twice the length
   of both rigs together while its axle gets no further along that path.
+- With my own trailers, no stretch is skipped if skipping would take the rig over 1 cm off the track.
+  If even my own moves, cut to what was driven, can't be shown to keep to that, I get a copy of my
+  run, with any stops that it had.
+- Trailers that differ from mine only in their cameras count as my own. Even a copy of my run has the
+  cameras that I asked for, and their sight lines.
+- A loop crosses its stretch's end line more than once. Only the last approach counts, from where the
+  original last came within a right angle of its final heading. There, a rig that starts level with
+  the line or past it has already reached the end.
+- A stop that's over 10 cm from a stretch's end is stopped, wherever the axle is. Otherwise an axle
+  that's over 1 m off is lost, even at the end of the stretch.
