@@ -9,28 +9,38 @@ import ./scene { Stop }
 // Each number that a caller gives, and its range. The ranges are far wider than any real vehicle
 // needs. They keep out NaN, most angles in degrees, fields that were left at zero, and sizes at
 // which rounding would matter. Coordinates have room for a map's UTM grid.
-pub table Quantity | low: F64 | high: F64 {
-  wheelbase        | 0.1      | 100.0
-  front_overhang   | -100.0   | 100.0
-  rear_overhang    | 0.0      | 100.0
-  width            | 0.1      | 100.0
-  hitch_offset     | -100.0   | 100.0
-  max_steering     | 0.01     | 1.4
-  max_hitch_angle  | 0.01     | pi
-  mirror_position  | -100.0   | 100.0
-  mirror_aim       | -tau     | tau
-  field_of_view    | 0.01     | 3.0
-  outline_corner   | -1e7     | 1e7
-  obstacle_corner  | -1e7     | 1e7
-  dock_end         | -1e7     | 1e7
-  start_position   | -1e7     | 1e7
-  start_heading    | -1e6     | 1e6
-  move_distance    | 0.0      | 1000.0
+pub table Quantity     | low: F64 | high: F64 {
+  wheelbase            | 0.1      | 100.0
+  front_overhang       | -100.0   | 100.0
+  rear_overhang        | 0.0      | 100.0
+  width                | 0.1      | 100.0
+  hitch_offset         | -100.0   | 100.0
+  max_steering         | 0.01     | 1.4
+  max_hitch_angle      | 0.01     | pi
+  mirror_position      | -100.0   | 100.0
+  mirror_aim           | -tau     | tau
+  field_of_view        | 0.01     | 3.0
+  outline_corner       | -1e7     | 1e7
+  obstacle_corner      | -1e7     | 1e7
+  dock_end             | -1e7     | 1e7
+  start_position       | -1e7     | 1e7
+  start_heading        | -1e6     | 1e6
+  move_distance        | 0.0      | 1000.0
+  camera_aim           | -tau     | tau
+  camera_field_of_view | 0.01     | 3.0
 }
 
 // `index` says which body, mirror, outline corner, obstacle or move has the number. The tractor is
-// body 0.
+// body 0, and a camera goes by its trailer's body.
 pub data BadNumber { quantity: Quantity, index: Int }
+
+fn number_name(quantity: Quantity, index: Int) -> Text {
+  match quantity {
+    :camera_aim => "the aim of trailer {index}'s camera"
+    :camera_field_of_view => "the field_of_view of trailer {index}'s camera"
+    else => "{quantity.name} [{index}]"
+  }
+}
 
 pub type Problem =
   | out_of_range(BadNumber)
@@ -59,7 +69,7 @@ Problem is Shown {
   fn text(self) -> Text {
     match self {
       :out_of_range(BadNumber { quantity, index }) =>
-        "{quantity.name} [{index}] must be from {quantity.low} to {quantity.high}"
+        "{number_name(quantity, index)} must be from {quantity.low} to {quantity.high}"
       :front_behind_axle(body) => "the front of body {body} is behind its axle"
       :mirror_inside_tractor(mirror) => "mirror {mirror} is inside the tractor's outline"
       :outline_too_short => "the yard's outline needs at least three corners"

@@ -36,10 +36,20 @@ pub data Tractor {
   mirrors: List<Mirror>,
 }
 
+// It's at the middle of its trailer's rear edge, and takes up no room.
+pub data Camera {
+  // The direction of the middle of the view, counterclockwise from its trailer's heading. Pi is
+  // straight back.
+  aim: F64,
+  // The whole angle that the driver sees in it.
+  field_of_view: F64,
+}
+
 pub data Trailer {
   body: Body,
   // The furthest that it may swing to either side of the body that pulls it.
   max_hitch_angle: F64,
+  camera: Camera? = none,
 }
 
 // The first trailer is hitched to the tractor, and each of the others to the one before it.
@@ -215,12 +225,20 @@ pub spec fn Rig.makes_sense(self) -> Bool {
     and every trailer in @trailers {
       trailer.body.makes_sense() and is_in_range(:max_hitch_angle, trailer.max_hitch_angle)
     }
+    and every trailer in @trailers {
+      if trailer.camera is some(camera) { camera.makes_sense() }
+    }
     and every mirror in @tractor.mirrors {
       is_point_in_range(:mirror_position, mirror.position)
         and is_in_range(:mirror_aim, mirror.aim)
         and is_in_range(:field_of_view, mirror.field_of_view)
         and not @tractor.body.outline().has(mirror.position)
     }
+}
+
+// Its numbers have a mirror's ranges.
+spec fn Camera.makes_sense(self) -> Bool {
+  is_in_range(:mirror_aim, @aim) and is_in_range(:field_of_view, @field_of_view)
 }
 
 spec fn Body.makes_sense(self) -> Bool {
@@ -248,6 +266,12 @@ pub fn Rig.validate(self) fails Problem {
     check_range(:mirror_aim, index, mirror.aim)
     check_range(:field_of_view, index, mirror.field_of_view)
     if @tractor.body.outline().has(mirror.position) { fail :mirror_inside_tractor(index) }
+  }
+
+  for index, trailer in @trailers {
+    camera = trailer.camera else continue
+    check_range(:camera_aim, index + 1, camera.aim)
+    check_range(:camera_field_of_view, index + 1, camera.field_of_view)
   }
 }
 

@@ -86,3 +86,12 @@ test "a mirror has to stick out" {
   rig.tractor.mirrors[1].position.y = -1.0
   expect rig.validate() fails :mirror_inside_tractor(1)
 }
+
+test "a camera's bad number is refused by its trailer" {
+  var rig = samples.road_train()
+  rig.trailers[1].camera = Camera { aim: each(-6.28, 6.28), field_of_view: each(0.01, 3.0) }
+  expect rig.validate() succeeds
+
+  rig.trailers[1].camera = Camera { aim: 0.0, field_of_view: 0.0 }
+  expect rig.validate() fails :out_of_range(BadNumber { quantity: :camera_field_of_view, index: 2 })
+}

@@ -2,7 +2,7 @@
 
 import math { pi }
 import ./geometry { Rectangle, Segment, point }
-import ./rig { Body, Mirror, Rig, Tractor, Trailer }
+import ./rig { Body, Camera, Mirror, Rig, Tractor, Trailer }
 import ./yard { Obstacle, Yard }
 
 // Its nose is 5 m ahead of its rear axle. The mirrors are 1.5 m from the center line, left first.
@@ -49,6 +49,10 @@ pub fn drawbar_trailer() -> Trailer {
     },
     max_hitch_angle: 1.0,
   }
+}
+
+pub fn with_camera(trailer: Trailer, aim: F64 = pi, field_of_view: F64 = 2.0) -> Trailer {
+  Trailer { ..trailer, camera: Camera { aim, field_of_view } }
 }
 
 pub fn semi() -> Rig { Rig { tractor: tractor(), trailers: [semitrailer()] } }
