@@ -11,7 +11,7 @@ import ./src/motion { Pose }
 import ./src/problem { Problem, check_range }
 import ./src/rig { Rig, Trailer }
 import ./src/scene { Direction, Scene, Stance, Stop, micrometers_per_meter, starts_like }
-import ./src/sight { SightLine, is_unblocked, sight_lines }
+import ./src/sight { CameraSightLine, SightLine, camera_sight_lines, is_unblocked, sight_lines }
 import ./src/sweep { SweptGround, sweep_step }
 import ./src/view { MirrorView, mirror_views }
 import ./src/yard { Clearance, Wall, Yard, measure_clearance }
@@ -43,9 +43,11 @@ pub data Frame {
   // How many times it has changed from reversing to driving forward.
   corrections: Int,
   stance: Stance,
-  // One for each mirror that shows any part of the dock. The dock is visible if there's at least
-  // one.
+  // One for each mirror that shows any part of the dock.
   sight_lines: List<SightLine>,
+  // One for each camera that does, in the trailers' order. The dock is visible if either list has a
+  // line.
+  camera_sight_lines: List<CameraSightLine>,
 }
 
 // The moment at which a body came nearest to a barrier.
@@ -61,9 +63,12 @@ pub type Run { scene: Scene, frames: List<Frame>, legs: List<Leg> } where frames
   claim every i in 1..@frames.size { @scene.is_careful(@frames[i - 1].stance, @frames[i].stance) }
   // Any longer, and a step's two ends would say little about the path between them.
   claim every i in 1..@frames.size { @scene.is_short(@frames[i - 1].stance, @frames[i].stance) }
-  // **Honest mirrors.**
+  // **Honest mirrors and cameras.**
   claim every frame in @frames {
     every sight in frame.sight_lines { is_unblocked(@scene, frame.stance.bodies, sight.line) }
+  }
+  claim every frame in @frames {
+    every sight in frame.camera_sight_lines { sight.is_honest(@scene, frame.stance.bodies) }
   }
   // **Faithful replay.** Each move can be made again.
   claim every leg in @legs {
@@ -109,8 +114,15 @@ export fn Run.new(yard: Yard, rig: Rig, start: Pose) -> Run fails Problem {
 
   scene = Scene(yard, rig)
   stance = scene.start_at(start)
-  seen = sight_lines(scene, stance.bodies)
-  first = Frame { distance: 0.0, direction: none, corrections: 0, stance, sight_lines: seen }
+  first = Frame {
+    distance: 0.0,
+    direction: none,
+    corrections: 0,
+    sight_lines: sight_lines(scene, stance.bodies),
+    camera_sight_lines: camera_sight_lines(scene, stance.bodies),
+    stance,
+  }
+
   Run { scene, frames: [first], legs: [] }
 }
 
@@ -229,8 +241,14 @@ fn Run.record(edit self, take stance: Stance, direction: Direction, distance: F6
 
   is_correction = @last_frame().direction == :backward and direction == :forward
   corrections = @corrections() + Int(is_correction)
-  seen = sight_lines(@scene, stance.bodies)
-  @frames.push(Frame { distance, direction, corrections, stance, sight_lines: seen })
+  @frames.push(Frame {
+    distance,
+    direction,
+    corrections,
+    sight_lines: sight_lines(@scene, stance.bodies),
+    camera_sight_lines: camera_sight_lines(@scene, stance.bodies),
+    stance,
+  })
 }
 
 // Returns a new run that makes this one's moves from the same start, with other trailers. Each move
@@ -380,7 +398,7 @@ export fn Run.docking(self, within: Tolerances) -> Docking fails Problem {
   judge_docking(@scene.yard.dock, @scene.rig.body(last), place, within)
 }
 
-// Returns how far the rig has reversed with the dock in no mirror.
+// Returns how far the rig has reversed with the dock in no mirror and no camera.
 export fn Run.blind_distance(self) -> F64 {
   claim never panics
   claim identical(result, blind_up_to(@frames, @frames.size - 1))
@@ -388,7 +406,8 @@ export fn Run.blind_distance(self) -> F64 {
   var total = 0.0
   for index in 1..@frames.size {
     frame = @frames[index]
-    if frame.direction == :backward and frame.sight_lines.is_empty() {
+    is_hidden = frame.sight_lines.is_empty() and frame.camera_sight_lines.is_empty()
+    if frame.direction == :backward and is_hidden {
       total += frame.distance - @frames[index - 1].distance
     }
   }
@@ -400,9 +419,8 @@ export fn Run.blind_distance(self) -> F64 {
 spec fn blind_up_to(frames: [Frame], last: Int) -> F64 {
   if not 1 <= last < frames.size { return 0.0 }
   earlier = blind_up_to(frames, last - 1)
-  if frames[last].sight_lines.size >= 1 or frames[last].direction is not some(:backward) {
-    return earlier
-  }
+  lines = frames[last].sight_lines.size + frames[last].camera_sight_lines.size
+  if lines >= 1 or frames[last].direction is not some(:backward) { return earlier }
 
   earlier + (frames[last].distance - frames[last - 1].distance)
 }

@@ -1,6 +1,7 @@
-// Finds which mirrors show the dock. Every body is as tall as a mirror, and so is every
+// Finds which mirrors and cameras show the dock. Every body is as tall as they are, and so is every
 // wall that isn't low.
 
+import ./camera { camera_cone }
 import ./cone { Cone, bearing, depth, keep_positive, mirror_cone, narrowest_gap }
 import ./geometry { Point, Segment, point }
 import ./scene { PlacedBody, Scene }
@@ -57,11 +58,70 @@ fn clears_bodies(scene: Scene, bodies: [PlacedBody], line: Segment) -> Bool {
   true
 }
 
+// A clear line from a camera to a point on the dock. The first trailer is 1, as it is among the
+// bodies.
+pub data CameraSightLine { trailer: Int, line: Segment }
+
+// The line starts at a camera that's really fitted, ends behind that trailer's rear edge, and
+// misses every other body.
+pub spec fn CameraSightLine.is_honest(self, scene: Scene, bodies: [PlacedBody]) -> Bool {
+  bodies.size == scene.shapes.size
+    and 1 <= @trailer < bodies.size
+    and scene.rig.trailers[@trailer - 1].camera is not none
+    and identical(@line.from, scene.rig.body(@trailer).tail_at(bodies[@trailer].place))
+    and bodies[@trailer].place.to_local(@line.to).x < -scene.rig.body(@trailer).rear_overhang
+    and every index, body in bodies {
+      index == @trailer
+        or scene.shapes[index].outline.is_clear_of(body.place.segment_to_local(@line))
+    }
+}
+
+// Returns a line for each camera that shows any part of the dock.
+pub fn camera_sight_lines(scene: Scene, bodies: [PlacedBody]) -> List<CameraSightLine> {
+  require bodies.size == scene.shapes.size
+
+  claim every sight in result { sight.is_honest(scene, bodies) }
+
+  var found = List<CameraSightLine>()
+  for trailer in 1..bodies.size {
+    view = camera_cone(scene, bodies, trailer) else continue
+    line = best_line_to_dock(scene, bodies, view, ignored_body: trailer) else continue
+    sight = CameraSightLine { trailer, line }
+    if sight.clears_bodies(scene, bodies) { found.push(sight) }
+  }
+
+  found
+}
+
+// The line starts on its own trailer's rear edge, so it clears that one if it ends behind the edge.
+fn CameraSightLine.clears_bodies(self, scene: Scene, bodies: [PlacedBody]) -> Bool {
+  require bodies.size == scene.shapes.size
+
+  for index, body in bodies {
+    (outline, local) = (scene.shapes[index].outline, body.place.segment_to_local(@line))
+    is_clear = if index == @trailer {
+      local.to.x < outline.low.x
+    } else {
+      outline.is_clear_of(local)
+    }
+
+    if not is_clear { return false }
+  }
+
+  true
+}
+
 // A range of bearings.
 data Span { from: F64, to: F64 }
 
-// Returns the line to the middle of the widest stretch of the dock that's in view.
-fn best_line_to_dock(scene: Scene, bodies: [PlacedBody], view: Cone) -> Segment? {
+// Returns the line to the middle of the widest stretch of the dock that's in view. A camera's
+// view already leaves out its own trailer, which is ignored here since the eye is on its edge.
+fn best_line_to_dock(
+  scene: Scene,
+  bodies: [PlacedBody],
+  view: Cone,
+  ignored_body: Int? = none,
+) -> Segment? {
   dock = scene.yard.dock
   distance = (dock.to - dock.from).cross(view.eye - dock.from).abs() / dock.length()
   if distance <= dock_tolerance { return none }  // It's edge on.
@@ -73,7 +133,8 @@ fn best_line_to_dock(scene: Scene, bodies: [PlacedBody], view: Cone) -> Segment?
   if not spread > narrowest_target { return none }
 
   var shadows = List<Span>()
-  for body in bodies {
+  for index, body in bodies {
+    if index == ignored_body { continue }
     for side in body.sides() {
       if shadow_of(cone, side, 1.0) is some(shadow) { shadows.push(shadow) }
     }

@@ -2,22 +2,33 @@
 
 import math { pi }
 import /dock { Run }
-import /src/geometry { point }
+import /src/geometry { Segment, point }
 import /src/motion { Pose }
 import /src/rig { Mirror, Rig, Tractor, Trailer }
-import /src/samples { block, tractor, with_camera, yard_with }
+import /src/samples { block, fence, tractor, with_camera, yard_with }
 import /src/yard { Obstacle, Yard }
-import ./maneuvers { back, driven, trailer }
+import ./maneuvers { back, demo, demo_trailer, driven, trailer, usual }
 
 // README.md's yard. The dock is on x = -30.
 fn example_yard(obstacles: [Obstacle] = []) -> Yard {
   Yard { ..yard_with(obstacles), outline: block(-30.0, -15.0, 30.0, 15.0).corners }
 }
 
+fn dock_at(x1: F64, y1: F64, x2: F64, y2: F64) -> Yard {
+  Yard { ..example_yard(), dock: Segment { from: point(x1, y1), to: point(x2, y2) } }
+}
+
+fn side_dock() -> Yard { dock_at(-30.0, 5.0, -30.0, 9.0) }
+
 // README.md's tractor and start. A straight `trailer()` has its tail at (-13, 0).
 fn park(yard: Yard, trailers: [Trailer], mirrors: [Mirror] = [], hitch_angles: [F64] = []) -> Run {
   start = Pose { position: point(0.0, 0.0), heading: 0.0, hitch_angles }
   Run(yard, Rig { tractor: Tractor { ..tractor(), mirrors }, trailers }, start)
+}
+
+// Returns the trailers whose cameras show the dock in the first frame.
+fn cameras_showing(run: Run) -> List<Int> {
+  run.frames()[0].camera_sight_lines.map(sight => sight.trailer)
 }
 
 test "a bad camera is refused by name in a new run, a replay and following" {
@@ -36,4 +47,105 @@ test "a bad camera is refused by name in a new run, a replay and following" {
   expect park(example_yard(), [bad]) fails problem and problem.message() == message
   expect run.replay_with([bad]) fails problem and problem.message() == message
   expect run.follow_with([bad]) fails problem and problem.message() == message
+}
+
+test "a camera shows the dock all the way down a straight approach" {
+  run = driven(park(example_yard(), [with_camera(trailer(), each(pi, -pi))]), [back(10.0)])
+  frames = run.frames()
+  for frame in frames {
+    expect frame.sight_lines.is_empty()
+      and frame.camera_sight_lines.map(sight => sight.trailer) == [1]
+  }
+
+  for (at, x) in [(0, -13.0), (frames.size - 1, -23.0)] {
+    expect (frames[at].camera_sight_lines[0].line.from - point(x, 0.0)).length() < 0.001
+  }
+
+  expect run.blind_distance() == 0.0
+  expect driven(park(example_yard(), [trailer()]), [back(10.0)])
+    .blind_distance()
+    .is_near(10.0, 1e-9)
+}
+
+test "a camera takes no room, leaves the mirror alone, and loses the dock within 2 cm" {
+  mirror = Mirror { position: point(4.0, 1.5), aim: 3.0, field_of_view: 0.6 }
+  plain = driven(park(example_yard(), [trailer()], [mirror]), [back(50.0)])
+  run = driven(park(example_yard(), [with_camera(trailer())], [mirror]), [back(50.0)])
+  expect run.legs()[0].driven.is_near(16.99, 1e-5) and run.swept_ground() == plain.swept_ground()
+
+  frames = run.frames()
+  expect frames[0].sight_lines.size == 1 and frames[0].sight_lines == plain.frames()[0].sight_lines
+  expect cameras_showing(run) == [1] and frames[frames.size - 1].camera_sight_lines.is_empty()
+  expect frames[run.frame_at(16.979)].camera_sight_lines.size == 1
+}
+
+test "a dock to one side leaves the view as the trailer nears the wall" {
+  run = driven(park(side_dock(), [with_camera(trailer(), pi, pi / 2.0)]), [back(15.0)])
+  expect run.blind_distance().is_near(3.0, 0.05)
+}
+
+test "a narrow camera has to be aimed at the dock" {
+  (aim, lines) = each((pi, 0), (pi - 0.4, 1), (pi + 0.4, 0), (-pi - 0.4, 1), (-pi + 0.4, 0))
+  expect cameras_showing(park(side_dock(), [with_camera(trailer(), aim, 0.4)])).size == lines
+}
+
+test "a camera swings with its trailer" {
+  run = park(side_dock(), [with_camera(trailer(), pi, 0.4)], hitch_angles: [0.3])
+  [sight] = run.frames()[0].camera_sight_lines else panic("it should show the dock")
+  expect (sight.line.from - point(-12.419, 3.842)).length() < 0.001
+}
+
+test "a fence hides the dock from a camera, unless it's low" {
+  (is_low, blind) = each((false, 10.0), (true, 0.0))
+  yard = example_yard([Obstacle { ..fence(-25.0, -5.0, -25.0, 5.0), is_low }])
+  run = driven(park(yard, [with_camera(trailer())]), [back(10.0)])
+  expect run.blind_distance().is_near(blind, 1e-9)
+}
+
+test "a camera shows a dock that's drawn a little inside its wall, but not well behind it" {
+  (x, lines) = each((-30.01, 1), (-30.03, 0))
+  expect cameras_showing(park(dock_at(x, -2.0, x, 2.0), [with_camera(trailer())])).size == lines
+}
+
+test "a camera can't see through its own trailer" {
+  // It looks to the left, and the dock reaches to a millimeter either side of the rear edge's line.
+  (x, lines) = each((-13.001, 1), (-12.999, 0))
+  sideways = with_camera(trailer(), pi / 2.0, 3.0)
+  expect cameras_showing(park(dock_at(x, 15.0, 0.0, 15.0), [sideways])).size == lines
+
+  under = dock_at(-12.0, -2.0, -12.0, 2.0)
+  expect cameras_showing(park(under, [with_camera(trailer(), 0.0)])) == []
+}
+
+// Both have cameras. The second one's front edge is this far behind the first one's tail, and is
+// hinged at its middle.
+fn pair(gap: F64) -> List<Trailer> {
+  var trailers: List<Trailer> = [with_camera(trailer()), with_camera(trailer(4.0, 1.0), pi, 3.0)]
+  trailers[0].body.hitch_offset = 3.0 + gap
+  trailers[1].body.front_overhang = 0.0
+  trailers
+}
+
+test "the next trailer hides the dock from a camera, unless the line passes it" {
+  expect cameras_showing(park(example_yard(), pair(4.0))) == [2]
+  expect cameras_showing(park(side_dock(), pair(4.0))) == [1, 2]
+}
+
+test "a camera that the next trailer covers or touches doesn't show the dock" {
+  swing = 0.5 + F64(each(0..20)) / 30.0
+  run = park(dock_at(-30.0, -15.0, -13.0, -15.0), pair(each(0.0, -1.0)), hitch_angles: [0.1, swing])
+  expect not cameras_showing(run).has(1)
+}
+
+test "a replay has the cameras of the trailers that it's given" {
+  original = driven(park(example_yard(), [trailer()]), [back(10.0)])
+  replay = original.replay_with([with_camera(trailer())])
+  expect replay.blind_distance() == 0.0 and original.blind_distance().is_near(10.0, 1e-9)
+  expect replay.replay_with([trailer()]) == original
+}
+
+test "a camera saves two thirds of the demo's blind reversing" {
+  run = demo().replay_with([with_camera(demo_trailer(10.2, 2.4))])
+  expect run.blind_distance().is_near(6.0, 0.1)
+  expect run.docking(usual).is_docked and run.corrections() == 1
 }
