@@ -326,15 +326,41 @@ export fn Run.follow_with(self, trailers: [Trailer]) -> Followed fails Problem {
     starts_like(result.run.frames[0].stance.pose, @frames[0].stance.pose)
   }
 
-  // **Honest finish.** With its own trailers, the result may be a copy of this run.
+  // **Honest finish.** With its own trailers, whatever their cameras, it may be a copy of this run.
   claim if succeeds { result.run.corrections() <= @corrections() }
   claim if succeeds and result.ending is :finished {
-    identical(result.run, self) or completes_all(result.run, stretches_of(self))
+    result.run.is_copy_of(self) or completes_all(result.run, stretches_of(self))
   }
 
-  claim if succeeds and trailers == @scene.rig.trailers[..] { result.ending is :finished }
+  claim if succeeds and @scene.rig.has_trailers_like(trailers) { result.ending is :finished }
 
   follow_track(self, @restart_with(trailers))
+}
+
+// Returns a copy of this run that has another rig's cameras, and their sight lines.
+internal fn Run.with_cameras_of(self, other: Rig) -> Run {
+  proved require other.makes_sense() and @scene.rig.has_trailers_like(other.trailers)
+
+  claim result.is_copy_of(self) and result.scene.rig.trailers == other.trailers
+
+  scene = @scene.with_cameras_of(other)
+  frames = @frames.map(frame => Frame {
+    ..frame,
+    camera_sight_lines: camera_sight_lines(scene, frame.stance.bodies),
+  })
+
+  Run { scene, frames, legs: @legs }
+}
+
+// The two runs differ in nothing but their cameras, and those cameras' sight lines.
+internal spec fn Run.is_copy_of(self, original: Run) -> Bool {
+  identical(@scene.yard, original.scene.yard)
+    and @scene.rig.is_refit_of(original.scene.rig)
+    and identical(@legs, original.legs)
+    and @frames.size == original.frames.size
+    and every i, frame in @frames {
+      identical(frame, Frame { ..original.frames[i], camera_sight_lines: frame.camera_sight_lines })
+    }
 }
 
 fn micrometers_in(distance: F64) -> Size? {

@@ -1,4 +1,4 @@
-// Drives a rig along another run's track. From outside dock.stet, a run can only be changed by
+// Drives a rig along another run's track. From outside dock.stet, a rig can only be moved by
 // `drive`, so whatever is done here is real driving.
 
 part proofs/follow
@@ -80,12 +80,12 @@ pub fn follow_track(original: Run, take parked: Run) -> Followed {
 
   claim succeeds
     and (result.run.continues(old parked)
-      or (identical(result.run, original)
-        and (old parked).rig().trailers == original.rig().trailers))
+      or (result.run.is_copy_of(original)
+        and result.run.rig().trailers == (old parked).rig().trailers))
 
   claim if succeeds { result.run.corrections() <= original.corrections() }
   claim if succeeds and result.ending is :finished {
-    identical(result.run, original) or completes_all(result.run, stretches_of(original))
+    result.run.is_copy_of(original) or completes_all(result.run, stretches_of(original))
   }
 
   stretches = stretches_of(original)
@@ -93,10 +93,11 @@ pub fn follow_track(original: Run, take parked: Run) -> Followed {
     return Followed { run, ending: :finished }
   }
 
-  if parked.rig().trailers == original.rig().trailers {
+  if original.rig().has_trailers_like(parked.rig().trailers) {
     // These have to finish. But reversing can magnify a skipped millimeter, or even the rounding in
     // a move that's cut to its driven length. The original itself is always on its own track.
-    run = repeat_moves(parked, original, stretches, may_skip: false) else original
+    run = repeat_moves(parked, original, stretches, may_skip: false)
+      else original.with_cameras_of(parked.rig())
     return Followed { run, ending: :finished }
   }
 

@@ -208,6 +208,39 @@ pub fn Rig.body(self, index: Int) -> Body {
   if index == 0 { @tractor.body } else { @trailers[index - 1].body }
 }
 
+// Returns true if these are the rig's own trailers, whatever cameras either have.
+pub fn Rig.has_trailers_like(self, others: [Trailer]) -> Bool {
+  if others.size != @trailers.size { return false }
+  for index, trailer in @trailers {
+    if (Trailer { ..trailer, camera: none }) != (Trailer { ..others[index], camera: none }) {
+      return false
+    }
+  }
+
+  true
+}
+
+// The two rigs differ in nothing but their cameras.
+pub spec fn Rig.is_refit_of(self, original: Rig) -> Bool {
+  identical(@tractor, original.tractor)
+    and @trailers.size == original.trailers.size
+    and every index, trailer in @trailers {
+      identical(trailer, Trailer { ..original.trailers[index], camera: trailer.camera })
+    }
+}
+
+// Returns this rig with the cameras of these trailers in place of its own.
+pub fn Rig.with_cameras_of(self, others: [Trailer]) -> Rig {
+  require others.size == @trailers.size
+
+  trailers = List.filled_by(others.size, index => Trailer {
+    ..@trailers[index],
+    camera: others[index].camera,
+  })
+
+  Rig { tractor: @tractor, trailers }
+}
+
 // Returns the length of the chain from the tractor's front axle, by each hitch, to the tail.
 pub fn Rig.chain_length(self) -> F64 {
   var length = @tractor.body.wheelbase + @body(@trailers.size).rear_overhang

@@ -248,6 +248,13 @@ pub fn Scene.new(yard: Yard, rig: Rig) -> Scene fails Problem {
   Scene { yard, rig, shapes: rig.shapes(), walls: yard.walls() }
 }
 
+// A camera takes up no room, so the shapes stay as they are.
+pub fn Scene.with_cameras_of(self, other: Rig) -> Scene {
+  proved require other.makes_sense() and other.trailers.size == @rig.trailers.size
+
+  Scene { ..self, rig: @rig.with_cameras_of(other.trailers) }
+}
+
 // The tractor is in the same place, and each trailer is at its angle in `start`, or else straight.
 pub spec fn starts_like(pose: Pose, start: Pose) -> Bool {
   identical(pose.position, start.position)

@@ -1,13 +1,16 @@
 // Worked cases for cameras.
 
 import math { pi }
-import /dock { Run }
+import /dock { Move, Run }
+import /src/follow { Followed }
 import /src/geometry { Segment, point }
 import /src/motion { Pose }
 import /src/rig { Mirror, Rig, Tractor, Trailer }
-import /src/samples { block, fence, tractor, with_camera, yard_with }
+import /src/samples { block, fence, field_with, tractor, with_camera, yard_with }
 import /src/yard { Obstacle, Yard }
-import ./maneuvers { back, demo, demo_trailer, driven, trailer, usual }
+import ./maneuvers {
+  ahead, back, demo, demo_trailer, driven, expect_same_but_cameras, trailer, usual,
+}
 
 // README.md's yard. The dock is on x = -30.
 fn example_yard(obstacles: [Obstacle] = []) -> Yard {
@@ -148,4 +151,45 @@ test "a camera saves two thirds of the demo's blind reversing" {
   run = demo().replay_with([with_camera(demo_trailer(10.2, 2.4))])
   expect run.blind_distance().is_near(6.0, 0.1)
   expect run.docking(usual).is_docked and run.corrections() == 1
+}
+
+test "a followed run has the cameras of the trailers that it's given" {
+  original = driven(park(example_yard(), [trailer()]), [back(10.0)])
+  Followed { run, ending } = original.follow_with([with_camera(trailer(8.0, 2.0))])
+  expect ending == :finished and run.frames()[run.frames().size - 1].distance.is_near(13.0, 0.01)
+  expect run.blind_distance() == 0.0 and original.blind_distance().is_near(10.0, 1e-9)
+}
+
+// Follows a maneuver with its own trailer, and expects the same run if a camera is fitted or
+// removed for that. Returns true if the run has the original's very legs.
+fn follows_alike(own: Trailer, moves: [Move]) -> Bool {
+  original = driven(park(field_with([]), [own]), moves)
+  plain = original.follow_with([own])
+  fitted = original.follow_with([with_camera(own)])
+  expect plain.ending == :finished and fitted.ending == :finished
+  expect_same_but_cameras(fitted.run, plain.run)
+  expect cameras_showing(fitted.run) == [1]
+    and fitted.run == plain.run.replay_with([with_camera(own)])
+  expect original.replay_with([with_camera(own)]).follow_with([own]) == plain
+  plain.run.legs() == original.legs()
+}
+
+test "its own trailer keeps a stretch of 5 mm that it needs, with a camera or without" {
+  expect follows_alike(trailer(), [back(1.0), ahead(0.005, 0.7), back(40.0)])
+}
+
+test "where following gives a copy of the original, it has the cameras that were asked for" {
+  // Reversing a short trailer magnifies the rounding in a move that's cut to its driven length.
+  // Only a copy still has that move's stop.
+  short = trailer(1.0)
+  var copies = 0
+  for steering in [0.2, 0.3, 0.4, 0.5, 0.6, 0.7] {
+    folded = driven(park(field_with([]), [short]), [back(30.0, steering)]).legs()[0]
+    expect folded.stop is not none
+    if follows_alike(short, [folded.move, ahead(folded.driven, steering), back(80.0)]) {
+      copies += 1
+    }
+  }
+
+  expect copies > 0
 }

@@ -1,7 +1,7 @@
-// Runs that the tests of docking and of following share.
+// Runs that the tests of docking, of following and of cameras share.
 
 import math { pi }
-import /dock { Move, Run }
+import /dock { Frame, Move, Run }
 import /src/docking { Tolerances }
 import /src/geometry { Segment, point }
 import /src/motion { Pose }
@@ -22,6 +22,15 @@ pub fn back(distance: F64, steering: F64 = 0.0) -> Move {
 pub fn driven(take run: Run, moves: [Move]) -> Run {
   for move in moves { _ = run.drive(move) }
   run
+}
+
+// **Cameras only look.**
+pub fn expect_same_but_cameras(run: Run, plain: Run) {
+  expect run.legs() == plain.legs()
+  expect run.frames().map(frame => Frame { ..frame, camera_sight_lines: [] }) == plain.frames()
+  expect run.swept_ground() == plain.swept_ground()
+  expect run.closest_by_barrier() == plain.closest_by_barrier()
+  expect run.mirror_views(0) == plain.mirror_views(0)
 }
 
 // Unless it's told otherwise, this is the trailer of README.md's example.

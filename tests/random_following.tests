@@ -6,9 +6,9 @@ import /src/follow { Followed }
 import /src/geometry { point, unit_vector }
 import /src/motion { Pose }
 import /src/rig { Body, Rig, Trailer }
-import /src/samples { block, field_with, post, tractor }
+import /src/samples { block, field_with, post, tractor, with_camera }
 import /src/yard { Yard }
-import ./maneuvers { ahead, back, driven, trailer }
+import ./maneuvers { ahead, back, driven, expect_same_but_cameras, trailer }
 import ./referee { referee, widest_stray_in_step }
 
 fn between(edit rng: Rng, low: F64, high: F64) -> F64 { low + (high - low) * rng.float() }
@@ -93,6 +93,40 @@ test "its own trailers finish, within a centimeter of the track" (seed: u32) {
   followed = world.run.follow_with(world.rig.trailers)
   expect followed.ending == :finished and world.judge(world.rig.trailers, followed) <= 0.01
   expect world.redriven(world.rig.trailers, followed.run) == followed.run
+}
+
+fn with_random_cameras(edit rng: Rng, trailers: [Trailer]) -> List<Trailer> {
+  trailers.map(plain => {
+    (aim, field_of_view) = (between(edit rng, -6.28, 6.28), between(edit rng, 0.01, 3.0))
+    if rng.chance(0.8) { with_camera(plain, aim, field_of_view) } else { plain }
+  })
+}
+
+test "cameras change no driving, and each one that's fitted leaves it no blinder" (seed: u32) {
+  set_time_limit(120s)
+  var rng = random.new(seed)
+  world = random_world(edit rng)
+  own = with_random_cameras(edit rng, world.rig.trailers)
+  fitted = world.redriven(own, world.run)
+  expect_same_but_cameras(fitted, world.run)
+
+  var replay = copy world.run
+  for count in 1..=own.size {
+    next = replay.replay_with(own[..count] + world.rig.trailers[count..])
+    expect next.blind_distance() <= replay.blind_distance()
+    replay = next
+  }
+
+  expect replay == fitted
+
+  trailers = if rng.chance(0.5) { random_trailers(edit rng) } else { copy world.rig.trailers }
+  plain = world.run.follow_with(trailers)
+  expect fitted.follow_with(trailers) == plain
+
+  followed = fitted.follow_with(with_random_cameras(edit rng, trailers))
+  expect_same_but_cameras(followed.run, plain.run)
+  expect followed.ending == plain.ending
+    and followed.run.blind_distance() <= plain.run.blind_distance()
 }
 
 test "a last trailer that's a little longer or shorter finishes any easy maneuver" (seed: u32) {
