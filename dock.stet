@@ -13,7 +13,7 @@ import ./src/rig { Rig, Trailer }
 import ./src/scene { Direction, Scene, Stance, Stop, micrometers_per_meter, starts_like }
 import ./src/sight { CameraSightLine, SightLine, camera_sight_lines, is_unblocked, sight_lines }
 import ./src/sweep { SweptGround, sweep_step }
-import ./src/view { MirrorView, mirror_views }
+import ./src/view { CameraView, MirrorView, camera_views, mirror_views }
 import ./src/yard { Clearance, Wall, Yard, measure_clearance }
 
 // One steering input: set the wheel, and roll.
@@ -457,6 +457,14 @@ export fn Run.mirror_views(self, frame: Int) -> List<MirrorView> fails Problem {
 
   shown = @frames.get(frame) else fail :no_such_frame(frame)
   mirror_views(@scene, shown.stance.bodies)
+}
+
+// Returns the ground that each camera shows in a frame, in the trailers' order.
+export fn Run.camera_views(self, frame: Int) -> List<CameraView> fails Problem {
+  claim never panics
+
+  shown = @frames.get(frame) else fail :no_such_frame(frame)
+  camera_views(@scene, shown.stance.bodies)
 }
 
 // Returns the ground that the rig has covered, including where it started.

@@ -1,5 +1,6 @@
-// Traces the ground that a mirror shows, for a viewer to draw.
+// Traces the ground that a mirror or a camera shows, for a viewer to draw.
 
+import ./camera { camera_cone }
 import ./cone { Cone, bearing, depth, keep_positive, mirror_cone, narrowest_gap }
 import ./geometry { Point, Segment }
 import ./scene { PlacedBody, Scene }
@@ -11,8 +12,7 @@ pub data MirrorView { corners: List<Point> }
 pub fn mirror_views(scene: Scene, bodies: [PlacedBody]) -> List<MirrorView> {
   require bodies.size == scene.shapes.size
 
-  edges = bodies.flat_map(body => body.sides())
-    + scene.walls.filter(wall => not wall.is_low).map(wall => wall.edge)
+  edges = bodies.flat_map(body => body.sides()) + tall_edges(scene)
 
   scene.rig.tractor.mirrors.map(mirror => {
     cone = mirror_cone(mirror, bodies[0].place)
@@ -20,6 +20,38 @@ pub fn mirror_views(scene: Scene, bodies: [PlacedBody]) -> List<MirrorView> {
       corners: if is_covered(scene, bodies, cone.eye) { [] } else { visible_ground(cone, edges) },
     }
   })
+}
+
+// A polygon that starts at this trailer's camera and goes counterclockwise. The first trailer is 1.
+// It has no corners if the camera only faces its own trailer, or while another body is over it.
+pub data CameraView { trailer: Int, corners: List<Point> }
+
+pub fn camera_views(scene: Scene, bodies: [PlacedBody]) -> List<CameraView> {
+  require bodies.size == scene.shapes.size
+
+  var views = List<CameraView>()
+  for trailer in 1..bodies.size {
+    if scene.rig.trailers[trailer - 1].camera is none { continue }
+    views.push(CameraView { trailer, corners: camera_ground(scene, bodies, trailer) })
+  }
+
+  views
+}
+
+fn camera_ground(scene: Scene, bodies: [PlacedBody], trailer: Int) -> List<Point> {
+  require bodies.size == scene.shapes.size, 1 <= trailer < bodies.size
+
+  cone = camera_cone(scene, bodies, trailer) else return []
+  var edges = tall_edges(scene)
+  for index, body in bodies {
+    if index != trailer { edges.extend(body.sides()) }
+  }
+
+  visible_ground(cone, edges)
+}
+
+fn tall_edges(scene: Scene) -> List<Segment> {
+  scene.walls.filter(wall => not wall.is_low).map(wall => wall.edge)
 }
 
 fn is_covered(scene: Scene, bodies: [PlacedBody], eye: Point) -> Bool {

@@ -3,7 +3,7 @@
 import math { pi }
 import /dock { Move, Run }
 import /src/follow { Followed }
-import /src/geometry { Segment, point }
+import /src/geometry { Segment, point, sides_of }
 import /src/motion { Pose }
 import /src/rig { Mirror, Rig, Tractor, Trailer }
 import /src/samples { block, fence, field_with, tractor, with_camera, yard_with }
@@ -32,6 +32,16 @@ fn park(yard: Yard, trailers: [Trailer], mirrors: [Mirror] = [], hitch_angles: [
 // Returns the trailers whose cameras show the dock in the first frame.
 fn cameras_showing(run: Run) -> List<Int> {
   run.frames()[0].camera_sight_lines.map(sight => sight.trailer)
+}
+
+// Returns the area that the first camera shows, which is negative if its corners go clockwise.
+fn area_shown(run: Run, frame: Int) -> F64 {
+  var area = 0.0
+  for side in sides_of(run.camera_views(frame)[0].corners) {
+    area += side.from.cross(side.to) / 2.0
+  }
+
+  area
 }
 
 test "a bad camera is refused by name in a new run, a replay and following" {
@@ -85,6 +95,8 @@ test "a camera takes no room, leaves the mirror alone, and loses the dock within
 test "a dock to one side leaves the view as the trailer nears the wall" {
   run = driven(park(side_dock(), [with_camera(trailer(), pi, pi / 2.0)]), [back(15.0)])
   expect run.blind_distance().is_near(3.0, 0.05)
+  expect area_shown(run, 0).is_near(285.0, 0.1)
+  expect area_shown(run, run.frames().size - 1).is_near(4.0, 0.1)
 }
 
 test "a narrow camera has to be aimed at the dock" {
@@ -134,10 +146,24 @@ test "the next trailer hides the dock from a camera, unless the line passes it" 
   expect cameras_showing(park(side_dock(), pair(4.0))) == [1, 2]
 }
 
-test "a camera that the next trailer covers or touches doesn't show the dock" {
+test "a camera that the next trailer covers or touches shows nothing" {
   swing = 0.5 + F64(each(0..20)) / 30.0
   run = park(dock_at(-30.0, -15.0, -13.0, -15.0), pair(each(0.0, -1.0)), hitch_angles: [0.1, swing])
-  expect not cameras_showing(run).has(1)
+  expect not cameras_showing(run).has(1) and run.camera_views(0)[0].corners.is_empty()
+}
+
+test "a camera only shows the ground that's behind its trailer" {
+  // From straight to one side around to straight back, that's 17 m by 15 m.
+  (aim, area) = each((pi - 1.5, 255.0), (pi + 1.5, 255.0), (0.0, 0.0), (2.0 * pi, 0.0))
+  expect area_shown(park(example_yard(), [with_camera(trailer(), aim, 3.0)]), 0).is_near(area, 1e-6)
+}
+
+test "there's a view for each camera, in each frame of the run" {
+  short = trailer(4.0, 1.0)
+  run = park(example_yard(), [with_camera(short), short, with_camera(short)])
+  expect run.camera_views(0).map(view => view.trailer) == [1, 3]
+  expect run.replay_with([short]).camera_views(0).is_empty()
+  expect run.camera_views(each(-1, 1)) fails :no_such_frame(_)
 }
 
 test "a replay has the cameras of the trailers that it's given" {
