@@ -6,7 +6,7 @@ import random { Rng }
 import /dock { Frame, Move, Run }
 import /src/geometry { Point, Segment }
 import /src/motion { Pose }
-import /src/rig { Body, Mirror, Rig, Tractor, Trailer }
+import /src/rig { Body, Camera, Mirror, Rig, Tractor, Trailer }
 import /src/scene { Direction }
 import /src/yard { Barrier, Clearance, Obstacle, Yard }
 
@@ -131,7 +131,16 @@ fn random_rig(edit rng: Rng) -> Rig {
 
   tractor = Tractor { body: random_body(edit rng, 0.0), max_steering: 0.7, mirrors }
   trailers = List.filled_by(rng.below(4), _ => {
-    Trailer { body: random_body(edit rng, -2.0), max_hitch_angle: between(edit rng, 0.2, 1.4) }
+    camera = Camera {
+      aim: between(edit rng, -tau, tau),
+      field_of_view: between(edit rng, 0.01, 3.0),
+    }
+
+    Trailer {
+      body: random_body(edit rng, -2.0),
+      max_hitch_angle: between(edit rng, 0.2, 1.4),
+      camera: if rng.chance(0.8) { camera } else { none },
+    }
   })
 
   Rig { tractor, trailers }
@@ -339,47 +348,84 @@ test "the swept ground has all that was passed over, and little else" (seed: u32
   }
 }
 
-// Walls within `slack` of the target don't count.
-fn World.sees(self, axles: [Axle], mirror: Mirror, target: Point, slack: F64) -> Bool {
-  eye = axles[0].point(mirror.position.x, mirror.position.y)
-  way = (target - eye) / (target - eye).length()
-  way.dot(polar(1.0, axles[0].heading + mirror.aim)) >= (mirror.field_of_view / 2.0).cos()
-    and outlines(@rig, axles).all(outline => gap(outline, (eye, target)) > 0.0)
-    and not @walls(false).any(wall => crosses(wall, (eye, target - way * slack)))
+// A mirror or a camera in one frame, and the sight line that the library gives it.
+data Eye { at: Point, facing: F64, field_of_view: F64, line: Segment? }
+
+// The mirrors are first. A camera is put a hair behind its trailer, which then hides things from it
+// just as any other body does.
+fn World.eyes(self, frame: Frame) -> List<Eye> {
+  axles = axles_in(frame)
+  var eyes = List<Eye>()
+  for index, mirror in @rig.tractor.mirrors {
+    eyes.push(Eye {
+      at: axles[0].point(mirror.position.x, mirror.position.y),
+      facing: axles[0].heading + mirror.aim,
+      field_of_view: mirror.field_of_view,
+      line: frame.sight_lines.first_where(sight => sight.mirror == index)?.line,
+    })
+  }
+
+  for index, trailer in @rig.trailers {
+    camera = trailer.camera else continue
+    eyes.push(Eye {
+      at: axles[index + 1].point(-trailer.body.rear_overhang - 1e-7, 0.0),
+      facing: axles[index + 1].heading + camera.aim,
+      field_of_view: camera.field_of_view,
+      line: frame.camera_sight_lines.first_where(sight => sight.trailer == index + 1)?.line,
+    })
+  }
+
+  expect eyes.count(eye => eye.line is not none)
+    == frame.sight_lines.size + frame.camera_sight_lines.size
+  eyes
 }
 
-test "a mirror is said to show the dock just when a clear line reaches it" (seed: u32) {
+// Walls within `slack` of the target don't count.
+fn World.sees(self, axles: [Axle], eye: Eye, target: Point, slack: F64) -> Bool {
+  way = (target - eye.at) / (target - eye.at).length()
+  way.dot(polar(1.0, eye.facing)) >= (eye.field_of_view / 2.0).cos()
+    and outlines(@rig, axles).all(outline => gap(outline, (eye.at, target)) > 0.0)
+    and not @walls(false).any(wall => crosses(wall, (eye.at, target - way * slack)))
+}
+
+test "a mirror or a camera is said to show the dock just when a clear line reaches it" (seed: u32) {
   world = random_world(seed)
   dock = world.yard.dock
+  along = (dock.to - dock.from) / (dock.to - dock.from).length()
   frames = world.run.frames()
   for at in 0..frames.size by 60 {
     axles = axles_in(frames[at])
-    for index, mirror in world.rig.tractor.mirrors {
-      if frames[at].sight_lines.first_where(sight => sight.mirror == index) is some(sight) {
-        expect (sight.line.from - axles[0].point(mirror.position.x, mirror.position.y)).length()
-          < 1e-6
-        expect distance_to(sight.line.to, (dock.from, dock.to)) < 1e-6
-        expect world.sees(axles, mirror, sight.line.to, 0.1)
-      } else {
+    for eye in world.eyes(frames[at]) {
+      is_edge_on = along.cross(eye.at - dock.from).abs() <= 0.02
+      if eye.line is some(line) {
+        expect not is_edge_on
+        expect (line.from - eye.at).length() < 1e-6
+        expect distance_to(line.to, (dock.from, dock.to)) < 1e-6
+        expect world.sees(axles, eye, line.to, 0.1)
+      } else if not is_edge_on {
         for i in 0..50 {
-          expect not world.sees(axles, mirror, dock.from.mix(dock.to, (F64(i) + 0.5) / 50.0), 1e-6)
+          expect not world.sees(axles, eye, dock.from.mix(dock.to, (F64(i) + 0.5) / 50.0), 1e-6)
         }
       }
     }
   }
 }
 
-test "a mirror's view has just the points that a clear line reaches" (seed: u32) {
+test "a mirror's or a camera's view has just the points that a clear line reaches" (seed: u32) {
   world = random_world(seed)
   last = world.run.frames().size - 1
   axles = axles_in(world.run.frames()[last])
 
   var rng = random.new(seed)
-  for index, view in world.run.mirror_views(last) {
+  eyes = world.eyes(world.run.frames()[last])
+  views = world.run.mirror_views(last).map(view => view.corners)
+    + world.run.camera_views(last).map(view => view.corners)
+  expect views.size == eyes.size
+
+  for index, corners in views {
     for _ in 0..100 {
       target = axles[0].point(between(edit rng, -35.0, 3.0), between(edit rng, -15.0, 15.0))
-      expect is_inside(target, edges(view.corners))
-        == world.sees(axles, world.rig.tractor.mirrors[index], target, 0.0)
+      expect is_inside(target, edges(corners)) == world.sees(axles, eyes[index], target, 0.0)
     }
   }
 }
@@ -425,12 +471,11 @@ fn Bay.height_of(self, p: Point) -> F64 { polar(1.0, @origin.heading).cross(p - 
 
 // The line to a point of the dock is clear all the way to the platform's front, and meets it
 // between the fences.
-fn Bay.sees(self, axles: [Axle], mirror: Mirror, target: Point) -> Bool {
-  eye = axles[0].point(mirror.position.x, mirror.position.y)
-  entry = eye.mix(target, @height_of(eye) / (@height_of(eye) - @height_of(target)))
-  @height_of(eye) > 0.0
+fn Bay.sees(self, axles: [Axle], eye: Eye, target: Point) -> Bool {
+  entry = eye.at.mix(target, @height_of(eye.at) / (@height_of(eye.at) - @height_of(target)))
+  @height_of(eye.at) > 0.0
     and 0.0 <= polar(1.0, @origin.heading).dot(entry - @origin.at) <= @width
-    and @world.sees(axles, mirror, entry, 1e-6)
+    and @world.sees(axles, eye, entry, 1e-6)
 }
 
 test "a dock in a bay shows just when a clear line reaches its front" (seed: u32) {
@@ -439,12 +484,12 @@ test "a dock in a bay shows just when a clear line reaches its front" (seed: u32
     bay = random_bay(edit rng)
     (frame, dock) = (bay.world.run.frames()[0], bay.world.yard.dock)
     axles = axles_in(frame)
-    for index, mirror in bay.world.rig.tractor.mirrors {
-      if frame.sight_lines.first_where(sight => sight.mirror == index) is some(sight) {
-        expect bay.sees(axles, mirror, sight.line.to)
-      } else if bay.height_of(axles[0].point(mirror.position.x, mirror.position.y)) > 0.02 {
+    for eye in bay.world.eyes(frame) {
+      if eye.line is some(line) {
+        expect bay.sees(axles, eye, line.to)
+      } else if bay.height_of(eye.at) > 0.02 {
         for i in 0..20 {
-          expect not bay.sees(axles, mirror, dock.from.mix(dock.to, (F64(i) + 0.5) / 20.0))
+          expect not bay.sees(axles, eye, dock.from.mix(dock.to, (F64(i) + 0.5) / 20.0))
         }
       }
     }
