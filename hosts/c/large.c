@@ -95,6 +95,26 @@ int main(void) {
 
   dock_drop_Run(&replay.ok);
 
+  // From here on, each trailer has a camera, and a drawbar that leaves the one ahead of it uncovered.
+  for (int i = 0; i < trailer_count; i++) {
+    trailers[i].camera = (dock_CameraOrNone){.is_some = true, .value = {.aim = M_PI, .field_of_view = 3}};
+    trailers[i].body.front_overhang = -3;
+  }
+  replay = dock_Run_replay_with(run, (dock_TrailerSlice){trailers, trailer_count});
+  assert(replay.kind == dock_RunOrProblem_ok && dock_Run_legs(&replay.ok).data[0].driven == 1000);
+  assert(dock_Run_frames(&replay.ok).data[dock_Run_frame_at(&replay.ok, 300)].camera_sight_lines.size > 0);
+  lap("replay with cameras");
+
+  for (int at = 0; at < 1000; at++) {
+    dock_CameraViewListOrProblem views = dock_Run_camera_views(&replay.ok, dock_Run_frame_at(&replay.ok, at));
+    assert(views.kind == dock_CameraViewListOrProblem_ok && views.ok.size == trailer_count);
+    for (int i = 0; i < trailer_count; i++) assert(views.ok.data[i].corners.size >= 3);
+    dock_drop_CameraViewList(&views.ok);
+  }
+  lap("1,000 camera_views");
+
+  dock_drop_Run(&replay.ok);
+
   trailers[trailer_count - 1].body.wheelbase = 8;
   dock_FollowedOrProblem followed = dock_Run_follow_with(run, (dock_TrailerSlice){trailers, trailer_count});
   assert(followed.kind == dock_FollowedOrProblem_ok && followed.ok.ending.kind == dock_Ending_finished);

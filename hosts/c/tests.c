@@ -107,6 +107,32 @@ static void test_a_swung_trailer_blinds_one_mirror(void) {
   dock_drop_Run(&run);
 }
 
+static void test_a_camera_shows_the_dock_only_once_it_is_fitted(void) {
+  dock_Run run = park_at(0, 0);
+  CHECK(dock_Run_frames(&run).data[0].camera_sight_lines.size == 0);
+
+  dock_Trailer fitted = trailers[0];
+  fitted.camera = (dock_CameraOrNone){.is_some = true, .value = {.aim = M_PI, .field_of_view = 2}};
+  dock_RunOrProblem replay = dock_Run_replay_with(&run, (dock_TrailerSlice){&fitted, 1});
+  CHECK(replay.kind == dock_RunOrProblem_ok);
+  const dock_Frame *frame = dock_Run_frames(&replay.ok).data;
+  CHECK(frame->sight_lines.size == 2 && frame->camera_sight_lines.size == 1);
+  CHECK(frame->camera_sight_lines.data[0].trailer == 1);
+
+  dock_CameraViewListOrProblem views = dock_Run_camera_views(&replay.ok, 0);
+  CHECK(views.kind == dock_CameraViewListOrProblem_ok && views.ok.size == 1);
+  CHECK(views.ok.data[0].trailer == 1 && views.ok.data[0].corners.data[0].x == -13);
+  dock_drop_CameraViewList(&views.ok);
+  dock_drop_Run(&replay.ok);
+
+  fitted.camera.value.aim = NAN;
+  replay = dock_Run_replay_with(&run, (dock_TrailerSlice){&fitted, 1});
+  CHECK(replay.kind == dock_RunOrProblem_failed && replay.failed.kind == dock_Problem_out_of_range);
+  CHECK(replay.failed.out_of_range.quantity == dock_Quantity_camera_aim);
+  CHECK(replay.failed.out_of_range.index == 1);
+  dock_drop_Run(&run);
+}
+
 static void test_sweeps_a_strip(void) {
   dock_Run run = park_at(0, 0);
   drive(&run, dock_Direction_forward, 22, 0);
@@ -225,6 +251,7 @@ int main(void) {
   test_stops_before_a_jackknife();
   test_counts_corrections();
   test_a_swung_trailer_blinds_one_mirror();
+  test_a_camera_shows_the_dock_only_once_it_is_fitted();
   test_sweeps_a_strip();
   test_reports_closest_clearances();
   test_a_replay_outlives_its_run();

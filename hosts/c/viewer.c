@@ -1,5 +1,6 @@
 // A small viewer. It backs a semitrailer into a bay, and tries a longer trailer with the same
-// steering, and then on the same track. It says how each went, and draws them in an SVG file.
+// steering, and then on the same track. It says how each went, and draws them in an SVG file. It
+// also says what a camera would save on the first.
 #include "dock.h"
 
 #include <math.h>
@@ -109,6 +110,15 @@ static void report(const char *title, const dock_Run *run, const dock_SweptGroun
     print_text(stdout, dock_Barrier_name(&calls.data[i].clearance.barrier));
   }
   dock_drop_ClosestList(&calls);
+}
+
+static void report_with_camera(const dock_Run *run) {
+  dock_Trailer fitted = usual[0];
+  fitted.camera = (dock_CameraOrNone){.is_some = true, .value = {.aim = M_PI, .field_of_view = 2}};
+  dock_RunOrProblem replay = dock_Run_replay_with(run, (dock_TrailerSlice){&fitted, 1});
+  if (replay.kind != dock_RunOrProblem_ok) give_up(&replay.failed);
+  printf("  with a camera, reversed blind for %.1f m\n", dock_Run_blind_distance(&replay.ok));
+  dock_drop_Run(&replay.ok);
 }
 
 // ---- The picture ----
@@ -223,6 +233,7 @@ int main(int argc, char **argv) {
   fputs("<svg xmlns='http://www.w3.org/2000/svg' viewBox='0 0 142 42' font-family='sans-serif'"
         " stroke-linecap='round' stroke-linejoin='round'>\n", svg);
   show(svg, 0, "A 13.6 m trailer", &run.ok, 22);
+  report_with_camera(&run.ok);
   show(svg, 1, "The same steering with a 16.1 m trailer", &replay.ok, 17);
   show(svg, 2, "The same track with a 16.1 m trailer", &followed.ok.run, 22);
   printf("  following ended: ");

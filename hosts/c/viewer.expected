@@ -4,6 +4,7 @@ A 13.6 m trailer
   move 7 stopped after 11.99 m: trailer 1 is too near side 0 of the yard
   0.01 m from side 0 of the yard
   1.37 m from obstacle 1
+  with a camera, reversed blind for 6.0 m
 The same steering with a 16.1 m trailer
   swept 201 m2, corrections: 1, reversed blind for 18.4 m
   not docked: gap 14.18 m, offset -4.53 m, skew 0.458
