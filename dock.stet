@@ -10,8 +10,12 @@ import ./src/grid { Grid }
 import ./src/motion { Pose }
 import ./src/problem { Problem, check_range }
 import ./src/rig { Rig, Trailer }
-import ./src/scene { Direction, Scene, Stance, Stop, micrometers_per_meter, starts_like }
-import ./src/sight { CameraSightLine, SightLine, camera_sight_lines, is_unblocked, sight_lines }
+import ./src/scene {
+  Direction, Scene, Stance, Stop, micrometers_per_meter, same_shapes_step_alike, starts_like,
+}
+import ./src/sight {
+  CameraSightLine, SightLine, are_in_order, camera_sight_lines, is_unblocked, sight_lines,
+}
 import ./src/sweep { SweptGround, sweep_step }
 import ./src/view { CameraView, MirrorView, camera_views, mirror_views }
 import ./src/yard { Clearance, Wall, Yard, measure_clearance }
@@ -70,6 +74,7 @@ pub type Run { scene: Scene, frames: List<Frame>, legs: List<Leg> } where frames
   claim every frame in @frames {
     every sight in frame.camera_sight_lines { sight.is_honest(@scene, frame.stance.bodies) }
   }
+  claim every frame in @frames { are_in_order(frame.camera_sight_lines) }
   // **Faithful replay.** Each move can be made again.
   claim every leg in @legs {
     0.0 <= leg.move.distance <= 1000.0
@@ -348,6 +353,13 @@ internal fn Run.with_cameras_of(self, other: Rig) -> Run {
     ..frame,
     camera_sight_lines: camera_sight_lines(scene, frame.stance.bodies),
   })
+
+  prove every i in 1..frames.size {
+    scene.is_careful(frames[i - 1].stance, frames[i].stance)
+      and scene.is_short(frames[i - 1].stance, frames[i].stance)
+  } by {
+    same_shapes_step_alike(@scene, scene, @frames[i - 1].stance, @frames[i].stance)
+  }
 
   Run { scene, frames, legs: @legs }
 }

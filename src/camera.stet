@@ -17,6 +17,11 @@ const narrowest_view = 1e-6
 pub fn camera_cone(scene: Scene, bodies: [PlacedBody], trailer: Int) -> Cone? {
   require bodies.size == scene.shapes.size, 1 <= trailer < bodies.size
 
+  claim if result is some(cone) {
+    scene.rig.trailers[trailer - 1].camera is not none
+      and identical(cone.eye, scene.rig.body(trailer).tail_at(bodies[trailer].place))
+  }
+
   camera = try scene.rig.trailers[trailer - 1].camera
   place = bodies[trailer].place
   eye = scene.rig.body(trailer).tail_at(place)

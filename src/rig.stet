@@ -210,6 +210,12 @@ pub fn Rig.body(self, index: Int) -> Body {
 
 // Returns true if these are the rig's own trailers, whatever cameras either have.
 pub fn Rig.has_trailers_like(self, others: [Trailer]) -> Bool {
+  claim result
+    == (others.size == @trailers.size and every index, trailer in @trailers {
+      others[index].body == trailer.body
+        and others[index].max_hitch_angle == trailer.max_hitch_angle
+    })
+
   if others.size != @trailers.size { return false }
   for index, trailer in @trailers {
     if (Trailer { ..trailer, camera: none }) != (Trailer { ..others[index], camera: none }) {

@@ -252,7 +252,21 @@ pub fn Scene.new(yard: Yard, rig: Rig) -> Scene fails Problem {
 pub fn Scene.with_cameras_of(self, other: Rig) -> Scene {
   proved require other.makes_sense() and other.trailers.size == @rig.trailers.size
 
+  claim identical(result.yard, @yard)
+    and identical(result.walls, @walls)
+    and identical(result.shapes, @shapes)
+  claim result.rig.is_refit_of(@rig)
+  claim every index, trailer in result.rig.trailers {
+    identical(trailer.camera, other.trailers[index].camera)
+  }
+
   Scene { ..self, rig: @rig.with_cameras_of(other.trailers) }
+}
+
+pub proof fn same_shapes_step_alike(one: Scene, other: Scene, from: Stance, to: Stance) {
+  require identical(one.shapes, other.shapes), one.is_careful(from, to), one.is_short(from, to)
+
+  claim other.is_careful(from, to) and other.is_short(from, to)
 }
 
 // The tractor is in the same place, and each trailer is at its angle in `start`, or else straight.

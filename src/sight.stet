@@ -62,13 +62,19 @@ fn clears_bodies(scene: Scene, bodies: [PlacedBody], line: Segment) -> Bool {
 // bodies.
 pub data CameraSightLine { trailer: Int, line: Segment }
 
-// The line starts at a camera that's really fitted, ends behind that trailer's rear edge, and
-// misses every other body.
+// The line starts at a camera that's really fitted, and goes through no body.
 pub spec fn CameraSightLine.is_honest(self, scene: Scene, bodies: [PlacedBody]) -> Bool {
   bodies.size == scene.shapes.size
     and 1 <= @trailer < bodies.size
     and scene.rig.trailers[@trailer - 1].camera is not none
     and identical(@line.from, scene.rig.body(@trailer).tail_at(bodies[@trailer].place))
+    and @is_unblocked(scene, bodies)
+}
+
+// It ends behind its own trailer's rear edge, and misses every other body.
+spec fn CameraSightLine.is_unblocked(self, scene: Scene, bodies: [PlacedBody]) -> Bool {
+  bodies.size == scene.shapes.size
+    and 1 <= @trailer < bodies.size
     and bodies[@trailer].place.to_local(@line.to).x < -scene.rig.body(@trailer).rear_overhang
     and every index, body in bodies {
       index == @trailer
@@ -76,14 +82,22 @@ pub spec fn CameraSightLine.is_honest(self, scene: Scene, bodies: [PlacedBody]) 
     }
 }
 
+// They're in the trailers' order, and no camera has two.
+pub spec fn are_in_order(sights: [CameraSightLine]) -> Bool {
+  every i in 1..sights.size { sights[i - 1].trailer < sights[i].trailer }
+}
+
 // Returns a line for each camera that shows any part of the dock.
 pub fn camera_sight_lines(scene: Scene, bodies: [PlacedBody]) -> List<CameraSightLine> {
   require bodies.size == scene.shapes.size
 
   claim every sight in result { sight.is_honest(scene, bodies) }
+  claim are_in_order(result)
 
   var found = List<CameraSightLine>()
   for trailer in 1..bodies.size {
+    invariant every sight in found { sight.is_honest(scene, bodies) }
+
     view = camera_cone(scene, bodies, trailer) else continue
     line = best_line_to_dock(scene, bodies, view, ignored_body: trailer) else continue
     sight = CameraSightLine { trailer, line }
@@ -95,7 +109,9 @@ pub fn camera_sight_lines(scene: Scene, bodies: [PlacedBody]) -> List<CameraSigh
 
 // The line starts on its own trailer's rear edge, so it clears that one if it ends behind the edge.
 fn CameraSightLine.clears_bodies(self, scene: Scene, bodies: [PlacedBody]) -> Bool {
-  require bodies.size == scene.shapes.size
+  require bodies.size == scene.shapes.size, 1 <= @trailer < bodies.size
+
+  claim result == @is_unblocked(scene, bodies)
 
   for index, body in bodies {
     (outline, local) = (scene.shapes[index].outline, body.place.segment_to_local(@line))
@@ -122,6 +138,8 @@ fn best_line_to_dock(
   view: Cone,
   ignored_body: Int? = none,
 ) -> Segment? {
+  claim if result is some(line) { identical(line.from, view.eye) }
+
   dock = scene.yard.dock
   distance = (dock.to - dock.from).cross(view.eye - dock.from).abs() / dock.length()
   if distance <= dock_tolerance { return none }  // It's edge on.
