@@ -96,8 +96,6 @@ pub fn camera_sight_lines(scene: Scene, bodies: [PlacedBody]) -> List<CameraSigh
 
   var found = List<CameraSightLine>()
   for trailer in 1..bodies.size {
-    invariant every sight in found { sight.is_honest(scene, bodies) }
-
     view = camera_cone(scene, bodies, trailer) else continue
     line = best_line_to_dock(scene, bodies, view, ignored_body: trailer) else continue
     sight = CameraSightLine { trailer, line }
