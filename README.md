@@ -2,9 +2,10 @@
 
 A library for C programs that moves a tractor and its hinged trailers through a tight yard. You give
 it the yard, the rig and the steering. It stops the rig before it touches anything or jackknifes,
-and gives back the frames to play, the ground swept, the closest clearances, what each mirror shows
-and the number of corrections. The same steering can then be replayed with other trailers, or the
-library can steer them along the same track. It also judges how well any run is docked.
+and gives back the frames to play, the ground swept, the closest clearances, what each mirror and
+camera shows and the number of corrections. The same steering can then be replayed with other
+trailers, or the library can steer them along the same track. It also judges how well any run is
+docked.
 
 ## Run the demo
 ```sh
@@ -15,7 +16,8 @@ out/viewer out/maneuver.svg
 
 [The viewer](hosts/c/viewer.c) backs a semitrailer into a bay, and tries a longer one with the same
 steering, and then on the same track. It says how each went and how it docked, and draws all three
-in out/maneuver.svg.
+in out/maneuver.svg. It also tries the first run with a camera, which cuts its blind reversing from
+18.4 m to 6.0 m.
 
 ## Call it
 Lengths are in meters, and angles are in radians, counterclockwise. Each body is measured from the
@@ -23,6 +25,7 @@ middle of its rear axle, with x ahead and y to the left. Compile this as the vie
 
 ```c
 #include "dock.h"
+#include <math.h>
 #include <stdio.h>
 
 int main(void) {
@@ -55,6 +58,17 @@ int main(void) {
     dock_drop_Text(&why);
   }
 
+  // Fit a camera that looks straight back, and try the same move again.
+  trailer.camera = (dock_CameraOrNone){.is_some = true, .value = {.aim = M_PI, .field_of_view = 2}};
+  dock_RunOrProblem fitted = dock_Run_replay_with(&run.ok, (dock_TrailerSlice){&trailer, 1});
+  if (fitted.kind == dock_RunOrProblem_ok) {
+    dock_CameraSightLineList lines = dock_Run_frames(&fitted.ok).data[0].camera_sight_lines;
+    for (size_t i = 0; i < lines.size; i++) {
+      printf("Trailer %d's camera shows the dock at the start\n", (int)lines.data[i].trailer);
+    }
+    dock_drop_Run(&fitted.ok);
+  }
+
   dock_drop_Run(&run.ok);
 }
 ```
@@ -63,6 +77,7 @@ It prints:
 
 ```text
 Stopped after 16.99 m: trailer 1 is too near side 3 of the yard
+Trailer 1's camera shows the dock at the start
 ```
 
 | Call | What it gives | Free it with |
@@ -76,8 +91,9 @@ Stopped after 16.99 m: trailer 1 is too near side 3 of the yard
 | `dock_Run_legs` | What came of each move | Borrowed |
 | `dock_Run_frame_at` | The frame to show after a distance | |
 | `dock_Run_corrections` | The changes from reversing to driving forward | |
-| `dock_Run_blind_distance` | How far it reversed with the dock in no mirror | |
+| `dock_Run_blind_distance` | How far it reversed with the dock in no mirror and no camera | |
 | `dock_Run_mirror_views` | The ground that each mirror shows in a frame | `dock_drop_MirrorViewList` |
+| `dock_Run_camera_views` | The ground that each camera shows in a frame | `dock_drop_CameraViewList` |
 | `dock_Run_swept_ground` | The swept area, and its outline | `dock_drop_SweptGround` |
 | `dock_Run_closest_by_body` | Each body's closest call | `dock_drop_ClosestList` |
 | `dock_Run_closest_by_barrier` | The closest call with each obstacle and side of the yard | `dock_drop_ClosestList` |
@@ -89,6 +105,24 @@ describes every field, and [NOTES.md](NOTES.md) has the finer rules.
 One move may be up to 1 km. With three trailers and 1,000 edges in the yard, that takes a few
 seconds each to drive, to sweep and to list the closest calls by barrier, in about 50 MB. Following it
 takes about three times as long as driving it.
+
+## Fit a camera
+Set a trailer's `camera`, as the example does, and give that trailer to a new run, a replay or
+following. A trailer whose initializer leaves it out has none. The camera is at the middle of the
+trailer's rear edge, swings with it, and takes up no room.
+
+- `aim` is counterclockwise from the trailer's heading, from -2 pi to 2 pi. Pi is straight back.
+- `field_of_view` is the whole angle that it shows, from 0.01 to 3.
+- A bad one is refused as an `out_of_range`, for `camera_aim` or `camera_field_of_view`, whose `index`
+  is the trailer.
+
+A frame's `camera_sight_lines` has a line for each camera that shows part of the dock, in the
+trailers' order, and its `sight_lines` has only the mirrors'. Each camera's line and view names its
+`trailer`. The first trailer is 1, here and in a problem.
+
+Whatever hides the dock from a mirror hides it from a camera, including the next trailer and the
+camera's own. A camera loses the dock once it's within 2 cm of the dock's line, so the last step up
+to a wall can be blind.
 
 ## Follow the track
 A replay repeats the steering blindly. `dock_Run_follow_with` starts, or is refused, the same way,
@@ -103,7 +137,7 @@ goes by the tractor's rear axle. One whose end is already reached is skipped.
 
 | Ending | When |
 | --- | --- |
-| `finished` | Every stretch was completed. With the original's own trailers it always is, within 1 cm of the track |
+| `finished` | Every stretch was completed. With the original's own trailers, whatever their cameras, it always is, within 1 cm of the track |
 | `stopped` | The rig was stopped more than 10 cm from a stretch's end. It has the stretch, from 0, and the reason |
 | `lost` | A move left the axle over 1 m from the track, or the rig made no headway. It has the stretch |
 
@@ -161,8 +195,11 @@ Proved, for every yard, rig and series of moves:
   past its hitch's limit, or within 1 cm of the barrier that's named. Or else the stop is
   `too_sudden`, and one micrometer fails the checks on a step's length. That only a very odd rig
   fails them, as [NOTES.md](NOTES.md) explains, is only tested.
-- **Honest mirrors.** Every sight line measures clear of the tractor and all of its trailers. The
-  blind distance adds up just the steps in reverse that end with no sight line.
+- **Honest mirrors and cameras.** Every mirror's sight line measures clear of the tractor and all of
+  its trailers. A camera's starts at the tail of a trailer that has one, ends behind that trailer's
+  rear edge, and measures clear of every other body. A frame has at most one for each camera, in the
+  trailers' order. The blind distance adds up just the steps in reverse that end with no sight line
+  of either kind.
 - **Fair count.** The count goes up by one where a frame in reverse is followed by a forward one,
   and nowhere else. A move adds one correction at most.
 - **Faithful replay.** A replay has the same yard, tractor, start and moves, and the trailers asked
@@ -173,7 +210,8 @@ Proved, for every yard, rig and series of moves:
   start there, and following always ends.
 - **Honest finish.** A followed run never has more corrections than the original. A finished one is
   a copy of the original, or else has a frame for each stretch, in order, that's no more than 10 cm
-  short of that stretch's end line. The original's own trailers always finish, if only by that copy.
+  short of that stretch's end line. The original's own trailers always finish, whatever their
+  cameras, if only by that copy. A copy differs only in its cameras and their sight lines.
 - A run is called docked just when the gap, offset and skew that it reports are within their
   tolerances. It's refused just when a tolerance is bad, and names one that is.
 - A yard or a rig is refused just when it makes no sense, and a start only when it's out of range,
@@ -188,10 +226,10 @@ Proved, for every yard, rig and series of moves:
 Following and judging only read the original, and use no clock or chance, which the compiler checks.
 So they leave it as it was, and the same input gives the same answer.
 
-No contact, No jackknife and Honest mirrors hold because each step and each sight line is checked at
-run time, before it's kept. The proofs show that nothing gets past those checks, and that no move is
-stopped by anything else. They end at the geometry that does the measuring, at the equations of motion
-and at the checks halfway through a step, which the claims share with the code.
+No contact, No jackknife and Honest mirrors and cameras hold because each step and each sight line is
+checked at run time, before it's kept. The proofs show that nothing gets past those checks, and that
+no move is stopped by anything else. They end at the geometry that does the measuring, at the
+equations of motion and at the checks halfway through a step, which the claims share with the code.
 
 Those are only tested, as is the rest. The tests have cases worked out by hand, calls from C under
 the sanitizers, [a slow model](tests/model.tests) on random yards, and [single steps of odd
@@ -204,8 +242,11 @@ rigs and near a stop](tests/steps.tests).
   whether a hitch might pass its limit. Between frames, the hitch limits are tested to within
   0.0000001 radians.
 - That a rig which meets a wall at a very shallow angle stops there, even at map coordinates.
-- That a sight line runs from a mirror to the dock, within its view and past the walls, and that one
-  is found when there is one. The mirror views.
+- That a sight line runs from a mirror or a camera to the dock, within its view and past the walls,
+  and that one is found when there is one. The mirror and camera views.
+- **Cameras only look** and **No blinder,** by [worked cases](tests/cameras.tests) and
+  [random runs](tests/random_following.tests): fitting or removing a camera changes no path, stop,
+  clearance or swept ground, and fitting one never adds to the blind distance.
 - **Whole sweep.** The swept ground has all that was passed over, and little else. It's only proved
   that merging cells into a row loses none and adds no others. Two things are checked at run time:
   that each coordinate fits the grid, and that each side of the outline leads to another.
