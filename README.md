@@ -181,59 +181,63 @@ the last of [the C tests](hosts/c/tests.c) does. If a call stops, all that was m
 is gone. Nothing limits a call's time.
 
 ## What's proved, and what's tested
+The proofs take the library's own geometry and equations of motion as given. So below, a distance, a
+clear line or a path is as the library works it out. That it works them out rightly is only tested.
+
 Proved, for every yard, rig and series of moves:
 
-- **No contact.** In every frame, each body measures at least 1 cm from every side of the yard and
-  of every obstacle. That's at its full size, with its hitches and mirrors. From one frame to the
-  next, it measures a move of no more than half of its clearance. Its reach, which that measure
-  uses, covers all of its parts. The tractor's axle starts inside the yard, and outside every solid
-  obstacle.
+- **No contact.** In every frame, each body is at least 1 cm from every side of the yard and of every
+  obstacle. That's at its full size, with its hitches and mirrors. In one step, no body moves more
+  than half of its clearance. The tractor's rear axle starts inside the yard, and outside every solid
+  obstacle. Nothing keeps the rig's own bodies apart but the hitch limits.
 - **No jackknife.** In every frame, each hitch is within its limit, and the bodies are hitched
   together at those angles.
-- **No false stop.** A move's frames roll as far as its leg says, with its steering. That's the
-  whole distance, to the micrometer, unless one more micrometer would take the body that's named
-  past its hitch's limit, or within 1 cm of the barrier that's named. Or else the stop is
-  `too_sudden`, and one micrometer fails the checks on a step's length. That only a very odd rig
-  fails them, as [NOTES.md](NOTES.md) explains, is only tested.
-- **Honest mirrors and cameras.** Every mirror's sight line measures clear of the tractor and all of
-  its trailers. A camera's starts at the tail of a trailer that has one, ends behind that trailer's
-  rear edge, and measures clear of every other body. A frame has at most one for each camera, in the
-  trailers' order. The blind distance adds up just the steps in reverse that end with no sight line
-  of either kind.
+- **No false stop.** A move rolls as far as its leg says, with its steering. That's the whole
+  distance, to the micrometer, unless one more micrometer would put the body that's named past its
+  hitch's limit, or within 1 cm of the barrier that's named. The exception is `too_sudden`, where even
+  one micrometer is too long a step to check. That only a very odd rig gets it is only tested.
+- **Honest mirrors and cameras.** A mirror's sight line clears the tractor and all of its trailers. A
+  camera's starts at the tail of a trailer that has one, ends behind that trailer's rear edge, and
+  clears every other body. A frame has at most one for each camera, in the trailers' order. The blind
+  distance adds up just the steps in reverse that end with no sight line of either kind. That a line
+  reaches the dock past the walls, and that none is missed, is only tested.
 - **Fair count.** The count goes up by one where a frame in reverse is followed by a forward one,
   and nowhere else. A move adds one correction at most.
 - **Faithful replay.** A replay has the same yard, tractor, start and moves, and the trailers asked
-  for. Each move is driven again, so all of these rules hold for it too. It's only refused if that
-  rig can't start there.
+  for. Each move is driven again, so the rules above hold for it too. It's only refused if that rig
+  can't start there.
 - **Real following.** A followed run has the same yard, tractor and start, and the trailers asked
-  for. The rules above on frames and corrections hold for it. It's only refused if that rig can't
-  start there, and following always ends.
-- **Honest finish.** A followed run never has more corrections than the original. A finished one is
-  a copy of the original, or else has a frame for each stretch, in order, that's no more than 10 cm
-  short of that stretch's end line. The original's own trailers always finish, whatever their
-  cameras, if only by that copy. A copy differs only in its cameras and their sight lines.
-- A run is called docked just when the gap, offset and skew that it reports are within their
-  tolerances. It's refused just when a tolerance is bad, and names one that is.
-- A yard or a rig is refused just when it makes no sense, and a start only when it's out of range,
-  has too many hitch angles, or breaks No contact or No jackknife. A move is refused just when its
-  distance or steering is out of range, and then changes nothing. No move changes an earlier frame.
-- Each step measures no more than 5 cm and 0.02 radians.
-- Each clearance in a frame is that body's least gap, and is to the barrier that it names. Each
-  body's closest call is the earliest of its least clearances.
+  for. No contact, No jackknife, Honest mirrors and cameras, and Fair count hold for its frames. It's
+  only refused if that rig can't start there, and following always ends.
+- **Honest finish.** A followed run never has more corrections than the original. A finished one got
+  to within 10 cm of each stretch's end line, or past it, in order. Or else it's a copy of the
+  original, with the cameras asked for. The original's own trailers always finish, whatever their
+  cameras, if only by that copy. It isn't proved that a finished run kept near the track or ended near
+  the original, or that a stopped or lost one had to be.
+- **Docking.** A run is called docked just when the gap, offset and skew that it reports are within
+  their tolerances. The call is refused just when a tolerance is bad, and names one that is.
+- **Refusals.** A yard or a rig is refused just when a number is out of range or a shape is
+  impossible, in one of the ways that [src/problem.stet](src/problem.stet) lists. A dock that can't
+  be seen from the yard isn't one of them. A start is only refused if it's out of range, has too many
+  hitch angles, or breaks No contact or No jackknife. A move is refused just when its distance or
+  steering is out of range, and then changes nothing.
+- **Frames.** In one step, no body moves more than 5 cm or turns more than 0.02 radians. No move
+  changes an earlier frame.
+- **Clearances.** Each clearance in a frame is that body's least gap, and is to the barrier that it
+  names. A body's closest call is its least clearance in any frame, and the earliest if they tie.
 - **No crash.** No index is out of range and no integer overflows. Given enough memory and valid
   enums, no call but `dock_Run_swept_ground` can abort, and every move ends.
 
-Following and judging only read the original, and use no clock or chance, which the compiler checks.
-So they leave it as it was, and the same input gives the same answer.
-
 No contact, No jackknife and Honest mirrors and cameras hold because each step and each sight line is
 checked at run time, before it's kept. The proofs show that nothing gets past those checks, and that
-no move is stopped by anything else. They end at the geometry that does the measuring, at the
-equations of motion and at the checks halfway through a step, which the claims share with the code.
+no move is stopped by anything else.
 
-Those are only tested, as is the rest. The tests have cases worked out by hand, calls from C under
-the sanitizers, [a slow model](tests/model.tests) on random yards, and [single steps of odd
-rigs and near a stop](tests/steps.tests).
+Following and judging can only read the original, which the compiler checks, so they leave it as it
+was. They use no clock or chance, so the same input gives the same answer.
+
+The rest is only tested. The tests have cases worked out by hand, calls from C under the sanitizers,
+[a slow model](tests/model.tests) on random yards, and [single steps of odd rigs and near a
+stop](tests/steps.tests). They cover:
 
 - The geometry: a gap, whether a line is clear, whether a point is in a polygon, how far a step
   moves a body, and that a body has no more parts than it should.
@@ -259,3 +263,4 @@ rigs and near a stop](tests/steps.tests).
   legs it has, and that driving its moves again gives exactly its frames. That the original's own
   moves keep within 1 cm is checked on every call, before they're used.
 - The values of the gap, the offset and the skew.
+- That a refused yard, rig or start names what's wrong with it.
