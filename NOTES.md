@@ -1,12 +1,7 @@
 # Notes
 
 ## Open questions
-These were decided here. The owner may want them otherwise.
-
-- **Does the rig hide the dock from a camera?** The ticket only names walls and obstacles, but rule 4
-  says that I never see the dock through a trailer. So every body hides the dock and the ground from
-  a camera, as it does from a mirror. That includes its own trailer, so it only shows what's behind
-  the line of that trailer's rear edge. One that's aimed forward isn't refused, but shows nothing.
+None.
 
 ## Rules that must always hold
 1. **No contact.** My rig stops before any part of it touches an obstacle or the yard's edge, however
@@ -66,6 +61,8 @@ These were decided here. The owner may want them otherwise.
 - The dock itself stops nothing. The wall that it's drawn on does.
 - A mirror has to be outside the tractor's outline, and shows nothing while a trailer is swung over
   it.
+- Every body hides the dock and the ground from a camera, so it only shows what's behind the line of
+  its own trailer's rear edge. One that's aimed forward isn't refused, but shows nothing.
 - A camera shows nothing while another body is over it, or within a micrometer of it.
 - Each number has a range, far wider than a real vehicle needs, which src/problem.stet lists. There's
   no limit on how many trailers, mirrors, obstacles or moves there are.

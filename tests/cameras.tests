@@ -3,7 +3,7 @@
 import math { pi }
 import /dock { Move, Run }
 import /src/follow { Followed }
-import /src/geometry { Segment, point, sides_of }
+import /src/geometry { Segment, encloses, point, sides_of }
 import /src/motion { Pose }
 import /src/rig { Mirror, Rig, Tractor, Trailer }
 import /src/samples { block, fence, field_with, tractor, with_camera, yard_with }
@@ -156,6 +156,17 @@ test "a camera only shows the ground that's behind its trailer" {
   // From straight to one side around to straight back, that's 17 m by 15 m.
   (aim, area) = each((pi - 1.5, 255.0), (pi + 1.5, 255.0), (0.0, 0.0), (2.0 * pi, 0.0))
   expect area_shown(park(example_yard(), [with_camera(trailer(), aim, 3.0)]), 0).is_near(area, 1e-6)
+}
+
+test "the tractor hides the ground from a camera that's swung around to face it" {
+  var folded = Trailer { ..with_camera(trailer(2.0, 1.0)), max_hitch_angle: pi }
+  folded.body.front_overhang = -1.0
+  var rig = Rig { tractor: Tractor { ..tractor(), mirrors: [] }, trailers: [folded] }
+  rig.tractor.body.wheelbase = 12.0
+
+  start = Pose { position: point(0.0, 0.0), heading: 0.0, hitch_angles: [2.6] }
+  shown = Run(example_yard(), rig, start).camera_views(0)[0].corners
+  expect encloses(shown, point(10.0, 5.0)) and not encloses(shown, point(10.0, 0.0))
 }
 
 test "there's a view for each camera, in each frame of the run" {
