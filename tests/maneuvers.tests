@@ -1,4 +1,4 @@
-// Runs that the tests of docking, of following and of cameras share.
+// Runs that the tests in this folder share.
 
 import math { pi }
 import /dock { Frame, Move, Run }
@@ -41,7 +41,9 @@ pub fn trailer(wheelbase: F64 = 10.0, rear_overhang: F64 = 3.0, width: F64 = 2.5
 
 fn parked_in(yard: Yard, heading: F64) -> Run {
   start = Pose { position: point(0.0, 0.0), heading, hitch_angles: [] }
-  Run(yard, Rig { ..semi(), trailers: [trailer()] }, start)
+  mirror = Mirror { position: point(4.0, 1.5), aim: 3.0, field_of_view: 0.6 }
+  tractor = Tractor { ..semi().tractor, mirrors: [mirror] }
+  Run(yard, Rig { tractor, trailers: [trailer()] }, start)
 }
 
 // README.md's example. The dock is on x = -30, and the tail starts at (-13, 0).
