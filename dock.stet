@@ -581,7 +581,7 @@ fn Run.measure(self, frame: Int, body: Int, walls: [Wall]) -> Closest {
   require 0 <= frame < @frames.size, 0 <= body < @scene.shapes.size, walls.size > 0
 
   place = @frames[frame].stance.bodies[body].place
-  Closest { frame, body, clearance: measure_clearance(@scene.shapes[body].parts, place, walls) }
+  Closest { frame, body, clearance: measure_clearance(@scene.shapes[body], place, walls) }
 }
 
 // It's the same rig in the same yard, and has all of the earlier run's frames.

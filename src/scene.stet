@@ -88,8 +88,8 @@ pub type Scene {
 pub spec fn Scene.is_clear(self, bodies: [PlacedBody]) -> Bool {
   bodies.size == @shapes.size and every index, body in bodies {
     body.clearance.gap >= 0.01
-      and keeps_away(@shapes[index].parts, body.place, @walls, body.clearance.gap)
-      and body.clearance.is_real(@shapes[index].parts, body.place, @walls)
+      and keeps_away(@shapes[index], body.place, @walls, body.clearance.gap)
+      and body.clearance.is_real(@shapes[index], body.place, @walls)
       and identical(body.corners, @shapes[index].outline.corners_at(body.place))
   }
 }
@@ -177,7 +177,7 @@ spec fn Scene.is_at_fault(self, pose: Pose, places: [Placement], stop: Stop) -> 
       and body < places.size
       and any clearance: Clearance {
         clearance.barrier == barrier
-          and clearance.is_real(@shapes[body].parts, places[body], @walls)
+          and clearance.is_real(@shapes[body], places[body], @walls)
           and not clearance.gap >= 0.01
       }
     :too_sudden => false
@@ -334,7 +334,7 @@ fn Scene.stand(self, take pose: Pose, places: [Placement]) -> Stance fails Stop 
   var bodies = List<PlacedBody>()
   for body, place in places {
     shape = @shapes[body]
-    clearance = measure_clearance(shape.parts, place, @walls)
+    clearance = measure_clearance(shape, place, @walls)
     if not clearance.gap >= stopping_gap {
       fail :too_near(Contact { body, barrier: clearance.barrier })
     }

@@ -2,6 +2,7 @@
 
 import ./geometry { Placement, Point, Rectangle, Segment, encloses, sides_of }
 import ./problem { Problem, check_point, is_point_in_range }
+import ./rig { Shape }
 
 pub data Obstacle {
   // One corner is a thin post, two are a fence, and more are a solid polygon.
@@ -140,40 +141,51 @@ pub data Clearance {
   link: Segment,
 }
 
-pub spec fn keeps_away(parts: [Rectangle], place: Placement, walls: [Wall], distance: F64) -> Bool {
+// A mirror and its arm pass over a low wall. Nothing else passes over anything.
+spec fn Wall.is_in_way_of(self, shape: Shape, part: Int) -> Bool {
+  not @is_low or part < shape.footprint.size
+}
+
+pub spec fn keeps_away(shape: Shape, place: Placement, walls: [Wall], distance: F64) -> Bool {
   every wall in walls {
-    every part in parts { part.gap_to(place.segment_to_local(wall.edge)) >= distance }
+    every index, part in shape.parts {
+      if wall.is_in_way_of(shape, index) {
+        part.gap_to(place.segment_to_local(wall.edge)) >= distance
+      }
+    }
   }
 }
 
-// Some part is just that far from some wall of the barrier that's named.
-pub spec fn Clearance.is_real(self, parts: [Rectangle], place: Placement, walls: [Wall]) -> Bool {
+// Some part is just that far from a wall that's in its way, of the barrier that's named.
+pub spec fn Clearance.is_real(self, shape: Shape, place: Placement, walls: [Wall]) -> Bool {
   opaque
   any wall in walls {
-    wall.barrier == @barrier and any part in parts {
-      identical(part.gap_to(place.segment_to_local(wall.edge)), @gap)
+    wall.barrier == @barrier and any index, part in shape.parts {
+      wall.is_in_way_of(shape, index)
+        and identical(part.gap_to(place.segment_to_local(wall.edge)), @gap)
     }
   }
 }
 
 // Measures from a body's parts to the nearest wall. If they touch, the link means nothing.
-pub fn measure_clearance(parts: [Rectangle], place: Placement, walls: [Wall]) -> Clearance {
-  require parts.size > 0, walls.size > 0
+pub fn measure_clearance(shape: Shape, place: Placement, walls: [Wall]) -> Clearance {
+  require walls.size > 0
 
-  claim result.gap.is_nan() or keeps_away(parts, place, walls, result.gap)
-  claim result.is_real(parts, place, walls)
+  claim result.gap.is_nan() or keeps_away(shape, place, walls, result.gap)
+  claim result.is_real(shape, place, walls)
 
+  parts = shape.parts
   var nearest_wall = walls[0], nearest_part = parts[0]
   var least = nearest_part.gap_to(place.segment_to_local(nearest_wall.edge))
   for done, wall in walls {
-    invariant least.is_nan() or keeps_away(parts, place, walls[..done], least)
+    invariant least.is_nan() or keeps_away(shape, place, walls[..done], least)
     invariant any other in walls { identical(other, nearest_wall) }
     invariant any other in parts { identical(other, nearest_part) }
     invariant identical(least, nearest_part.gap_to(place.segment_to_local(nearest_wall.edge)))
 
     edge = place.segment_to_local(wall.edge)
     for part in parts {
-      invariant least.is_nan() or keeps_away(parts, place, walls[..done], least)
+      invariant least.is_nan() or keeps_away(shape, place, walls[..done], least)
       invariant identical(least, nearest_part.gap_to(place.segment_to_local(nearest_wall.edge)))
 
       gap = part.gap_to(edge)

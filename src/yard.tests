@@ -3,8 +3,8 @@ import ./problem { BadNumber }
 import ./samples { block, fence, post, yard_with }
 
 fn tractor_clearance(obstacles: [Obstacle]) -> Clearance {
-  parts = samples.semi().shapes()[0].parts
-  measure_clearance(parts, Placement(point(10.0, 0.0), 0.0), yard_with(obstacles).walls())
+  shape = samples.semi().shapes()[0]
+  measure_clearance(shape, Placement(point(10.0, 0.0), 0.0), yard_with(obstacles).walls())
 }
 
 test "the nearest barrier is named, with a line to it" {

@@ -91,14 +91,16 @@ fn outlines(rig: Rig, axles: [Axle]) -> List<List<Point>> {
   })
 }
 
-// The outlines, and lines from each axle to its hitches and across to each mirror.
-fn solids(rig: Rig, axles: [Axle]) -> List<List<Point>> {
+// The outlines, and lines from each axle to its hitches. Higher up, there's also a line across to
+// each mirror.
+fn solids(rig: Rig, axles: [Axle], is_low: Bool) -> List<List<Point>> {
   var all = outlines(rig, axles)
   for i in 1..axles.size {
     hitch = axles[i].point(rig.trailers[i - 1].body.wheelbase, 0.0)
     all.extend([[axles[i - 1].at, hitch], [axles[i].at, hitch]])
   }
 
+  if is_low { return all }
   for Mirror { position, .. } in rig.tractor.mirrors {
     all.push([axles[0].point(position.x, 0.0), axles[0].point(position.x, position.y)])
   }
@@ -181,15 +183,19 @@ fn random_world(seed: u32) -> World {
   }
 }
 
-fn World.walls(self, with_low: Bool) -> List<Edge> {
-  edges(@yard.outline)
-    + @yard.obstacles.filter(o => with_low or not o.is_low).flat_map(o => edges(o.corners))
+// Returns either the low walls or all the others.
+fn World.walls(self, is_low: Bool) -> List<Edge> {
+  inner = @yard.obstacles.filter(o => o.is_low == is_low).flat_map(o => edges(o.corners))
+  if is_low { inner } else { edges(@yard.outline) + inner }
 }
 
 fn World.least_gap(self, axles: [Axle]) -> F64 {
-  walls = @walls(true)
-  solids(@rig, axles).flat_map(solid => walls.map(wall => gap(solid, wall))).min()
-    else panic("there are walls")
+  gaps = [false, true].flat_map(is_low => {
+    walls = @walls(is_low)
+    solids(@rig, axles, is_low).flat_map(solid => walls.map(wall => gap(solid, wall)))
+  })
+
+  gaps.min() else panic("there are walls")
 }
 
 // Returns where the model's rig is midway through each step, and expects it to reach the next
@@ -248,9 +254,13 @@ fn World.edges_of(self, barrier: Barrier) -> List<Edge> {
   }
 }
 
+fn World.solids_against(self, barrier: Barrier, frame: Frame) -> List<List<Point>> {
+  solids(@rig, axles_in(frame), barrier is :obstacle(index) and @yard.obstacles[index].is_low)
+}
+
 fn World.gap_to(self, barrier: Barrier, frame: Frame) -> F64 {
   walls = @edges_of(barrier)
-  solids(@rig, axles_in(frame)).flat_map(solid => walls.map(wall => gap(solid, wall))).min()
+  @solids_against(barrier, frame).flat_map(solid => walls.map(wall => gap(solid, wall))).min()
     else panic("a barrier has an edge")
 }
 
@@ -269,7 +279,7 @@ test "each barrier has one closest call, with a line from the rig to it" (seed: 
 
     expect (link.to - link.from).length().is_near(least, 1e-6)
     expect world.edges_of(barrier).any(edge => distance_to(link.to, edge) < 1e-6)
-    expect solids(world.rig, axles_in(frames[call.frame]))
+    expect world.solids_against(barrier, frames[call.frame])
       .any(solid => gap(solid, (link.from, link.from)) < 1e-6)
   }
 }
@@ -327,12 +337,7 @@ test "the swept ground has all that was passed over, and little else" (seed: u32
     expect is_inside(a, boundary) and is_inside(a.mix(b, rng.float()), boundary)
   }
 
-  // The last two solids are the mirrors' arms.
-  covered = moments.flat_map(axles => {
-    all = solids(world.rig, axles)
-    copy all[..all.size - 2]
-  })
-
+  covered = moments.flat_map(axles => solids(world.rig, axles, is_low: true))
   bands = into_bands(boundary)
   for solid in covered {
     for (a, b) in edges(solid) {
@@ -385,7 +390,7 @@ fn World.sees(self, axles: [Axle], eye: Eye, target: Point, slack: F64) -> Bool 
   way = (target - eye.at) / (target - eye.at).length()
   way.dot(polar(1.0, eye.facing)) >= (eye.field_of_view / 2.0).cos()
     and outlines(@rig, axles).all(outline => gap(outline, (eye.at, target)) > 0.0)
-    and not @walls(false).any(wall => crosses(wall, (eye.at, target - way * slack)))
+    and not @walls(is_low: false).any(wall => crosses(wall, (eye.at, target - way * slack)))
 }
 
 test "a mirror or a camera is said to show the dock just when a clear line reaches it" (seed: u32) {
