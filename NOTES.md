@@ -5,7 +5,8 @@ None.
 
 ## Rules that must always hold
 1. **No contact.** My rig stops before any part of it touches an obstacle or the yard's edge, however
-   thin the obstacle and however long the move.
+   thin the obstacle and however long the move. Only a mirror and its arm may pass over a low
+   obstacle.
 2. **No jackknife.** My rig stops before a hitch passes its angle limit.
 3. **No false stop.** Otherwise it drives the whole distance that I asked for, unless it swings
    too suddenly to be followed.
@@ -31,7 +32,8 @@ None.
 - A rig that one micrometer of driving swings too far to check, such as a 10 cm wheelbase with a
   100 m hitch, isn't refused. It stops with `too_sudden`, even in an empty yard.
 - A run's size has no limit, and nor has a call's time.
-- Mirrors and drawbars are part of a body, for stopping and for clearances.
+- Mirrors and drawbars are part of a body, for stops, refused starts, clearances and closest calls.
+  But against a low obstacle, a mirror and its arm count for none of those.
 - The rig can't hit itself. Only the hitch limit keeps a trailer off the cab.
 - The dock is visible if any part of it shows. It has no front, so one on a thin fence shows from
   both sides.
@@ -53,7 +55,6 @@ None.
 - The swept ground counts bodies and drawbars, but not mirrors. It errs on the large side, by a few
   centimeters all around.
 - The tractor, the yard's outline and any obstacle that isn't low hide the dock, as a trailer does.
-  A low obstacle still stops the rig.
 - The part of a wall that's within 2 cm of the dock's face, and no more than 2 cm past its ends,
   doesn't hide it. But a wall that juts out of that strip more steeply than 1 in 10, such as the side
   of a bay, hides it as if it reached right to the face.

@@ -187,9 +187,11 @@ clear line or a path is as the library works it out. That it works them out righ
 Proved, for every yard, rig and series of moves:
 
 - **No contact.** In every frame, each body is at least 1 cm from every side of the yard and of every
-  obstacle. That's at its full size, with its hitches and mirrors. In one step, no body moves more
-  than half of its clearance. The tractor's rear axle starts inside the yard, and outside every solid
-  obstacle. Nothing keeps the rig's own bodies apart but the hitch limits.
+  obstacle. That's at its full size, with its hitches and mirrors, except that a mirror and its arm
+  pass over a low obstacle, so no clearance is measured between them, and they're never too near. In one
+  step, no body moves more than half of its clearance. The tractor's rear axle starts inside the
+  yard, and outside every solid obstacle. Nothing keeps the rig's own bodies apart but the hitch
+  limits.
 - **No jackknife.** In every frame, each hitch is within its limit, and the bodies are hitched
   together at those angles.
 - **No false stop.** A move rolls as far as its leg says, with its steering. That's the whole
@@ -240,7 +242,8 @@ The rest is only tested. The tests have cases worked out by hand, calls from C u
 stop](tests/steps.tests). They cover:
 
 - The geometry: a gap, whether a line is clear, whether a point is in a polygon, how far a step
-  moves a body, and that a body has no more parts than it should.
+  moves a body, that a body has no more parts than it should, and that a mirror's arm isn't taken for
+  a drawbar.
 - The paths that the bodies take, and that nothing is touched and no limit passed between frames.
   Each step is also checked at run time, at its halfway point, for how far it has strayed and
   whether a hitch might pass its limit. Between frames, the hitch limits are tested to within

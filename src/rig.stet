@@ -68,7 +68,7 @@ pub fn Body.tail_at(self, place: Placement) -> Point { place.to_world(point(-@re
 // What one body takes up, in its own coordinates.
 pub type Shape {
   pub readonly outline: Rectangle,
-  // The outline, and the bars that reach out to its hitches.
+  // The outline, and the bars that reach out to its hitches. Only these can hit a low obstacle.
   pub readonly footprint: List<Rectangle>,
   // Everything that can hit something: the footprint, and the arms that reach out to its mirrors.
   pub readonly parts: List<Rectangle>,

@@ -6,7 +6,7 @@ import ./problem { Problem, check_point, check_range, is_in_range, is_point_in_r
 import ./rig { Rig, Shape }
 import ./yard { Barrier, Clearance, Wall, Yard, keeps_away, measure_clearance }
 
-// A rig stops when any part of it is this near to a barrier, in meters.
+// A rig stops when any part of it is this near to a barrier that it could hit, in meters.
 export const stopping_gap = 0.01
 
 // In one step, no point of a rig moves more meters than this, and no body turns more radians.
@@ -83,8 +83,8 @@ pub type Scene {
   claim every wall in @walls { @yard.has_wall(wall) }
   claim every index, shape in @shapes { shape.is_whole(@rig, index) }
 
-// Each body's stated clearance is the least from any part of it to any wall, and is at least a
-// centimeter. The corners that a viewer draws are those of the outline that was measured.
+// Each body's stated clearance is the least from any part of it to any wall in that part's way, and
+// is at least a centimeter. The corners that a viewer draws are those of the measured outline.
 pub spec fn Scene.is_clear(self, bodies: [PlacedBody]) -> Bool {
   bodies.size == @shapes.size and every index, body in bodies {
     body.clearance.gap >= 0.01

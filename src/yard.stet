@@ -1,13 +1,14 @@
 // Describes a yard, and measures how near a body is to what's in it.
 
-import ./geometry { Placement, Point, Rectangle, Segment, encloses, sides_of }
+import ./geometry { Placement, Point, Segment, encloses, sides_of }
 import ./problem { Problem, check_point, is_point_in_range }
 import ./rig { Shape }
 
 pub data Obstacle {
   // One corner is a thin post, two are a fence, and more are a solid polygon.
   corners: List<Point>,
-  // A low obstacle, such as a curb, stops the rig, but the driver can see over it.
+  // A low obstacle, such as a curb, stops the rig, but the mirrors pass over it, and the driver can
+  // see over it.
   is_low: Bool,
 }
 
@@ -167,23 +168,27 @@ pub spec fn Clearance.is_real(self, shape: Shape, place: Placement, walls: [Wall
   }
 }
 
-// Measures from a body's parts to the nearest wall. If they touch, the link means nothing.
+// Measures from a body's parts to the nearest wall that they could hit. If they touch, the link
+// means nothing.
 pub fn measure_clearance(shape: Shape, place: Placement, walls: [Wall]) -> Clearance {
   require walls.size > 0
 
   claim result.gap.is_nan() or keeps_away(shape, place, walls, result.gap)
   claim result.is_real(shape, place, walls)
 
-  parts = shape.parts
-  var nearest_wall = walls[0], nearest_part = parts[0]
+  var nearest_wall = walls[0], nearest_part = shape.outline
   var least = nearest_part.gap_to(place.segment_to_local(nearest_wall.edge))
   for done, wall in walls {
     invariant least.is_nan() or keeps_away(shape, place, walls[..done], least)
     invariant any other in walls { identical(other, nearest_wall) }
-    invariant any other in parts { identical(other, nearest_part) }
+    invariant any index, other in shape.parts {
+      nearest_wall.is_in_way_of(shape, index) and identical(other, nearest_part)
+    }
+
     invariant identical(least, nearest_part.gap_to(place.segment_to_local(nearest_wall.edge)))
 
     edge = place.segment_to_local(wall.edge)
+    parts = if wall.is_low { shape.footprint[..] } else { shape.parts[..] }
     for part in parts {
       invariant least.is_nan() or keeps_away(shape, place, walls[..done], least)
       invariant identical(least, nearest_part.gap_to(place.segment_to_local(nearest_wall.edge)))
