@@ -244,6 +244,17 @@ test "a move that's blocked from the start isn't a change of direction" {
   expect run.drive(ahead(1.0)).driven == 1.0 and run.corrections() == 0
 }
 
+test "a pull forward on the wrong lock goes nowhere, and isn't a correction" {
+  var run = Run(field_with([]), semi(), at(0.0, 0.0))
+  expect run.drive(back(50.0, each(0.3, 0.4, 0.5))).stop == :hitch_limit(1)
+
+  frames = copy run.frames()
+  leg = run.drive(ahead(5.0, -0.7))
+  expect leg.driven == 0.0 and leg.stop == :hitch_limit(1)
+  expect run.frames() == frames and run.corrections() == 0
+  expect run.drive(ahead(0.0005)).driven == 0.0005 and run.corrections() == 1
+}
+
 test "only reversing without the dock in view is blind" {
   // The dock is 2.4 m wide. Its edges are hidden once the tail is within 3.4 m of it.
   dock = Segment { from: point(-30.0, -1.2), to: point(-30.0, 1.2) }
