@@ -135,6 +135,7 @@ export fn Run.new(yard: Yard, rig: Rig, start: Pose) -> Run fails Problem {
 // there. A move that fails changes nothing.
 export fn Run.drive(edit self, move: Move) -> Leg fails Problem {
   spec known = old @frames.size
+  spec is_turnabout = (old self).last_frame().direction is some(way) and way != move.direction
   spec is_valid =
     0.0 <= move.distance <= 1000.0 and move.steering.abs() <= (old @scene).rig.tractor.max_steering
 
@@ -158,6 +159,11 @@ export fn Run.drive(edit self, move: Move) -> Leg fails Problem {
       } else {
         corrections_between((old self).last_frame().direction, move.direction)
       }
+
+  // A change of direction that's stopped within its first millimeter never counts.
+  claim if succeeds and result.stop is not none and result.driven <= 0.001 and is_turnabout {
+    result.driven == 0.0 and @frames.size == known and @corrections() == (old self).corrections()
+  }
 
   // **No false stop.** A move goes the whole way, or to where one more micrometer isn't safe.
   claim if succeeds and result.stop is some(why) {

@@ -255,6 +255,35 @@ test "a pull forward on the wrong lock goes nowhere, and isn't a correction" {
   expect run.drive(ahead(0.0005)).driven == 0.0005 and run.corrections() == 1
 }
 
+test "only a change of direction goes nowhere, and only if it's stopped within a millimeter" {
+  // Two fences leave the rig this many micrometers, and it starts against one of them.
+  (room, is_forward) = (each(1, 2, 999, 1000, 1001, 5000), each(true, false))
+  (front, rear) = if is_forward { (meters(room), 0.0) } else { (0.0, meters(room)) }
+  var run = semi_among([5.0100005 + front, -13.0100005 - rear].map(x => fence(x, -5.0, x, 5.0)))
+  (out, home) = if is_forward { (ahead(1.0), back(1.0)) } else { (back(1.0), ahead(1.0)) }
+
+  // It gets to the other fence, with its first move or its second.
+  first = run.drive(Move { ..out, distance: each(0.0, 1e-6) })
+  expect (first.driven + run.drive(out).driven).is_near(meters(room), 1e-12)
+
+  leg = run.drive(home)
+  expect leg.stop
+    == :too_near(Contact { body: Int(is_forward), barrier: :obstacle(Int(is_forward)) })
+  expect leg.driven == if room <= 1000 { 0.0 } else { meters(room) }
+  expect run.corrections() == Int(room > 1000 and not is_forward)
+}
+
+test "a change of direction adds no frame, though it takes many steps to find its stop" {
+  // This hitch swings from one limit to the other in under a millimeter.
+  var rig = rig_of(toy_body(hitch_offset: 1.0), [toy_body()])
+  rig.trailers[0].max_hitch_angle = 0.2
+  var run = Run(field_with([]), rig, at(0.0, 0.0))
+  expect run.drive(back(1.0, 1.4)).driven < 0.0004 and run.frames().size > 10
+
+  frames = copy run.frames()
+  expect run.drive(ahead(1.0, 1.4)).stop == :hitch_limit(1) and run.frames() == frames
+}
+
 test "only reversing without the dock in view is blind" {
   // The dock is 2.4 m wide. Its edges are hidden once the tail is within 3.4 m of it.
   dock = Segment { from: point(-30.0, -1.2), to: point(-30.0, 1.2) }
