@@ -9,10 +9,11 @@ None.
    obstacle.
 2. **No jackknife.** My rig stops before a hitch passes its angle limit.
 3. **No false stop.** Otherwise it drives the whole distance that I asked for, unless it swings
-   too suddenly to be followed.
+   too suddenly to be followed. But a change of direction, either way, that would be stopped within
+   its first millimeter goes nowhere, and gives that stop.
 4. **Honest mirrors and cameras.** I'm never told that I can see the dock through a trailer.
 5. **Fair count.** Each change from reversing to driving forward is exactly one correction, and
-   nothing else is.
+   nothing else is. One that's stopped within its first millimeter never counts.
 6. **Whole sweep.** All the ground that a body passed over is in the swept area.
 7. **Faithful replay.** A replay has my steering inputs, is held to the same rules with its own
    trailers, and leaves my run as it was.
@@ -47,7 +48,10 @@ None.
   beyond a corner, the arm is the whole rectangle between that corner and the mirror.
 - Steering changes at once between moves, and a move's distance is rounded to the micrometer.
 - A move that goes nowhere, because it has no length or is blocked at once, isn't a change of
-  direction. It neither makes a correction nor hides one.
+  direction. It neither makes a correction nor hides one. One that nothing stops counts, even if it's
+  a micrometer long.
+- A stop after exactly 1 mm is within the first millimeter. The first move that takes a rig anywhere
+  isn't a change of direction, so it may be stopped after less.
 - A replay tries each move's whole distance, even one that was cut short the first time. Its trailers
   start at the same hitch angles, and any extra ones start straight.
 - No point of the rig moves more than 5 cm between frames.

@@ -196,15 +196,18 @@ Proved, for every yard, rig and series of moves:
   together at those angles.
 - **No false stop.** A move rolls as far as its leg says, with its steering. That's the whole
   distance, to the micrometer, unless one more micrometer would put the body that's named past its
-  hitch's limit, or within 1 cm of the barrier that's named. The exception is `too_sudden`, where even
-  one micrometer is too long a step to check. That only a very odd rig gets it is only tested.
+  hitch's limit, or within 1 cm of the barrier that's named. There are two exceptions. A change of
+  direction goes nowhere if it would come to such a stop within its first millimeter. And with
+  `too_sudden`, even one micrometer is too long a step to check. That only a very odd rig gets that
+  is only tested.
 - **Honest mirrors and cameras.** A mirror's sight line clears the tractor and all of its trailers. A
   camera's starts at the tail of a trailer that has one, ends behind that trailer's rear edge, and
   clears every other body. A frame has at most one for each camera, in the trailers' order. The blind
   distance adds up just the steps in reverse that end with no sight line of either kind. That a line
   reaches the dock past the walls, and that none is missed, is only tested.
 - **Fair count.** The count goes up by one where a frame in reverse is followed by a forward one,
-  and nowhere else. A move adds one correction at most.
+  and nowhere else. A move adds one correction at most. A change of direction that's stopped within
+  its first millimeter has driven 0, and adds no frame and no correction.
 - **Faithful replay.** A replay has the same yard, tractor, start and moves, and the trailers asked
   for. Each move is driven again, so the rules above hold for it too. It's only refused if that rig
   can't start there.

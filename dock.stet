@@ -20,6 +20,9 @@ import ./src/sweep { SweptGround, sweep_step }
 import ./src/view { CameraView, MirrorView, camera_views, mirror_views }
 import ./src/yard { Clearance, Wall, Yard, measure_clearance }
 
+// A change of direction goes nowhere if it would be stopped within this many micrometers.
+const false_start_within = 1000
+
 // One steering input: set the wheel, and roll.
 pub data Move {
   direction: Direction,
@@ -132,7 +135,8 @@ export fn Run.new(yard: Yard, rig: Rig, start: Pose) -> Run fails Problem {
 }
 
 // Makes a move, or as much of it as is safe. A stop isn't a failure, and the next move goes on from
-// there. A move that fails changes nothing.
+// there. A change of direction that would be stopped within its first millimeter goes nowhere, and
+// gives that stop. A move that fails changes nothing.
 export fn Run.drive(edit self, move: Move) -> Leg fails Problem {
   spec known = old @frames.size
   spec is_turnabout = (old self).last_frame().direction is some(way) and way != move.direction
@@ -166,8 +170,12 @@ export fn Run.drive(edit self, move: Move) -> Leg fails Problem {
   }
 
   // **No false stop.** A move goes the whole way, or to where one more micrometer isn't safe.
+  // Only a change of direction may go nowhere instead, if that place is within a millimeter.
   claim if succeeds and result.stop is some(why) {
     ends_blocked(@scene, @frames[known - 1..], move, why)
+      or (is_turnabout
+        and @frames.size == known
+        and is_soon_blocked(@scene, @last_frame(), move, why))
   }
 
   claim if succeeds and result.stop is none {
@@ -194,7 +202,8 @@ export fn Run.drive(edit self, move: Move) -> Leg fails Problem {
   if not move.steering.abs() <= @scene.rig.tractor.max_steering { fail :steering_past_lock }
 
   wanted = micrometers_in(move.distance) else panic("it's in range")
-  start = @last_frame().distance
+  (start, frame_count) = (@last_frame().distance, @frames.size)
+  changes_direction = @last_frame().direction is some(last) and last != move.direction
   var done = 0, stop: Stop? = none
   spec var odometer: List<Int> = [0]
   while done < wanted and stop is none {
@@ -208,6 +217,13 @@ export fn Run.drive(edit self, move: Move) -> Leg fails Problem {
     done += step.micrometers
     spec odometer = odometer + [done]
     @record(step.stance, move.direction, start + meters(done))
+  }
+
+  if changes_direction and stop is some(why) and done <= false_start_within {
+    proof shows_soon_blocked(@scene, @frames[known - 1..], move, odometer, why)
+    @frames.truncate(frame_count)
+    done = 0
+    prove has_rolled(@scene, @frames[known - 1..], move, [0])
   }
 
   proof rounds_to_nearest(move.distance, wanted, done)
@@ -225,6 +241,26 @@ spec fn ends_blocked(scene: Scene, frames: [Frame], move: Move, why: Stop) -> Bo
     scene.rolls_to(before.stance.pose, move.direction, move.steering, length, last.stance.pose)
       and scene.is_blocked(before.stance, move.direction, move.steering, length + 1, why)
   }
+}
+
+// From this frame, the move would roll no more than a millimeter before it was blocked.
+spec fn is_soon_blocked(scene: Scene, from: Frame, move: Move, why: Stop) -> Bool {
+  opaque
+  any tried: List<Frame> {
+    ends_blocked(scene, tried, move, why) and any marks: List<Int> {
+      has_rolled(scene, tried, move, marks)
+        and identical(tried[0], from)
+        and marks[marks.size - 1] <= 1000
+    }
+  }
+}
+
+proof fn shows_soon_blocked(scene: Scene, tried: [Frame], move: Move, marks: [Int], why: Stop) {
+  require has_rolled(scene, tried, move, marks),
+    ends_blocked(scene, tried, move, why),
+    marks[marks.size - 1] <= 1000
+
+  claim is_soon_blocked(scene, tried[0], move, why)
 }
 
 // Each frame follows from the one before it. `marks` has how many micrometers into the move each

@@ -284,12 +284,32 @@ test "each barrier has one closest call, with a line from the rig to it" (seed: 
   }
 }
 
+// Rolls on for a millimeter, or until the rig is too near to something or swung too far.
+fn World.creep_to_limit(self, take axles: List<Axle>, move: Move) -> List<Axle> {
+  for _ in 0..1000 {
+    nudge(@rig, edit axles, if move.direction == :forward { 1e-6 } else { -1e-6 }, move.steering)
+    if @least_gap(axles) < 0.01 { return axles }
+    for i, trailer in @rig.trailers {
+      if (axles[i].heading - axles[i + 1].heading).abs() > trailer.max_hitch_angle { return axles }
+    }
+  }
+
+  axles
+}
+
 test "a move is driven in full unless the rig is really at a limit" (seed: u32) {
   world = random_world(seed)
   var driven = 0.0
   for leg in world.run.legs() {
     driven += leg.driven
-    axles = axles_in(world.run.frames()[world.run.frame_at(driven + 1e-9)])
+    frame = world.run.frames()[world.run.frame_at(driven + 1e-9)]
+    var axles = axles_in(frame)
+
+    // A change of direction that went nowhere may have been up to a millimeter from its limit.
+    if leg.stop is not none and frame.direction is some(way) and way != leg.move.direction {
+      axles = world.creep_to_limit(axles, leg.move)
+    }
+
     match leg.stop {
       none => expect leg.driven.is_near(leg.move.distance, 1e-6)
       some(:too_near(_)) => expect world.least_gap(axles).is_near(0.01, 1e-5)
