@@ -19,6 +19,14 @@ pub fn back(distance: F64, steering: F64 = 0.0) -> Move {
   Move { direction: :backward, distance, steering }
 }
 
+// Sends each move a centimeter at a time, as a live wheel would.
+pub fn in_centimeters(moves: [Move]) -> List<Move> {
+  moves.flat_map(move => {
+    count = (move.distance * 100.0).round().to_int() else panic("it's a distance")
+    List.filled(count, Move { ..move, distance: 0.01 })
+  })
+}
+
 pub fn driven(take run: Run, moves: [Move]) -> Run {
   for move in moves { _ = run.drive(move) }
   run

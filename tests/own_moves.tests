@@ -1,0 +1,42 @@
+// Worked cases for following by the original's own moves.
+
+import /dock { Move, Run }
+import /src/follow { Followed }
+import /src/rig { Body, Trailer }
+import /src/samples { post }
+import ./maneuvers { ahead, back, driven, example, in_centimeters, trailer }
+
+// These clear the post by 53 cm, but the pilot would steer the tractor into it.
+fn three_moves() -> List<Move> { [ahead(3.0, -0.7), back(6.0, -0.5), back(14.0, 0.1)] }
+
+fn post_yard() -> Run { example([post(7.8, -1.8)]) }
+
+fn moves_of(run: Run) -> List<Move> { run.legs().map(leg => leg.move) }
+
+// Expects following to make every move, and to leave the tail where the original's is.
+fn expect_repeated(original: Run, other: Trailer) {
+  Followed { run, ending } = original.follow_with([other])
+  expect ending == :finished and moves_of(run) == moves_of(original)
+
+  tails = [run, original].map(each => {
+    corners = each.frames()[each.frames().size - 1].stance.bodies[1].corners
+    corners[0].mix(corners[3], 0.5)
+  })
+
+  expect (tails[0] - tails[1]).length() <= 0.01
+}
+
+test "short moves don't keep a trailer that rolls like mine from making them" {
+  moves = each(
+    three_moves()[..1] + [ahead(0.005, -0.7)] + three_moves()[1..],
+    in_centimeters(three_moves()),
+  )
+
+  other = each(
+    trailer(width: 2.4),
+    Trailer { ..trailer(), max_hitch_angle: 1.3 },
+    Trailer { ..trailer(), body: Body { ..trailer().body, hitch_offset: 1.0 } },
+  )
+
+  expect_repeated(driven(post_yard(), moves), other)
+}
