@@ -8,7 +8,7 @@ import /src/motion { Pose }
 import /src/rig { Body, Rig, Trailer }
 import /src/samples { block, field_with, post, tractor, with_camera }
 import /src/yard { Yard }
-import ./maneuvers { ahead, back, driven, expect_same_but_cameras, trailer }
+import ./maneuvers { ahead, back, driven, expect_same_but_cameras, in_centimeters, trailer }
 import ./referee { referee, widest_stray_in_step }
 
 fn between(edit rng: Rng, low: F64, high: F64) -> F64 { low + (high - low) * rng.float() }
@@ -151,4 +151,72 @@ test "a last trailer that's a little longer or shorter finishes any easy maneuve
   trailers[trailers.size - 1].body.wheelbase += between(edit rng, -0.3, 0.3)
   followed = original.follow_with(trailers)
   expect followed.ending == :finished and referee(original, followed) <= 0.15
+}
+
+// Changes all that has no bearing on how the trailers roll, or on where the tail is.
+fn rebuilt(edit rng: Rng, trailers: [Trailer]) -> List<Trailer> {
+  List.filled_by(trailers.size, i => {
+    var other = trailers[i]
+    other.body.width = between(edit rng, 1.0, 3.0)
+    other.body.front_overhang = between(edit rng, -1.0, 3.0)
+    other.max_hitch_angle += between(edit rng, 0.0, 0.1)
+    if i == trailers.size - 1 {
+      other.body.hitch_offset = between(edit rng, -0.8, 2.5)
+    } else {
+      other.body.rear_overhang = between(edit rng, 0.0, 3.0)
+    }
+
+    other
+  })
+}
+
+// Returns one move, or it and a tiny one, or the same thing in centimeters.
+fn random_input(edit rng: Rng) -> List<Move> {
+  move = Move {
+    direction: if rng.chance(0.4) { :forward } else { :backward },
+    distance: rng.float() * if rng.chance(0.15) { 0.02 } else { 8.0 },
+    steering: between(edit rng, -0.7, 0.7),
+  }
+
+  match rng.below(4) {
+    0 => in_centimeters([move])
+    1 => [move]
+    else => [move, Move { ..move, distance: rng.float() * 0.01 }]
+  }
+}
+
+// Expects following to finish by the original's moves, less a centimeter of a stretch at most.
+fn expect_own_moves(original: Run, followed: Followed) {
+  expect followed.ending == :finished
+
+  made = moves_driven(followed.run)
+  var next = 0
+  for stretch in moves_driven(original).chunks_by(move => move.direction) {
+    var left_out = 0.0
+    for move in stretch {
+      if left_out == 0.0 and made.get(next) == move { next += 1 } else { left_out += move.distance }
+    }
+
+    expect left_out <= 0.01
+  }
+
+  expect next == followed.run.legs().size
+}
+
+test "trailers that roll like mine finish by my moves, if nothing stops those" (seed: u32) {
+  set_time_limit(120s)
+  var rng = random.new(seed)
+  var rig = Rig { tractor: tractor(), trailers: random_trailers(edit rng) }
+  for edit each in rig.trailers { each.max_hitch_angle = 1.0 }
+  start = Pose { position: point(0.0, 0.0), heading: 0.0, hitch_angles: [] }
+
+  var original = Run(field_with([]), rig, start)
+  for _ in 0..5 {
+    next = driven(original, random_input(edit rng))
+    if next.legs().all(leg => leg.stop is none) { original = next }
+  }
+
+  trailers = rebuilt(edit rng, rig.trailers)
+  expect original.replay_with(trailers).legs().all(leg => leg.stop is none)
+  expect_own_moves(original, original.follow_with(trailers))
 }
