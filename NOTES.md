@@ -27,6 +27,9 @@ None.
     what the mirrors show.
 12. **No blinder.** Fitting a camera never adds to the blind distance.
 13. **Optional cameras.** With no cameras, every answer is as it would be if they didn't exist.
+14. **My own moves.** Trailers *roll like mine* if they have my wheelbases, my hitch offsets between
+    them and my last rear overhang. If neither my run nor its replay with them has a stop, following
+    finishes by my own moves, however short those are.
 
 ## Other rules
 - A stop cuts one move short, and the next move starts from there.
@@ -79,9 +82,11 @@ None.
 - A rig makes no headway if the move that should bring it level doesn't, if its axle is past the end
   of the original's path and a move brings it no nearer to level, or if it drives twice the length
   of both rigs together while its axle gets no further along that path.
-- With my own trailers, no stretch is skipped if skipping would take the rig over 1 cm off the track.
-  If even my own moves, cut to what was driven, can't be shown to keep to that, I get a copy of my
-  run, with any stops that it had.
+- It leaves out each move of mine that would start level with its stretch's end. But it makes them
+  all if that's what keeps it within 1 cm of the track. So it does if the trailers roll like mine, and
+  over 1 cm of a stretch would be left out.
+- With my own trailers, if even my own moves, cut to what was driven, can't be shown to keep within
+  1 cm of the track, I get a copy of my run, with any stops that it had.
 - Trailers that differ from mine only in their cameras count as my own. Even a copy of my run has the
   cameras that I asked for, and their sight lines.
 - A loop crosses its stretch's end line more than once. Only the last approach counts, from where the

@@ -1,7 +1,7 @@
 // Drives a rig along another run's track. From outside dock.stet, a rig can only be moved by
 // `drive`, so whatever is done here is real driving.
 
-part proofs/follow
+part proofs/follow, repeat
 
 import ../dock { Move, Run }
 import ./forecast { Spot, full_move }
@@ -14,9 +14,6 @@ const stop_within = 0.1
 
 // A rig is lost once its last axle is more than this many meters from the track.
 const lost_beyond = 1.0
-
-// The original's own moves are used if they keep within this many meters of its track.
-const repeat_within = 0.01
 
 pub data Stopped { stretch: Int, reason: Stop }
 
@@ -75,8 +72,7 @@ pub fn stretches_of(run: Run) -> List<Stretch> {
 
 // Drives a rig that's parked at the original's start along each of its stretches.
 pub fn follow_track(original: Run, take parked: Run) -> Followed {
-  proved require parked.frames().size == 1
-  proved require identical(parked.rig().tractor, original.rig().tractor)
+  proved require is_parked_like(parked, original)
 
   claim succeeds
     and (result.run.continues(old parked)
@@ -89,58 +85,18 @@ pub fn follow_track(original: Run, take parked: Run) -> Followed {
   }
 
   stretches = stretches_of(original)
-  if repeat_moves(parked, original, stretches, may_skip: true) is some(run) {
+  if repeat_original(parked, original, stretches) is some(run) {
     return Followed { run, ending: :finished }
   }
 
   if original.rig().has_trailers_like(parked.rig().trailers) {
-    // These have to finish. But reversing can magnify a skipped millimeter, or even the rounding in
-    // a move that's cut to its driven length. The original itself is always on its own track.
-    run = repeat_moves(parked, original, stretches, may_skip: false)
-      else original.with_cameras_of(parked.rig())
-    return Followed { run, ending: :finished }
+    // These have to finish. But reversing can magnify even the rounding in a move that's cut to its
+    // driven length. The original itself is always on its own track.
+    return Followed { run: original.with_cameras_of(parked.rig()), ending: :finished }
   }
 
   ending = steer_along(edit parked, original, stretches)
   Followed { run: parked, ending }
-}
-
-// Makes the original's moves, as far as each was driven. Returns none unless that completes every
-// stretch, and keeps within a centimeter of the track. With `may_skip`, it leaves out each move
-// that would start level with its stretch's end.
-fn repeat_moves(take run: Run, original: Run, stretches: [Stretch], may_skip: Bool) -> Run? {
-  proved require run.frames().size == 1 and identical(run.rig().tractor, original.rig().tractor)
-
-  claim succeeds
-    and if result is some(done) {
-      done.continues(old run) and is_as_direct(done, stretches) and completes_all(done, stretches)
-    }
-
-  legs = original.legs().filter(leg => leg.driven > 0.0)
-  var next = 0
-  spec var ends: List<Int> = []
-  for index, stretch in stretches {
-    invariant run.continues(old run) and is_as_direct(run, stretches[..index])
-    invariant has_completed(run, stretches[..index], ends)
-
-    spec earlier = run
-    var progress = stretch.measure(run.rig(), run.last_frame().stance.pose), stop: Stop? = none
-    while legs.get(next) is some(leg) and leg.move.direction == stretch.direction {
-      invariant has_driven(run, earlier, stretch.direction)
-      invariant progress.describes(stretch, run.rig(), run.last_frame().stance.pose)
-
-      next += 1
-      if stop is not none or (may_skip and progress.is_level()) { continue }
-
-      stop = drive_on(edit run, stretch, Move { ..leg.move, distance: leg.driven }, edit progress)
-      if not progress.widest_stray <= repeat_within { return none }
-    }
-
-    if not is_at_end(progress, stop) or progress.remaining < -level_within { return none }
-    spec ends = ends + [run.frames().size - 1]
-  }
-
-  run
 }
 
 // Lets the pilot choose each move.

@@ -226,6 +226,19 @@ pub fn Rig.has_trailers_like(self, others: [Trailer]) -> Bool {
   true
 }
 
+// Returns true if the same tractor and moves would give both rigs' axles and tails the same paths.
+pub fn Rig.rolls_like(self, other: Rig) -> Bool {
+  last = @trailers.size
+  if other.trailers.size != last { return false }
+  for index in 1..=last {
+    (ours, theirs) = (@body(index), other.body(index))
+    if ours.wheelbase != theirs.wheelbase { return false }
+    if index < last and ours.hitch_offset != theirs.hitch_offset { return false }
+  }
+
+  @body(last).rear_overhang == other.body(last).rear_overhang
+}
+
 // The two rigs differ in nothing but their cameras.
 pub spec fn Rig.is_refit_of(self, original: Rig) -> Bool {
   identical(@tractor, original.tractor)

@@ -95,3 +95,20 @@ test "a camera's bad number is refused by its trailer" {
   rig.trailers[1].camera = Camera { aim: 0.0, field_of_view: 0.0 }
   expect rig.validate() fails :out_of_range(BadNumber { quantity: :camera_field_of_view, index: 2 })
 }
+
+test "only wheelbases, the hitches between trailers and the last tail bear on how a rig rolls" {
+  rig = samples.road_train()
+  var other = copy rig
+  (index, field) = (each(0, 1), each(0..5))
+  edit body = other.trailers[index].body
+  match field {
+    0 => body.wheelbase += 0.001
+    1 => body.hitch_offset += 0.001
+    2 => body.rear_overhang += 0.001
+    3 => body.front_overhang += 0.001
+    else => body.width += 0.001
+  }
+
+  expect rig.rolls_like(other) == ((index, field) is (0, 2) | (1, 1) | (_, 3) | (_, 4))
+  expect not rig.rolls_like(samples.semi())
+}

@@ -40,3 +40,8 @@ test "short moves don't keep a trailer that rolls like mine from making them" {
 
   expect_repeated(driven(post_yard(), moves), other)
 }
+
+test "a short move is also made by a trailer that only nearly rolls like mine" {
+  moves = three_moves()[..1] + [ahead(0.005, -0.7)] + three_moves()[1..]
+  expect_repeated(driven(post_yard(), moves), each(trailer(10.001), trailer(10.0, 2.995)))
+}

@@ -18,6 +18,15 @@ pub spec fn completes_all(run: Run, stretches: [Stretch]) -> Bool {
   any ends: List<Int> { has_completed(run, stretches, ends) }
 }
 
+// The run has the original's tractor, and hasn't moved.
+pub spec fn is_parked_like(run: Run, original: Run) -> Bool {
+  run.frames().size == 1 and identical(run.rig().tractor, original.rig().tractor)
+}
+
+spec fn has_finished(run: Run, parked: Run, stretches: [Stretch]) -> Bool {
+  run.continues(parked) and is_as_direct(run, stretches) and completes_all(run, stretches)
+}
+
 spec fn ends_in_reverse(stretches: [Stretch]) -> Bool {
   stretches.size > 0 and stretches[stretches.size - 1].direction == :backward
 }

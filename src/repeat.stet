@@ -1,0 +1,73 @@
+// Follows a run by its own moves.
+
+part of follow
+
+// The original's own moves are used if they keep within this many meters of its track.
+const repeat_within = 0.01
+
+// Returns a run that finishes by the original's moves, as far as each was driven, if one does.
+fn repeat_original(parked: Run, original: Run, stretches: [Stretch]) -> Run? {
+  proved require is_parked_like(parked, original)
+
+  claim succeeds and if result is some(run) { has_finished(run, parked, stretches) }
+
+  // Being level can leave far more than a centimeter to drive, since a tail can move slowly.
+  // Trailers that roll like the original's shouldn't end that much sooner.
+  rolls_alike = parked.rig().rolls_like(original.rig())
+  brief = repeat_moves(parked, original, stretches, may_skip: true)
+  is_too_brief = rolls_alike and brief.most_skipped > level_within
+  if brief.most_skipped == 0.0 or (brief.run is not none and not is_too_brief) { return brief.run }
+
+  // Reversing can magnify a skipped millimeter.
+  repeat_moves(parked, original, stretches, may_skip: false).run else brief.run
+}
+
+data Repeated {
+  // There's none unless it completed every stretch, and kept to the track.
+  run: Run?,
+  // The most meters of moves that were left out of any one stretch.
+  most_skipped: F64,
+}
+
+// Makes the original's moves, as far as each was driven. With `may_skip`, it leaves out each move
+// that would start level with its stretch's end.
+fn repeat_moves(take run: Run, original: Run, stretches: [Stretch], may_skip: Bool) -> Repeated {
+  proved require is_parked_like(run, original)
+
+  claim succeeds and if result.run is some(done) { has_finished(done, old run, stretches) }
+
+  legs = original.legs().filter(leg => leg.driven > 0.0)
+  var next = 0, most_skipped = 0.0
+  spec var ends: List<Int> = []
+  for index, stretch in stretches {
+    invariant run.continues(old run) and is_as_direct(run, stretches[..index])
+    invariant has_completed(run, stretches[..index], ends)
+
+    spec earlier = run
+    var progress = stretch.measure(run.rig(), run.last_frame().stance.pose)
+    var stop: Stop? = none, skipped = 0.0
+    while legs.get(next) is some(leg) and leg.move.direction == stretch.direction {
+      invariant has_driven(run, earlier, stretch.direction)
+      invariant progress.describes(stretch, run.rig(), run.last_frame().stance.pose)
+
+      next += 1
+      if stop is not none { continue }
+      if may_skip and progress.is_level() {
+        skipped += leg.driven
+        continue
+      }
+
+      stop = drive_on(edit run, stretch, Move { ..leg.move, distance: leg.driven }, edit progress)
+      if not progress.widest_stray <= repeat_within { return Repeated { run: none, most_skipped } }
+    }
+
+    most_skipped = max(most_skipped, skipped)
+    if not is_at_end(progress, stop) or progress.remaining < -level_within {
+      return Repeated { run: none, most_skipped }
+    }
+
+    spec ends = ends + [run.frames().size - 1]
+  }
+
+  Repeated { run, most_skipped }
+}
