@@ -4,7 +4,7 @@ import /dock { Move, Run }
 import /src/follow { Followed }
 import /src/rig { Body, Trailer }
 import /src/samples { post }
-import ./maneuvers { ahead, back, driven, example, in_centimeters, trailer }
+import ./maneuvers { ahead, back, driven, example, in_centimeters, open_yard, trailer }
 
 // These clear the post by 53 cm, but the pilot would steer the tractor into it.
 fn three_moves() -> List<Move> { [ahead(3.0, -0.7), back(6.0, -0.5), back(14.0, 0.1)] }
@@ -44,4 +44,20 @@ test "short moves don't keep a trailer that rolls like mine from making them" {
 test "a short move is also made by a trailer that only nearly rolls like mine" {
   moves = three_moves()[..1] + [ahead(0.005, -0.7)] + three_moves()[1..]
   expect_repeated(driven(post_yard(), moves), each(trailer(10.001), trailer(10.0, 2.995)))
+}
+
+// Drives the example's trailer around the open yard, with another hitch limit.
+fn with_limit(max_hitch_angle: F64, moves: [Move]) -> Run {
+  driven(open_yard().replay_with([Trailer { ..trailer(), max_hitch_angle }]), moves)
+}
+
+test "a hitch past a right angle doesn't keep a narrower trailer from making my moves" {
+  (max_hitch_angle, moves) = each(
+    (1.8, [ahead(19.0, 0.6), ahead(20.0)][..]),
+    (1.8, [back(8.0, 0.5), ahead(5.0, -0.5), back(8.0, -0.5)][..]),
+    (1.7, [back(10.0, 0.4), ahead(5.0, -0.4), back(8.0, -0.4)][..]),
+  )
+
+  narrower = Trailer { ..trailer(width: 2.4), max_hitch_angle }
+  expect_repeated(with_limit(max_hitch_angle, moves), narrower)
 }
