@@ -207,8 +207,10 @@ test "trailers that roll like mine finish by my moves, if nothing stops those" (
   set_time_limit(120s)
   var rng = random.new(seed)
   var rig = Rig { tractor: tractor(), trailers: random_trailers(edit rng) }
-  for edit each in rig.trailers { each.max_hitch_angle = 1.0 }
-  start = Pose { position: point(0.0, 0.0), heading: 0.0, hitch_angles: [] }
+  limit = if rng.chance(0.3) { 1.0 } else { between(edit rng, 1.5, 3.04) }
+  for edit each in rig.trailers { each.max_hitch_angle = limit }
+  hitch_angles = rig.trailers.map(_ => between(edit rng, -limit, limit) * rng.float())
+  start = Pose { position: point(0.0, 0.0), heading: 0.0, hitch_angles }
 
   var original = Run(field_with([]), rig, start)
   for _ in 0..5 {
