@@ -29,7 +29,7 @@ None.
 13. **Optional cameras.** With no cameras, every answer is as it would be if they didn't exist.
 14. **My own moves.** Trailers *roll like mine* if they have my wheelbases, my hitch offsets between
     them and my last rear overhang. If neither my run nor its replay with them has a stop, following
-    finishes by my own moves, however short those are.
+    finishes by my own moves, however short those are and however sharp the hitch.
 
 ## Other rules
 - A stop cuts one move short, and the next move starts from there.

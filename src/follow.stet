@@ -7,7 +7,7 @@ import ../dock { Move, Run }
 import ./forecast { Spot, full_move }
 import ./pilot { Pilot }
 import ./scene { Direction, Stop }
-import ./stretch { Progress, Stretch, level_within }
+import ./stretch { Progress, Stretch, Trace, level_within }
 
 // A stop that's within this many meters of a stretch's end completes it.
 const stop_within = 0.1
@@ -155,12 +155,12 @@ fn steer_stretch(edit run: Run, edit pilot: Pilot, index: Size, patience: Int) -
     }
 
     stop = drive_on(edit run, stretch, move, edit progress)
-    if stop is some(reason) and not is_at_end(progress, stop) {
+    if stop is some(reason) and not is_at_end(progress.remaining, stop) {
       return :stopped(Stopped { stretch: index, reason })
     }
 
     if not progress.stray <= lost_beyond { return :lost(index) }
-    if is_at_end(progress, stop) { return :finished }
+    if is_at_end(progress.remaining, stop) { return :finished }
 
     // These are the three ways to make no headway.
     idle_moves = if progress.axle_passed > before.axle_passed { 0 } else { idle_moves + 1 }
@@ -194,6 +194,6 @@ fn drive_on(edit run: Run, stretch: Stretch, move: Move, edit progress: Progress
 }
 
 // Returns true if a move that ended like this is near enough to complete its stretch.
-fn is_at_end(progress: Progress, stop: Stop?) -> Bool {
-  if stop is none { progress.is_level() } else { progress.remaining.abs() <= stop_within }
+fn is_at_end(remaining: F64, stop: Stop?) -> Bool {
+  remaining.abs() <= if stop is none { level_within } else { stop_within }
 }

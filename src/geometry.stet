@@ -16,7 +16,7 @@ pub fn Segment.length(self) -> F64 { (@to - @from).length() }
 
 pub fn Segment.at(self, fraction: F64) -> Point { @from + (@to - @from) * fraction }
 
-fn Segment.nearest_to(self, target: Point) -> Point {
+pub fn Segment.nearest_to(self, target: Point) -> Point {
   span = @to - @from
   along = (target - @from).dot(span)
   if along <= 0.0 { return @from }

@@ -44,25 +44,26 @@ fn repeat_moves(take run: Run, original: Run, stretches: [Stretch], may_skip: Bo
     invariant has_completed(run, stretches[..index], ends)
 
     spec earlier = run
-    var progress = stretch.measure(run.rig(), run.last_frame().stance.pose)
+    var traced =
+      stretch.trace(run.rig(), run.last_frame().stance.pose, Trace { within: repeat_within })
     var stop: Stop? = none, skipped = 0.0
     while legs.get(next) is some(leg) and leg.move.direction == stretch.direction {
       invariant has_driven(run, earlier, stretch.direction)
-      invariant progress.describes(stretch, run.rig(), run.last_frame().stance.pose)
+      invariant traced.describes(stretch, run.rig(), run.last_frame().stance.pose)
 
       next += 1
       if stop is not none { continue }
-      if may_skip and progress.is_level() {
+      if may_skip and traced.is_level() {
         skipped += leg.driven
         continue
       }
 
-      stop = drive_on(edit run, stretch, Move { ..leg.move, distance: leg.driven }, edit progress)
-      if not progress.widest_stray <= repeat_within { return Repeated { run: none, most_skipped } }
+      stop = drive_traced(edit run, stretch, Move { ..leg.move, distance: leg.driven }, edit traced)
+      if traced.has_strayed { return Repeated { run: none, most_skipped } }
     }
 
     most_skipped = max(most_skipped, skipped)
-    if not is_at_end(progress, stop) or progress.remaining < -level_within {
+    if not is_at_end(traced.remaining, stop) or traced.remaining < -level_within {
       return Repeated { run: none, most_skipped }
     }
 
@@ -70,4 +71,22 @@ fn repeat_moves(take run: Run, original: Run, stretches: [Stretch], may_skip: Bo
   }
 
   Repeated { run, most_skipped }
+}
+
+// Makes a move, traces the rig through its frames, and returns what stopped it.
+fn drive_traced(edit run: Run, stretch: Stretch, move: Move, edit traced: Trace) -> Stop? {
+  proved require traced.describes(stretch, run.rig(), run.last_frame().stance.pose)
+  proved require 0.0 <= move.distance <= 1000.0
+    and move.steering.abs() <= run.rig().tractor.max_steering
+
+  claim succeeds and has_driven(run, old run, move.direction)
+  claim traced.describes(stretch, run.rig(), run.last_frame().stance.pose)
+
+  known = run.frames().size
+  leg = run.drive(move)
+  for at in known..run.frames().size {
+    traced = stretch.trace(run.rig(), run.frames()[at].stance.pose, traced)
+  }
+
+  leg.stop
 }

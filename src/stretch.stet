@@ -60,9 +60,8 @@ pub fn Stretch.new(rig: Rig, direction: Direction, poses: [Pose]) -> Stretch {
 pub data Progress {
   axle_passed: Size = 0,
   marker_passed: Size = 0,
-  // How far the last axle is from the track, and the furthest that it has been.
+  // How far the last axle is from the track.
   stray: F64 = 0.0,
-  widest_stray: F64 = 0.0,
   // How far it's to the left of the track, and how far its body is turned to the left of it.
   sideways: F64 = 0.0,
   turned: F64 = 0.0,
@@ -72,8 +71,6 @@ pub data Progress {
   // How far the marker is short of the end's line. It's infinite before the last approach.
   remaining: F64 = F64.infinity(),
 }
-
-pub fn Progress.is_level(self) -> Bool { @remaining.abs() <= level_within }
 
 // The rig is level with the end, or past it.
 pub fn Progress.has_reached_end(self) -> Bool { @remaining <= level_within }
@@ -112,11 +109,59 @@ pub fn Stretch.measure(self, rig: Rig, pose: Pose, before: Progress = Progress {
     axle_passed,
     marker_passed,
     stray: offset.length(),
-    widest_stray: max(before.widest_stray, offset.length()),
     sideways: offset.y,
     turned,
     marker_stray: (marker.origin - beside_marker.origin).length(),
     marker_turned: marker.heading - beside_marker.heading,
     remaining,
   }
+}
+
+// How a rig that's making the original's moves has done on a stretch. It needs no steering, so
+// unlike `Progress`, this holds on a track that doubles back.
+pub data Trace {
+  // How near to the track the last axle has to keep, and whether it ever hasn't.
+  within: F64,
+  has_strayed: Bool = false,
+  axle_piece: Size = 0,
+  // How many of the stretch's stations the marker has got past.
+  passed: Size = 0,
+  // How far the marker is short of the end's line. It's infinite before the last approach.
+  remaining: F64 = F64.infinity(),
+}
+
+pub fn Trace.is_level(self) -> Bool { @remaining.abs() <= level_within }
+
+pub spec fn Trace.describes(self, stretch: Stretch, rig: Rig, pose: Pose) -> Bool {
+  @remaining == F64.infinity() or identical(@remaining, stretch.shortfall(rig, pose))
+}
+
+// Traces a rig that was at `before` a moment ago.
+pub fn Stretch.trace(self, rig: Rig, pose: Pose, before: Trace) -> Trace {
+  require pose.hitch_angles.size == rig.trailers.size
+
+  claim result.describes(self, rig, pose)
+
+  Landmarks { axle, marker } = Landmarks(rig, pose, @direction)
+  found = if before.has_strayed {
+    none
+  } else {
+    @track.piece_near(before.axle_piece, axle, before.within)
+  }
+
+  axle_piece = found else before.axle_piece
+
+  // A tail's path doubles back with its axle's, but the tractor's never does.
+  passed = match @direction {
+    :forward => @marker_path.advance(before.passed, marker.origin)
+    :backward => axle_piece
+  }
+
+  remaining = if passed >= @marker_approach {
+    -@marker_path.end().to_local(marker.origin).x
+  } else {
+    F64.infinity()
+  }
+
+  Trace { within: before.within, has_strayed: found is none, axle_piece, passed, remaining }
 }

@@ -42,3 +42,29 @@ test "stations in the same place are passed together" {
   expect track.advance(0, point(1.0, 0.5)) == 3
   expect track.beside(each(1, 2, 3), point(1.0, 0.5)).origin == point(1.0, 0.0)
 }
+
+test "an axle is near each piece in turn of a track that doubles back, and of its two ends" {
+  track = Track { stations: [0.0, 2.0, 1.0, 3.0].map(x => Placement(point(x, 0.0), 0.0)) }
+  (from, x, piece) = each(
+    (0, -9.0, some(0)),
+    (0, 1.5, some(1)),
+    (2, 1.5, some(2)),
+    (2, 2.5, some(3)),
+    (2, 9.0, some(4)),
+    (2, 0.5, none),
+  )
+  expect track.piece_near(from, Placement(point(x, 0.09), 0.0), 0.1) == piece
+  expect track.piece_near(from, Placement(point(x, 0.11), 0.0), 0.1) is none
+}
+
+test "an axle isn't near a lap that it hasn't got to" {
+  (laps, piece) = each((0.0, none), (1.0, some(360)))
+  axle = Placement(point(10.0, 0.0), pi / 2.0 + laps * 2.0 * pi)
+  expect two_laps().piece_near(each(190, 350), axle, 0.1) == piece
+}
+
+test "an axle that pivots gets along its track by its heading" {
+  track = Track { stations: [0.0, 1.0, 2.0].map(heading => Placement(point(0.0, 0.0), heading)) }
+  (heading, piece) = each((0.1, 0), (1.1, 1), (2.1, 2), (-1.0, 0))
+  expect track.piece_near(0, Placement(point(0.0, 0.0), heading), 0.01) == piece
+}

@@ -61,3 +61,11 @@ test "a hitch past a right angle doesn't keep a narrower trailer from making my 
   narrower = Trailer { ..trailer(width: 2.4), max_hitch_angle }
   expect_repeated(with_limit(max_hitch_angle, moves), narrower)
 }
+
+test "a trailer that pivots on its axle, or rolls against its tractor, makes every lap" {
+  // The hitch settles at a right angle, or at 2.3 radians.
+  (first, move) =
+    each((ahead(5.0, 0.7), ahead(15.0, 0.4.atan())), (back(10.0, -0.5), back(15.0, 0.3)))
+  narrower = Trailer { ..trailer(width: 1.0), max_hitch_angle: 3.0 }
+  expect_repeated(with_limit(3.0, [first] + List.filled(12, move)), narrower)
+}
