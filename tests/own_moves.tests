@@ -5,6 +5,7 @@ import /src/follow { Followed }
 import /src/rig { Body, Trailer }
 import /src/samples { post }
 import ./maneuvers { ahead, back, driven, example, in_centimeters, open_yard, trailer }
+import ./referee { referee, widest_stray_in_step }
 
 // These clear the post by 53 cm, but the pilot would steer the tractor into it.
 fn three_moves() -> List<Move> { [ahead(3.0, -0.7), back(6.0, -0.5), back(14.0, 0.1)] }
@@ -68,4 +69,19 @@ test "a trailer that pivots on its axle, or rolls against its tractor, makes eve
     each((ahead(5.0, 0.7), ahead(15.0, 0.4.atan())), (back(10.0, -0.5), back(15.0, 0.3)))
   narrower = Trailer { ..trailer(width: 1.0), max_hitch_angle: 3.0 }
   expect_repeated(with_limit(3.0, [first] + List.filled(12, move)), narrower)
+}
+
+test "a trailer that drifts off the track by rounding makes my moves, if they still end level" {
+  // Its long nose takes shorter steps, and reversing magnifies what those round differently.
+  short = trailer(2.0, 1.0)
+  other = Trailer { ..short, body: Body { ..short.body, front_overhang: 10.0 } }
+  (distance, is_level) = each((63.0, true), (66.0, true), (68.0, false))
+  original = driven(open_yard().replay_with([short]), [ahead(66.0, 0.12), back(distance, 0.12)])
+  replay = original.replay_with([other])
+  expect (original.legs() + replay.legs()).all(leg => leg.stop is none)
+  expect widest_stray_in_step(original, replay) > 0.01
+
+  followed = original.follow_with([other])
+  expect followed.ending == :finished
+  expect if is_level { followed.run == replay } else { referee(original, followed) <= 0.15 }
 }
