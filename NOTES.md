@@ -1,7 +1,15 @@
 # Notes
 
 ## Open questions
-None.
+These were decided here. The owner may want them otherwise.
+
+- **What if my own moves don't get a trailer that rolls like mine to the end?** One of another size
+  is moved in other steps, which round differently. Reversing for 15 to 35 times its wheelbase can
+  magnify that to centimeters, with no stop. It still finishes by my moves if they end each stretch
+  level, and keep within 1 m of the track. If they don't, rules 9 and 14 clash, and rule 9 wins: it's
+  followed as any other trailer is.
+- **May "my own moves" leave out a stretch's last centimeter?** It still does, as long as the rig then
+  keeps within 1 cm of the track. So a stretch of 5 mm can be skipped, along with its correction.
 
 ## Rules that must always hold
 1. **No contact.** My rig stops before any part of it touches an obstacle or the yard's edge, however

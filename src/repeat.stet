@@ -14,12 +14,17 @@ fn repeat_original(parked: Run, original: Run, stretches: [Stretch]) -> Run? {
   // Being level can leave far more than a centimeter to drive, since a tail can move slowly.
   // Trailers that roll like the original's shouldn't end that much sooner.
   rolls_alike = parked.rig().rolls_like(original.rig())
-  brief = repeat_moves(parked, original, stretches, may_skip: true)
+  brief = repeat_moves(parked, original, stretches, repeat_within, may_skip: true)
   is_too_brief = rolls_alike and brief.most_skipped > level_within
-  if brief.most_skipped == 0.0 or (brief.run is not none and not is_too_brief) { return brief.run }
+  if brief.run is not none and not is_too_brief { return brief.run }
 
-  // Reversing can magnify a skipped millimeter.
-  repeat_moves(parked, original, stretches, may_skip: false).run else brief.run
+  // Reversing can magnify a skipped millimeter. It can even magnify rounding, which is all that
+  // takes such trailers off the track, so those only have to complete each stretch.
+  is_promised = rolls_alike and original.legs().all(leg => leg.stop is none)
+  if brief.most_skipped == 0.0 and not is_promised { return none }
+
+  within = if is_promised { lost_beyond } else { repeat_within }
+  repeat_moves(parked, original, stretches, within, may_skip: false).run else brief.run
 }
 
 data Repeated {
@@ -29,9 +34,15 @@ data Repeated {
   most_skipped: F64,
 }
 
-// Makes the original's moves, as far as each was driven. With `may_skip`, it leaves out each move
-// that would start level with its stretch's end.
-fn repeat_moves(take run: Run, original: Run, stretches: [Stretch], may_skip: Bool) -> Repeated {
+// Makes the original's moves, as far as each was driven, while they keep this near to the track.
+// With `may_skip`, it leaves out each move that would start level with its stretch's end.
+fn repeat_moves(
+  take run: Run,
+  original: Run,
+  stretches: [Stretch],
+  within: F64,
+  may_skip: Bool,
+) -> Repeated {
   proved require is_parked_like(run, original)
 
   claim succeeds and if result.run is some(done) { has_finished(done, old run, stretches) }
@@ -44,8 +55,7 @@ fn repeat_moves(take run: Run, original: Run, stretches: [Stretch], may_skip: Bo
     invariant has_completed(run, stretches[..index], ends)
 
     spec earlier = run
-    var traced =
-      stretch.trace(run.rig(), run.last_frame().stance.pose, Trace { within: repeat_within })
+    var traced = stretch.trace(run.rig(), run.last_frame().stance.pose, Trace { within })
     var stop: Stop? = none, skipped = 0.0
     while legs.get(next) is some(leg) and leg.move.direction == stretch.direction {
       invariant has_driven(run, earlier, stretch.direction)
