@@ -6,10 +6,10 @@ import /src/motion { Pose }
 import /src/rig { Body, Rig, Tractor, Trailer }
 import /src/scene { Contact, Stop }
 import /src/samples { field_with, post, semi, toy_body }
-import ./maneuvers { ahead, back, demo, demo_trailer, driven, example, open_yard, trailer, usual }
+import ./maneuvers {
+  ahead, back, demo, demo_trailer, distance_of, driven, example, open_yard, trailer, usual,
+}
 import ./referee { referee, widest_stray }
-
-fn distance_of(run: Run) -> F64 { run.frames()[run.frames().size - 1].distance }
 
 test "the demo is followed into the dock by shorter and longer trailers" {
   run = demo()

@@ -32,6 +32,8 @@ pub fn driven(take run: Run, moves: [Move]) -> Run {
   run
 }
 
+pub fn distance_of(run: Run) -> F64 { run.frames()[run.frames().size - 1].distance }
+
 // **Cameras only look.**
 pub fn expect_same_but_cameras(run: Run, plain: Run) {
   expect run.legs() == plain.legs()

@@ -1,10 +1,10 @@
 // Worked cases for following by the original's own moves.
 
 import /dock { Move, Run }
-import /src/follow { Followed }
+import /src/follow { Followed, Stopped }
 import /src/rig { Body, Trailer }
 import /src/samples { post }
-import ./maneuvers { ahead, back, driven, example, in_centimeters, open_yard, trailer }
+import ./maneuvers { ahead, back, distance_of, driven, example, in_centimeters, open_yard, trailer }
 import ./referee { referee, widest_stray_in_step }
 
 // These clear the post by 53 cm, but the pilot would steer the tractor into it.
@@ -84,4 +84,30 @@ test "a trailer that drifts off the track by rounding makes my moves, if they st
   followed = original.follow_with([other])
   expect followed.ending == :finished
   expect if is_level { followed.run == replay } else { referee(original, followed) <= 0.15 }
+}
+
+test "where the pilot is stopped, my steering is held for longer or cut short" {
+  (other, distance) = each(
+    (trailer(10.0, 2.98), 23.02),
+    (trailer(10.0, 2.0), 24.04),
+    (trailer(10.0, 4.0), 21.98),
+    (trailer(10.05, 2.95), 23.0),
+  )
+
+  original = driven(post_yard(), three_moves())
+  followed = original.follow_with([other])
+  expect followed.ending == :finished and distance_of(followed.run).is_near(distance, 0.02)
+  expect moves_of(followed.run)[..2] == three_moves()[..2]
+  expect moves_of(followed.run).map(move => move.steering) == [-0.7, -0.5, 0.1]
+  expect referee(original, followed) <= 0.1
+}
+
+test "a second try goes on through later stretches, but isn't made if the first finishes" {
+  (other, distance, is_second) =
+    each((trailer(10.0, 2.0), 33.1, true), (trailer(8.0, 2.0), 38.81, false))
+  original = driven(post_yard(), three_moves() + [ahead(4.0), back(3.0)])
+  Followed { run, ending } = original.follow_with([other])
+  expect ending == :finished and run.corrections() == 1
+  expect distance_of(run).is_near(distance, if is_second { 0.06 } else { 0.005 })
+  expect (run.legs().size == 5) == is_second
 }
