@@ -34,6 +34,10 @@ pub fn driven(take run: Run, moves: [Move]) -> Run {
 
 pub fn distance_of(run: Run) -> F64 { run.frames()[run.frames().size - 1].distance }
 
+pub fn moves_driven(run: Run) -> List<Move> {
+  run.legs().filter(leg => leg.driven > 0.0).map(leg => Move { ..leg.move, distance: leg.driven })
+}
+
 // **Cameras only look.**
 pub fn expect_same_but_cameras(run: Run, plain: Run) {
   expect run.legs() == plain.legs()

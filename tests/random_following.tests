@@ -3,13 +3,15 @@
 import random { Rng }
 import /dock { Move, Run }
 import /src/follow { Followed }
-import /src/geometry { point, unit_vector }
+import /src/geometry { Point, point, unit_vector }
 import /src/motion { Pose }
 import /src/rig { Body, Rig, Trailer }
 import /src/samples { block, field_with, post, tractor, with_camera }
 import /src/yard { Yard }
-import ./maneuvers { ahead, back, driven, expect_same_but_cameras, in_centimeters, trailer }
-import ./referee { referee, widest_stray_in_step }
+import ./maneuvers {
+  ahead, back, driven, expect_same_but_cameras, in_centimeters, moves_driven, trailer,
+}
+import ./referee { referee, second_try, widest_stray_in_step }
 
 fn between(edit rng: Rng, low: F64, high: F64) -> F64 { low + (high - low) * rng.float() }
 
@@ -59,10 +61,6 @@ fn random_world(edit rng: Rng) -> World {
 // Drives a run's moves afresh.
 fn World.redriven(self, trailers: [Trailer], run: Run) -> Run {
   driven(Run(@yard, Rig { ..@rig, trailers }, @start), run.legs().map(leg => leg.move))
-}
-
-fn moves_driven(run: Run) -> List<Move> {
-  run.legs().filter(leg => leg.driven > 0.0).map(leg => Move { ..leg.move, distance: leg.driven })
 }
 
 // Referees a followed run, and returns the furthest that it was from the track. The original's own
@@ -221,4 +219,62 @@ test "trailers that roll like mine finish by my moves, if nothing stops those" (
   trailers = rebuilt(edit rng, rig.trailers)
   expect original.replay_with(trailers).legs().all(leg => leg.stop is none)
   expect_own_moves(original, original.follow_with(trailers))
+}
+
+// Returns a gentle maneuver, with posts just outside the path of the tractor's nose.
+fn tight_world(edit rng: Rng) -> World {
+  rig = Rig { tractor: tractor(), trailers: [trailer(5.0), trailer(7.0)][rng.below(2)..] }
+  start = Pose { position: point(0.0, 0.0), heading: 0.0, hitch_angles: [] }
+  var free = Run(field_with([]), rig, start)
+  for _ in 0..3 {
+    next = driven(free, random_input(edit rng))
+    if next.legs().all(leg => leg.stop is none) { free = next }
+  }
+
+  posts = List.filled_by(16, i => {
+    place = free.frames()[rng.below(free.frames().size)].stance.bodies[0].place
+    beside = place.to_world(point(5.0, if i % 2 == 0 { 1.6 } else { -1.6 }))
+    post(beside.x, beside.y)
+  })
+
+  yard = field_with(posts.filter(each => is_well_clear(free, rig, each.corners[0])))
+  World { yard, rig, start, run: driven(Run(yard, rig, start), moves_driven(free)) }
+}
+
+fn is_well_clear(run: Run, rig: Rig, target: Point) -> Bool {
+  for frame in run.frames() {
+    for index, body in frame.stance.bodies {
+      local = body.place.to_local(target)
+      if (rig.body(index).outline().nearest_to(local) - local).length() < 0.3 { return false }
+    }
+  }
+
+  true
+}
+
+test "following finishes wherever my own steering would, fitted to each stretch" (seed: u32) {
+  set_time_limit(120s)
+  var rng = random.new(seed)
+  world = tight_world(edit rng)
+  var trailers = copy world.rig.trailers
+  edit body = trailers[trailers.size - 1].body
+  body.wheelbase += between(edit rng, -0.3, 0.3) * rng.float()
+  body.rear_overhang += between(edit rng, -1.0, 1.0) * rng.float()
+
+  followed = world.run.follow_with(trailers)
+  stray = referee(world.run, followed)
+  expect world.redriven(trailers, followed.run) == followed.run
+
+  // Within these margins, the millimeter where a stretch ends could decide it.
+  model = second_try(world.run, Run(world.yard, Rig { ..world.rig, trailers }, world.start))
+  if model is some((run, widest))
+      and widest < 0.095
+      and run.closest_by_body().all(call => call.clearance.gap > 0.015) {
+    expect followed.ending == :finished
+  }
+
+  steerings = world.run.legs().map(leg => leg.move.steering)
+  if followed.run.legs().all(leg => steerings.has(leg.move.steering)) {
+    expect followed.ending == :finished and stray <= 0.1
+  }
 }

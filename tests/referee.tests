@@ -1,20 +1,23 @@
 // Judges a followed run by the rules in README.md, slowly, and with none of the follower's code. It
 // can't tell one lap from another, so it only says how a run should end if there are no loops.
 
-import /dock { Frame, Run }
+import /dock { Frame, Move, Run }
 import /src/follow { Ending, Followed, Stopped }
 import /src/geometry { Point, point }
 import /src/scene { Direction, PlacedBody }
+import ./maneuvers { moves_driven }
 
 // Its frames begin with the one that it starts from.
-data Part { direction: Direction, frames: List<Frame> }
+data Part { direction: Direction, moves: List<Move>, frames: List<Frame> }
 
 fn parts_of(run: Run) -> List<Part> {
+  all_moves = moves_driven(run)
+  moves = all_moves.chunks_by(move => move.direction).list()
   var parts = List<Part>()
   for i, frame in run.frames() {
     direction = frame.direction else continue
     if direction != run.frames()[i - 1].direction {
-      parts.push(Part { direction, frames: [run.frames()[i - 1]] })
+      parts.push(Part { direction, moves: moves[parts.size], frames: [run.frames()[i - 1]] })
     }
 
     parts[parts.size - 1].frames.push(frame)
@@ -122,10 +125,45 @@ pub fn referee(original: Run, followed: Followed) -> F64 {
         ending = :lost(index)
       }
 
-      is_over = is_level or ending is not :finished
+      // The original's own moves may go on for as long as they stay level.
+      goes_on = legs.get(made) is some(next)
+        and part.moves.any(move => move == Move { ..next.move, distance: move.distance })
+        and part.remaining(frames[run.frame_at(frames[at].distance + next.driven + 1e-8)]).abs()
+          <= 0.01
+      is_over = (is_level and not goes_on) or ending is not :finished
     }
   }
 
   expect followed.ending == ending and made == legs.size
   widest
+}
+
+// Makes the second try in tiny moves, each stretch to within a millimeter of its end. Returns the
+// run, and the furthest that its axle was from the track. It's none if it's stopped or never level.
+pub fn second_try(original: Run, take run: Run) -> (Run, F64)? {
+  var widest = 0.0
+  for part in parts_of(original) {
+    start = run.frames().size - 1
+    var remaining = part.remaining(run.frames()[start])
+    if remaining <= 0.01 { continue }
+
+    extra = Move { ..part.moves[part.moves.size - 1], distance: 10.0 }
+    for i, move in part.moves + [extra] {
+      if i == part.moves.size and remaining <= 0.01 { break }
+
+      var left = move.distance
+      while left > 0.0 and remaining > 0.0001 {
+        distance = min(left, min(remaining / 2.0, 0.04))
+        if run.drive(Move { ..move, distance }).stop is not none { return none }
+        left -= distance
+        remaining = part.remaining(run.frames()[run.frames().size - 1])
+      }
+    }
+
+    if remaining.abs() > 0.01 { return none }
+    track = part.track()
+    for frame in run.frames()[start..] { widest = max(widest, stray(track, frame)) }
+  }
+
+  (run, widest)
 }
