@@ -95,6 +95,10 @@ These were decided here. The owner may want them otherwise.
   over 1 cm of a stretch would be left out.
 - With my own trailers, if even my own moves, cut to what was driven, can't be shown to keep within
   1 cm of the track, I get a copy of my run, with any stops that it had.
+- A second try goes on with my moves right up to a stretch's end line, and not just to within 1 cm of
+  it. A move that passes that line by half a millimeter or less isn't cut, and one that ends level
+  isn't lengthened.
+- If a move that's lengthened comes to over 1 km, it's made as several, with the same steering.
 - Trailers that differ from mine only in their cameras count as my own. Even a copy of my run has the
   cameras that I asked for, and their sight lines.
 - A loop crosses its stretch's end line more than once. Only the last approach counts, from where the

@@ -417,14 +417,14 @@ internal spec fn Run.is_copy_of(self, original: Run) -> Bool {
     }
 }
 
-fn micrometers_in(distance: F64) -> Size? {
+internal fn micrometers_in(distance: F64) -> Size? {
   claim if 0.0 <= distance <= 1000.0 { result is some(count) and count <= 1_000_000_000 }
 
   prove if 0.0 <= distance <= 1000.0 { 0.0 <= (distance * micrometers_per_meter).round() <= 1e9 }
   Size.of(try (distance * micrometers_per_meter).round().to_int())
 }
 
-fn meters(micrometers: Int) -> F64 { F64(micrometers) / micrometers_per_meter }
+internal fn meters(micrometers: Int) -> F64 { F64(micrometers) / micrometers_per_meter }
 
 proof fn rounds_to_nearest(distance: F64, wanted: Int, done: Int) {
   require 0.0 <= distance <= 1000.0, 0 <= done <= wanted
@@ -632,6 +632,8 @@ internal spec fn Run.continues(self, earlier: Run) -> Bool {
     and @frames.size >= earlier.frames.size
     and identical(@frames[..earlier.frames.size], earlier.frames[..])
 }
+
+internal fn Run.scene(self) -> read Scene { @scene }
 
 internal fn Run.rig(self) -> read Rig { @scene.rig }
 

@@ -1,12 +1,12 @@
 // Drives a rig along another run's track. From outside dock.stet, a rig can only be moved by
 // `drive`, so whatever is done here is real driving.
 
-part proofs/follow, repeat
+part proofs/follow, repeat, second_try
 
-import ../dock { Move, Run }
-import ./forecast { Spot, full_move }
+import ../dock { Leg, Move, Run, meters, micrometers_in }
+import ./forecast { Spot, end_margin, full_move }
 import ./pilot { Pilot }
-import ./scene { Direction, Stop }
+import ./scene { Direction, Stop, micrometers_per_meter }
 import ./stretch { Progress, Stretch, Trace, level_within }
 
 // A stop that's within this many meters of a stretch's end completes it.
@@ -95,8 +95,19 @@ pub fn follow_track(original: Run, take parked: Run) -> Followed {
     return Followed { run: original.with_cameras_of(parked.rig()), ending: :finished }
   }
 
-  ending = steer_along(edit parked, original, stretches)
-  Followed { run: parked, ending }
+  var steered = copy parked
+  ending = steer_along(edit steered, original, stretches)
+  if ending is not :finished and second_try(parked, original, stretches) is some(run) {
+    return Followed { run, ending: :finished }
+  }
+
+  Followed { run: steered, ending }
+}
+
+// Returns how far a rig may drive while its axle gets no further along the original's path. It may
+// have a rig's length to go before the track's first station, or after its last.
+fn most_without_headway(run: Run, original: Run) -> F64 {
+  2.0 * (run.rig().chain_length() + original.rig().chain_length())
 }
 
 // Lets the pilot choose each move.
@@ -106,10 +117,9 @@ fn steer_along(edit run: Run, original: Run, stretches: [Stretch]) -> Ending {
   claim succeeds and run.continues(old run) and run.corrections() <= corrections_over(stretches)
   claim if succeeds and result is :finished { completes_all(run, stretches) }
 
-  // An axle may have a rig's length to go before the track's first station, or after its last.
   rig = copy run.rig()
-  both_rigs = rig.chain_length() + original.rig().chain_length()
-  patience = (2.0 * both_rigs / full_move).ceil().to_int_clamped(1, Int.max_value())
+  patience =
+    (most_without_headway(run, original) / full_move).ceil().to_int_clamped(1, Int.max_value())
 
   var pilot = Pilot(rig, stretches)
   spec var ends: List<Int> = []

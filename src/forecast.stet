@@ -11,7 +11,7 @@ pub const full_move = 0.5
 
 // A stretch's last move aims this many meters short, so as not to be stopped where the original
 // was.
-const end_margin = 0.0005
+pub const end_margin = 0.0005
 
 // Each of these is how many meters off the track are as bad as one radian of something else.
 const turned_weight = 2.0

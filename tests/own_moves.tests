@@ -2,10 +2,11 @@
 
 import /dock { Move, Run }
 import /src/follow { Followed, Stopped }
+import /src/geometry { point }
 import /src/rig { Body, Trailer }
 import /src/samples { post }
 import ./maneuvers { ahead, back, distance_of, driven, example, in_centimeters, open_yard, trailer }
-import ./referee { referee, widest_stray_in_step }
+import ./referee { referee, second_try, widest_stray_in_step }
 
 // These clear the post by 53 cm, but the pilot would steer the tractor into it.
 fn three_moves() -> List<Move> { [ahead(3.0, -0.7), back(6.0, -0.5), back(14.0, 0.1)] }
@@ -110,4 +111,55 @@ test "a second try goes on through later stretches, but isn't made if the first 
   expect ending == :finished and run.corrections() == 1
   expect distance_of(run).is_near(distance, if is_second { 0.06 } else { 0.005 })
   expect (run.legs().size == 5) == is_second
+}
+
+test "a second try makes a live wheel's moves, up to where it comes level" {
+  (rear_overhang, distance) = each((2.98, 23.02), (2.0, 24.04), (4.0, 21.98))
+  original = driven(post_yard(), in_centimeters(three_moves()))
+  Followed { run, ending } = original.follow_with([trailer(10.0, rear_overhang)])
+  expect ending == :finished and distance_of(run).is_near(distance, 0.02)
+
+  last = run.legs().size - 1
+  expect run.legs()[..last] == original.legs()[..last]
+}
+
+test "a second try that strays over 10 cm leaves the first try's run and ending" {
+  original = driven(post_yard(), three_moves())
+  (wheelbase, is_near) = each((10.4, true), (10.5, false), (11.0, false))
+  (_, widest) =
+    second_try(original, post_yard().replay_with([trailer(wheelbase)])) else panic("it comes level")
+  expect (widest <= 0.1) == is_near
+
+  Followed { run, ending } = original.follow_with([trailer(wheelbase)])
+  if is_near {
+    expect ending == :finished
+  } else {
+    expect ending is :stopped(Stopped { stretch: 0, reason }) and run.legs().last()?.stop == reason
+    expect run.legs().all(leg => leg.move.direction == :forward and leg.move.distance <= 0.5)
+  }
+}
+
+test "a stop only completes a second try's stretch if it's within 10 cm of the end" {
+  // A post is beside the original's trailer, this far short of its tail, and in a wider one's way.
+  (short, is_near) = each((0.05, true), (0.15, false))
+  free = driven(post_yard(), three_moves() + [ahead(4.0), back(4.5)])
+  place = free.frames()[free.frames().size - 1].stance.bodies[1].place
+  beside = place.to_world(point(short - 3.0, 1.4))
+
+  original = driven(example([post(7.8, -1.8), post(beside.x, beside.y)]), moves_of(free))
+  expect original.legs() == free.legs()
+
+  Followed { run, ending } = original.follow_with([trailer(10.0, 2.9, 3.0)])
+  if is_near {
+    expect ending == :finished and run.legs().size == 5 and run.legs()[4].stop is not none
+  } else {
+    expect ending is :stopped(Stopped { stretch: 0, .. })
+  }
+}
+
+test "a second try follows a track that doubles back" {
+  original = with_limit(1.8, [ahead(19.0, 0.6), ahead(20.0), back(5.0)])
+  followed = original.follow_with([Trailer { ..trailer(10.0, 2.9), max_hitch_angle: 1.8 }])
+  expect followed.ending == :finished and followed.run.legs().size == 3
+  expect referee(original, followed) <= 0.1
 }

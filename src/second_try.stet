@@ -1,0 +1,128 @@
+// Follows a run by its own steering, with each stretch cut short or lengthened until it's level.
+
+part of follow
+
+// The last axle has to keep within this many meters of the track.
+const second_try_within = 0.1
+
+// A move isn't cut to save this many micrometers or fewer.
+const least_cut = 1000
+
+// A lengthened move that will be stopped asks for about this many micrometers more than it can go.
+const overrun = 100_000
+
+// No move may be more micrometers than this, so one that's lengthened past it is made in parts.
+const longest_move = 1_000_000_000
+
+// Returns none unless that completes every stretch, and keeps to the track.
+fn second_try(take run: Run, original: Run, stretches: [Stretch]) -> Run? {
+  proved require is_parked_like(run, original)
+
+  claim succeeds and if result is some(done) { has_finished(done, old run, stretches) }
+
+  legs = original.legs().filter(leg => leg.driven > 0.0)
+  most_extra =
+    (most_without_headway(run, original) * micrometers_per_meter).to_int_clamped(0, 1 << 56)
+  var next = 0
+  spec var ends: List<Int> = []
+  for index, stretch in stretches {
+    invariant run.continues(old run) and is_as_direct(run, stretches[..index])
+    invariant has_completed(run, stretches[..index], ends)
+
+    first = next
+    while legs.get(next) is some(leg) and leg.move.direction == stretch.direction { next += 1 }
+    if not fit_stretch(edit run, stretch, legs[first..next], most_extra) { return none }
+    spec ends = ends + [run.frames().size - 1]
+  }
+
+  run
+}
+
+// Makes one stretch's moves, of which the last may go this many micrometers further. Returns true
+// if that completes it.
+fn fit_stretch(edit run: Run, stretch: Stretch, legs: [Leg], most_extra: Size) -> Bool {
+  proved require every leg in legs {
+    0.0 <= leg.driven <= 1000.0 and leg.move.steering.abs() <= run.rig().tractor.max_steering
+  }
+
+  claim succeeds and has_driven(run, old run, stretch.direction)
+  claim if succeeds and result {
+    stretch.shortfall(run.rig(), run.last_frame().stance.pose) <= 0.1
+  }
+
+  var traced =
+    stretch.trace(run.rig(), run.last_frame().stance.pose, Trace { within: second_try_within })
+  if traced.remaining <= level_within { return true }
+
+  for index, leg in legs {
+    invariant has_driven(run, old run, stretch.direction)
+    invariant traced.describes(stretch, run.rig(), run.last_frame().stance.pose)
+
+    driven = micrometers_in(leg.driven) else panic("it's in range")
+    limit = if index == legs.size - 1 { driven + most_extra } else { driven }
+    length = fitted_length(run, stretch, traced, leg.move.steering, driven, limit) else return false
+
+    var left = length
+    while left > 0 {
+      invariant has_driven(run, old run, stretch.direction)
+      invariant traced.describes(stretch, run.rig(), run.last_frame().stance.pose)
+
+      part = min(left, longest_move)
+      move = Move {
+        direction: stretch.direction,
+        distance: meters(part),
+        steering: leg.move.steering,
+      }
+
+      stop = drive_traced(edit run, stretch, move, edit traced)
+      if traced.has_strayed { return false }
+      if stop is not none { return is_at_end(traced.remaining, stop) }
+      left -= part
+    }
+
+    if length < driven { break }
+  }
+
+  traced.is_level()
+}
+
+// Returns how many micrometers to go, up to `limit`, where the original went `driven`. It tries the
+// steps that the move would take, and keeps none. It's none if they'd leave the track.
+fn fitted_length(
+  run: Run,
+  stretch: Stretch,
+  start: Trace,
+  steering: F64,
+  driven: Size,
+  limit: Int,
+) -> Int? {
+  proved require driven <= limit
+
+  var stance = copy run.last_frame().stance, traced = start, done = 0, stride = limit
+  while done < limit and not (done == driven and traced.is_level()) {
+    invariant (stride >= 1 or limit == 0) and run.scene().allows(stance)
+    decreases (limit - done, stride)
+
+    goal = if done < driven { driven } else { limit }
+    step = run.scene().step(stance, stretch.direction, steering, min(stride, goal - done))
+    next = stretch.trace(run.rig(), step.stance.pose, traced)
+
+    // A step that would cross the end is halved, until none is short enough.
+    if traced.remaining.is_finite()
+        and (traced.remaining > end_margin) != (next.remaining > end_margin) {
+      stride = step.micrometers / 2
+      if stride > 0 { continue }
+      return if 0 <= driven - done <= least_cut { driven } else { done }
+    }
+
+    // A tail can come level and turn back, without crossing the end.
+    if traced.is_level() and next.remaining.abs() > traced.remaining.abs() { break }
+    if next.has_strayed { return none }
+
+    // A stop near the end completes the stretch, so the move has to run into it.
+    if step.stop is not none { return max(driven, done + min(overrun, goal - done)) }
+    (stance, traced, done) = (step.stance, next, done + step.micrometers)
+  }
+
+  done
+}
