@@ -11,16 +11,16 @@ fn repeat_original(parked: Run, original: Run, stretches: [Stretch]) -> Run? {
 
   claim succeeds and if result is some(run) { has_finished(run, parked, stretches) }
 
-  // Being level can leave far more than a centimeter to drive, since a tail can move slowly.
-  // Trailers that roll like the original's shouldn't end that much sooner.
-  rolls_alike = parked.rig().rolls_like(original.rig())
+  // **My own moves.** A tail can move so slowly that it's level with meters still to drive, and
+  // these trailers mustn't end that much sooner.
+  is_promised =
+    parked.rig().rolls_like(original.rig()) and original.legs().all(leg => leg.stop is none)
   brief = repeat_moves(parked, original, stretches, repeat_within, may_skip: true)
-  is_too_brief = rolls_alike and brief.most_skipped > level_within
+  is_too_brief = is_promised and brief.most_skipped > level_within
   if brief.run is not none and not is_too_brief { return brief.run }
 
   // Reversing can magnify a skipped millimeter. It can even magnify rounding, which is all that
-  // takes such trailers off the track, so those only have to complete each stretch.
-  is_promised = rolls_alike and original.legs().all(leg => leg.stop is none)
+  // takes the promised trailers off the track, so those only have to complete each stretch.
   if brief.most_skipped == 0.0 and not is_promised { return none }
 
   within = if is_promised { lost_beyond } else { repeat_within }

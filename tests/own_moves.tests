@@ -64,6 +64,13 @@ test "a hitch past a right angle doesn't keep a narrower trailer from making my 
   expect_repeated(with_limit(max_hitch_angle, moves), narrower)
 }
 
+test "a live wheel's moves go on past where a tail first crosses its end line" {
+  original = with_limit(2.0, in_centimeters([back(8.5, 0.5)]))
+  Followed { run, ending } =
+    original.follow_with([Trailer { ..trailer(width: each(2.4, 2.5)), max_hitch_angle: 2.0 }])
+  expect ending == :finished and run.legs() == original.legs()
+}
+
 test "a trailer that pivots on its axle, or rolls against its tractor, makes every lap" {
   // The hitch settles at a right angle, or at 2.3 radians.
   (first, move) =
