@@ -104,7 +104,7 @@ describes every field, and [NOTES.md](NOTES.md) has the finer rules.
 
 One move may be up to 1 km. With three trailers and 1,000 edges in the yard, that takes a few
 seconds each to drive, to sweep and to list the closest calls by barrier, in about 50 MB. Following it
-takes about three times as long as driving it.
+takes about three times as long as driving it, and a second try about twice as long as driving it.
 
 ## Fit a camera
 Set a trailer's `camera`, as the example does, and give that trailer to a new run, a replay or
@@ -141,10 +141,15 @@ goes by the tractor's rear axle. One whose end is already reached is skipped.
 | `stopped` | The rig was stopped more than 10 cm from a stretch's end. It has the stretch, from 0, and the reason |
 | `lost` | A move left the axle over 1 m from the track, or the rig made no headway. It has the stretch |
 
-The legs are your own moves if those keep to the track, and otherwise half a meter each. There are
-at most as many as the original's, plus two per meter driven.
+The legs are your own moves if those keep within 1 cm of the track, and otherwise half a meter each.
+There are at most as many as the original's, plus two per meter driven, even in a second try.
 
-**Stopped or lost doesn't prove that no driver could do it.** Following tries one line, and finds
+Trailers with your wheelbases, your hitch offsets between them and your last rear overhang finish by
+your own moves, if neither your run nor its replay with them has a stop. That holds however short the
+moves, and however sharp the hitch. Up to 1 cm may be left off a stretch, and [NOTES.md](NOTES.md)
+has one exception, where a very long reverse magnifies rounding.
+
+**Stopped or lost doesn't prove that no driver could do it.** The first try takes one line, and finds
 good steering for it but not always the best. Its limits are:
 
 - It doesn't steer around obstacles, or pull forward to try again. The tractor goes wherever the
@@ -157,6 +162,22 @@ good steering for it but not always the best. Its limits are:
   level. A track that doubles back, as it does with a hitch past a right angle, isn't steered along.
 - Any number of trailers is allowed, but the time grows with the cube of it. Following 30 m takes
   0.04 s with three, 1 s with 30 and half a minute with 100.
+
+### The second try
+If following would end stopped or lost, it tries again from the start, with any trailers. It makes
+your moves, as far as each was driven. But each stretch is cut short where it comes level, or has its
+last move lengthened until it does. If that completes every stretch, with the axle within 10 cm of
+the track in every frame, you get that run, as `finished`. Otherwise you get the first try's run and
+ending. Its limits are:
+
+- It only has your steering, and corrects nothing. Reversing magnifies any difference, so it suits
+  another rear overhang far better than another wheelbase or number of trailers.
+- It's only made if the first try fails, even where it would have kept closer.
+- The usual rules apply. A stretch whose end is already reached is skipped, however much a later one
+  needed it, and a stop that's over 10 cm from a stretch's end is the end of the try.
+- A lengthened move keeps its steering, though the track goes on straight. It has made no headway if
+  it isn't level after twice the length of both rigs together.
+- A tail that doubles back ends its stretch the first time that it comes level on the last approach.
 
 ## Judge the docking
 `dock_Run_docking` measures a run's last frame. "Out" is square to the dock's line, toward the middle
@@ -266,7 +287,10 @@ stop](tests/steps.tests). They cover:
 - The rest of following, by [worked cases](tests/following.tests) and by
   [a slow referee](tests/referee.tests) on random runs: where the stretches and their end lines are,
   that each ends level and on its last lap, when it's stopped or lost, how close it keeps, how many
-  legs it has, and that driving its moves again gives exactly its frames. That the original's own
-  moves keep within 1 cm is checked on every call, before they're used.
+  legs it has, and that driving its moves again gives exactly its frames.
+- **My own moves** and the second try, by [worked cases](tests/own_moves.tests) and
+  [random runs](tests/random_following.tests): trailers that roll like the original's finish by its
+  moves, and following finishes where a slow second try does. How near either keeps to the track is
+  checked on every call, before it's used.
 - The values of the gap, the offset and the skew.
 - That a refused yard, rig or start names what's wrong with it.
