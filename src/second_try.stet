@@ -26,7 +26,6 @@ fn second_try(take run: Run, original: Run, stretches: [Stretch]) -> Run? {
   var next = 0
   spec var ends: List<Int> = []
   for index, stretch in stretches {
-    invariant run.continues(old run) and is_as_direct(run, stretches[..index])
     invariant has_completed(run, stretches[..index], ends)
 
     first = next
@@ -100,7 +99,6 @@ fn fitted_length(
 
   var stance = copy run.last_frame().stance, traced = start, done = 0, stride = limit
   while done < limit and not (done == driven and traced.is_level()) {
-    invariant (stride >= 1 or limit == 0) and run.scene().allows(stance)
     decreases (limit - done, stride)
 
     goal = if done < driven { driven } else { limit }

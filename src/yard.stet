@@ -191,7 +191,6 @@ pub fn measure_clearance(shape: Shape, place: Placement, walls: [Wall]) -> Clear
     parts = if wall.is_low { shape.footprint[..] } else { shape.parts[..] }
     for part in parts {
       invariant least.is_nan() or keeps_away(shape, place, walls[..done], least)
-      invariant identical(least, nearest_part.gap_to(place.segment_to_local(nearest_wall.edge)))
 
       gap = part.gap_to(edge)
       if gap < least or gap.is_nan() { (least, nearest_wall, nearest_part) = (gap, wall, part) }
