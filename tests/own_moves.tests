@@ -71,6 +71,16 @@ test "a live wheel's moves go on past where a tail first crosses its end line" {
   expect ending == :finished and run.legs() == original.legs()
 }
 
+test "a live wheel's moves go on right up to where the hitch stopped mine" {
+  moves = [ahead(19.0, 0.6), ahead(20.0)] + in_centimeters([back(14.0, 0.5)])
+  original = with_limit(2.0, moves)
+  expect original.legs().last()?.stop is not none
+
+  other = Trailer { ..trailer(width: each(2.5, 2.4)), max_hitch_angle: 2.0 }
+  Followed { run, ending } = original.follow_with([other])
+  expect ending == :finished and distance_of(run).is_near(distance_of(original), 1e-5)
+}
+
 test "a trailer that pivots on its axle, or rolls against its tractor, makes every lap" {
   // The hitch settles at a right angle, or at 2.3 radians.
   (first, move) =
