@@ -91,8 +91,8 @@ These were decided here. The owner may want them otherwise.
   of the original's path and a move brings it no nearer to level, or if it drives twice the length
   of both rigs together while its axle gets no further along that path.
 - It leaves out each move of mine that would start level with its stretch's end. But it makes them
-  all if that's what keeps it within 1 cm of the track. So it does if the trailers roll like mine, my
-  run has no stop, and over 1 cm of a stretch would be left out.
+  all if that's what keeps it within 1 cm of the track. So it does if the trailers roll like mine, and
+  over 1 cm of a stretch would be left out, or over 10 cm if my run has a stop.
 - With my own trailers, if even my own moves, cut to what was driven, can't be shown to keep within
   1 cm of the track, I get a copy of my run, with any stops that it had.
 - A second try goes on with my moves right up to a stretch's end line, and not just to within 1 cm of

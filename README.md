@@ -209,8 +209,8 @@ Proved, for every yard, rig and series of moves:
 
 - **No contact.** In every frame, each body is at least 1 cm from every side of the yard and of every
   obstacle. That's at its full size, with its hitches and mirrors, except that a mirror and its arm
-  pass over a low obstacle, so no clearance is measured between them, and they're never too near. In one
-  step, no body moves more than half of its clearance. The tractor's rear axle starts inside the
+  pass over a low obstacle, so no clearance is measured between them, and they're never too near. In
+  one step, no body moves more than half of its clearance. The tractor's rear axle starts inside the
   yard, and outside every solid obstacle. Nothing keeps the rig's own bodies apart but the hitch
   limits.
 - **No jackknife.** In every frame, each hitch is within its limit, and the bodies are hitched

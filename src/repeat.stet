@@ -11,12 +11,15 @@ fn repeat_original(parked: Run, original: Run, stretches: [Stretch]) -> Run? {
 
   claim succeeds and if result is some(run) { has_finished(run, parked, stretches) }
 
-  // **My own moves.** A tail can move so slowly that it's level with meters still to drive, and
-  // these trailers mustn't end that much sooner.
-  is_promised =
-    parked.rig().rolls_like(original.rig()) and original.legs().all(leg => leg.stop is none)
+  // **My own moves.**
+  rolls_alike = parked.rig().rolls_like(original.rig())
+  is_promised = rolls_alike and original.legs().all(leg => leg.stop is none)
+
+  // A tail that's slow, or doubles back, can be level with meters still to drive. Trailers that
+  // roll like the original's mustn't end that much sooner.
   brief = repeat_moves(parked, original, stretches, repeat_within, may_skip: true)
-  is_too_brief = is_promised and brief.most_skipped > level_within
+  is_too_brief = rolls_alike
+    and brief.most_skipped > if is_promised { level_within } else { stop_within }
   if brief.run is not none and not is_too_brief { return brief.run }
 
   // Reversing can magnify a skipped millimeter. It can even magnify rounding, which is all that
