@@ -2,8 +2,14 @@
 
 import math { pi }
 import ./geometry { Rectangle, Segment, point }
+import ./motion { Pose }
 import ./rig { Body, Camera, Mirror, Rig, Tractor, Trailer }
 import ./yard { Obstacle, Yard }
+
+// A start with the tractor's rear axle here. Unless it's told otherwise, the rig faces along x.
+pub fn at(x: F64, y: F64, hitch_angles: [F64] = [], heading: F64 = 0.0) -> Pose {
+  Pose { position: point(x, y), heading, hitch_angles }
+}
 
 // Its nose is 5 m ahead of its rear axle. The mirrors are 1.5 m from the center line, left first.
 pub fn tractor() -> Tractor {

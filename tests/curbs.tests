@@ -1,9 +1,10 @@
 // Worked cases for low obstacles. The example's cab reaches to y = 1.25, and its mirror to 1.5.
 
+import /src/follow { Followed }
 import /src/samples { block, post }
 import /src/scene { Contact }
 import /src/yard { Obstacle }
-import ./maneuvers { ahead, driven, example }
+import ./maneuvers { ahead, distance_of, driven, example, trailer }
 
 fn curb_from(x: F64, y: F64) -> Obstacle { Obstacle { ..block(x, y, 20.0, 5.0), is_low: true } }
 
@@ -25,4 +26,22 @@ test "a curb still stops the cab, and what's taller still stops the mirror" {
   leg = driven(example(obstacles), [ahead(10.0)]).legs()[0]
   expect leg.driven.is_near(distance, 2e-6)
   expect leg.stop == :too_near(Contact { body: 0, barrier: :obstacle(obstacles.size - 1) })
+}
+
+test "a mirror passes over a curb in a replay and in following too" {
+  (original, shorter) = (driven(example([curb_from(6.0, 1.4)]), [ahead(10.0)]), trailer(8.0, 2.0))
+  expect original.replay_with([shorter]).legs() == original.legs()
+
+  Followed { run, ending } = original.follow_with([shorter])
+  expect ending == :finished and distance_of(run).is_near(10.0, 0.001)
+}
+
+test "a curb stops a wider trailer in a replay and in following" {
+  (original, wider) = (driven(example([curb_from(6.0, 1.4)]), [ahead(10.0)]), trailer(width: 2.8))
+  leg = original.replay_with([wider]).legs()[0]
+  expect leg.stop is not none and leg.driven.is_near(4.99, 2e-6)
+
+  Followed { run, ending } = original.follow_with([wider])
+  expect ending.message() == "stopped in stretch 0: trailer 1 is too near obstacle 0"
+  expect distance_of(run).is_near(4.99, 2e-6)
 }

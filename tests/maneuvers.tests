@@ -3,10 +3,10 @@
 import math { pi }
 import /dock { Frame, Move, Run }
 import /src/docking { Tolerances }
-import /src/geometry { Segment, point }
+import /src/geometry { Point, Segment, point }
 import /src/motion { Pose }
 import /src/rig { Body, Mirror, Rig, Tractor, Trailer }
-import /src/samples { block, post, semi, semitrailer, yard_with }
+import /src/samples { at, block, post, semitrailer, tractor, yard_with }
 import /src/yard { Obstacle, Yard }
 
 pub const usual = Tolerances { gap: 0.1, offset: 0.1, skew: 0.02 }
@@ -53,23 +53,28 @@ pub fn trailer(wheelbase: F64 = 10.0, rear_overhang: F64 = 3.0, width: F64 = 2.5
   Trailer { ..semitrailer(), body }
 }
 
-fn parked_in(yard: Yard, heading: F64) -> Run {
-  start = Pose { position: point(0.0, 0.0), heading, hitch_angles: [] }
-  mirror = Mirror { position: point(4.0, 1.5), aim: 3.0, field_of_view: 0.6 }
-  tractor = Tractor { ..semi().tractor, mirrors: [mirror] }
-  Run(yard, Rig { tractor, trailers: [trailer()] }, start)
+// README.md's yard, whose dock is on x = -30.
+pub fn example_yard(obstacles: [Obstacle] = []) -> Yard {
+  Yard { ..yard_with(obstacles), outline: block(-30.0, -15.0, 30.0, 15.0).corners }
 }
 
-// README.md's example. The dock is on x = -30, and the tail starts at (-13, 0).
+// README.md's yard, with its outline 100 m each way from the origin.
+pub fn open_ground(obstacles: [Obstacle] = []) -> Yard {
+  Yard { ..yard_with(obstacles), outline: block(-100.0, -100.0, 100.0, 100.0).corners }
+}
+
+// README.md's rig, unless it's given other trailers or mirrors. That has one mirror, on the left.
+pub fn example_rig(trailers: [Trailer] = [trailer()], mirrors: [Point] = [point(4.0, 1.5)]) -> Rig {
+  fitted = mirrors.map(position => Mirror { position, aim: 3.0, field_of_view: 0.6 })
+  Rig { tractor: Tractor { ..tractor(), mirrors: fitted }, trailers }
+}
+
+// README.md's example. The tail starts at (-13, 0).
 pub fn example(obstacles: [Obstacle] = [], heading: F64 = 0.0) -> Run {
-  outline = block(-30.0, -15.0, 30.0, 15.0).corners
-  parked_in(Yard { ..yard_with(obstacles), outline }, heading)
+  Run(example_yard(obstacles), example_rig(), at(0.0, 0.0, heading: heading))
 }
 
-// The example, with its outline 100 m each way from the origin.
-pub fn open_yard() -> Run {
-  parked_in(Yard { ..yard_with([]), outline: block(-100.0, -100.0, 100.0, 100.0).corners }, 0.0)
-}
+pub fn open_yard() -> Run { Run(open_ground(), example_rig(), at(0.0, 0.0)) }
 
 pub fn demo_trailer(wheelbase: F64, rear_overhang: F64, width: F64 = 2.55) -> Trailer {
   Trailer { ..trailer(wheelbase, rear_overhang, width), max_hitch_angle: 1.3 }
@@ -96,7 +101,7 @@ pub fn demo() -> Run {
     dock: Segment { from: point(-1.6, 0.0), to: point(1.6, 0.0) },
   }
 
-  tractor = Tractor {
+  cab = Tractor {
     body: Body {
       wheelbase: 3.9,
       front_overhang: 1.3,
@@ -123,5 +128,5 @@ pub fn demo() -> Run {
     ahead(4.0, -0.1),
     back(15.0),
   ]
-  driven(Run(yard, Rig { tractor, trailers: [demo_trailer(10.2, 2.4)] }, start), moves)
+  driven(Run(yard, Rig { tractor: cab, trailers: [demo_trailer(10.2, 2.4)] }, start), moves)
 }
