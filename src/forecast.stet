@@ -4,14 +4,10 @@
 import ./motion { Pose, roll }
 import ./regulator { Model, Outcome }
 import ./rig { Rig }
-import ./stretch { Progress, Stretch }
+import ./stretch { Progress, Stretch, end_margin }
 
 // Each move is this many meters long, unless it ends its stretch. That's two legs per meter.
 pub const full_move = 0.5
-
-// A stretch's last move aims this many meters short, so as not to be stopped where the original
-// was.
-pub const end_margin = 0.0005
 
 // Each of these is how many meters off the track are as bad as one radian of something else.
 const turned_weight = 2.0

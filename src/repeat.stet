@@ -85,21 +85,3 @@ fn repeat_moves(
 
   Repeated { run, most_skipped }
 }
-
-// Makes a move, traces the rig through its frames, and returns what stopped it.
-fn drive_traced(edit run: Run, stretch: Stretch, move: Move, edit traced: Trace) -> Stop? {
-  proved require traced.describes(stretch, run.rig(), run.last_frame().stance.pose)
-  proved require 0.0 <= move.distance <= 1000.0
-    and move.steering.abs() <= run.rig().tractor.max_steering
-
-  claim succeeds and has_driven(run, old run, move.direction)
-  claim traced.describes(stretch, run.rig(), run.last_frame().stance.pose)
-
-  known = run.frames().size
-  leg = run.drive(move)
-  for at in known..run.frames().size {
-    traced = stretch.trace(run.rig(), run.frames()[at].stance.pose, traced)
-  }
-
-  leg.stop
-}

@@ -10,6 +10,10 @@ import ./track { Track }
 // A rig is level with a stretch's end if it's within this many meters of it.
 pub const level_within = 0.01
 
+// A stretch's last move aims this many meters short, so as not to be stopped where the original
+// was.
+pub const end_margin = 0.0005
+
 // The middle of the last axle keeps to the track. The marker says when a stretch ends, and is the
 // tail in reverse, or else the middle of the tractor's rear axle. Both face the way of travel.
 data Landmarks { axle: Placement, marker: Placement }
