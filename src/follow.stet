@@ -3,9 +3,10 @@
 
 part attempt, proofs/follow, repeat, second_try, steer
 
-import ../dock { Leg, Move, Run, meters, micrometers_in }
+import ../dock { Move, Run, meters, micrometers_in }
 import ./forecast { Spot, full_move }
 import ./pilot { Pilot }
+import ./rig { Tractor }
 import ./scene { Direction, Stop, micrometers_per_meter }
 import ./stretch { Progress, Stretch, Trace, end_margin, level_within }
 
@@ -34,15 +35,16 @@ export fn Ending.message(self) -> Text { "{self}" }
 // A run that was steered along another's track, and how that ended.
 pub data Followed { run: Run, ending: Ending }
 
-// Cuts a run at each change of direction. That goes by its frames, which a move that went nowhere
-// doesn't have.
+// Cuts a run's frames and moves at each change of direction. A move that went nowhere has no
+// frames, and is left out.
 pub fn stretches_of(run: Run) -> List<Stretch> {
   claim never panics
   claim terminates
   claim corrections_over(result) == run.corrections()
+  claim are_drivable(result, run.rig().tractor)
 
   frames = run.frames()
-  var stretches = List<Stretch>(), start = 0
+  var stretches = List<Stretch>(), start = 0, next_leg: Size = 0
   for end in 1..frames.size {
     invariant 0 <= start < end and corrections_over(stretches) == frames[start].corrections
     invariant ends_in_reverse(stretches) == (frames[start].direction == :backward)
@@ -56,12 +58,31 @@ pub fn stretches_of(run: Run) -> List<Stretch> {
     direction = frames[end].direction else continue
     if frames.get(end + 1)?.direction == direction { continue }
 
+    moves = moves_from(run, edit next_leg, direction)
     poses = frames[start..end + 1].map(frame => frame.stance.pose)
-    stretches.push(Stretch(run.rig(), direction, poses))
+    stretches.push(Stretch(run.rig(), direction, poses, moves))
     start = end
   }
 
   stretches
+}
+
+// Returns the moves from leg `next` on, as far as each was driven, until one goes the other way. It
+// leaves `next` at that one.
+fn moves_from(run: Run, edit next: Size, direction: Direction) -> List<Move> {
+  claim can_make(run.rig().tractor, result, direction)
+
+  var moves = List<Move>()
+  while run.legs().get(next) is some(leg) {
+    if leg.driven > 0.0 {
+      if leg.move.direction != direction { break }
+      moves.push(Move { ..leg.move, distance: leg.driven })
+    }
+
+    next += 1
+  }
+
+  moves
 }
 
 // Drives a rig that's parked at the original's start along each of its stretches. It gives the

@@ -7,7 +7,7 @@ fn at(x: F64, y: F64, hitch_angles: [F64]) -> Pose {
 
 // The sample semi reverses straight from the origin.
 fn reversing(distance: F64) -> Stretch {
-  Stretch(semi(), :backward, [at(0.0, 0.0, [0.0]), at(-distance, 0.0, [0.0])])
+  Stretch(semi(), :backward, [at(0.0, 0.0, [0.0]), at(-distance, 0.0, [0.0])], [])
 }
 
 fn first_move(rig: Rig, stretch: Stretch, pose: Pose, steering: F64) -> Forecast {

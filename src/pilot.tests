@@ -10,7 +10,9 @@ fn straight_at(rig: Rig, x: F64, y: F64) -> Pose {
 test "a rig that starts beside a straight track settles onto it, forward or in reverse" {
   rig = each(Rig { ..semi(), trailers: [] }, semi(), road_train())
   (direction, end) = each((Direction.forward, 50.0), (Direction.backward, -50.0))
-  stretches = [Stretch(rig, direction, [straight_at(rig, 0.0, 0.0), straight_at(rig, end, 0.0)])]
+  stretches = [
+    Stretch(rig, direction, [straight_at(rig, 0.0, 0.0), straight_at(rig, end, 0.0)], []),
+  ]
   pose = straight_at(rig, 0.0, 0.5)
 
   var pilot = Pilot(rig, stretches)

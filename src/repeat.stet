@@ -8,6 +8,7 @@ const repeat_within = 0.01
 // Returns a run that finishes by the original's moves, as far as each was driven, if one does.
 fn repeat_original(parked: Run, original: Run, stretches: [Stretch]) -> Run? {
   proved require is_parked_like(parked, original)
+  proved require are_drivable(stretches, original.rig().tractor)
 
   claim succeeds and if result is some(run) { has_finished(run, parked, stretches) }
 
@@ -17,7 +18,7 @@ fn repeat_original(parked: Run, original: Run, stretches: [Stretch]) -> Run? {
 
   // A tail that's slow, or doubles back, can be level with meters still to drive. Trailers that
   // roll like the original's mustn't end that much sooner.
-  brief = repeat_moves(parked, original, stretches, repeat_within, may_skip: true)
+  brief = repeat_moves(parked, stretches, repeat_within, may_skip: true)
   is_too_brief = rolls_alike
     and brief.most_skipped > if is_promised { level_within } else { stop_within }
   if brief.run is not none and not is_too_brief { return brief.run }
@@ -27,7 +28,7 @@ fn repeat_original(parked: Run, original: Run, stretches: [Stretch]) -> Run? {
   if brief.most_skipped == 0.0 and not is_promised { return none }
 
   within = if is_promised { lost_beyond } else { repeat_within }
-  repeat_moves(parked, original, stretches, within, may_skip: false).run else brief.run
+  repeat_moves(parked, stretches, within, may_skip: false).run else brief.run
 }
 
 data Repeated {
@@ -39,19 +40,12 @@ data Repeated {
 
 // Makes the original's moves, as far as each was driven, while they keep this near to the track.
 // With `may_skip`, it leaves out each move that would start level with its stretch's end.
-fn repeat_moves(
-  take run: Run,
-  original: Run,
-  stretches: [Stretch],
-  within: F64,
-  may_skip: Bool,
-) -> Repeated {
-  proved require is_parked_like(run, original)
+fn repeat_moves(take run: Run, stretches: [Stretch], within: F64, may_skip: Bool) -> Repeated {
+  proved require run.frames().size == 1 and are_drivable(stretches, run.rig().tractor)
 
   claim succeeds and if result.run is some(done) { has_finished(done, old run, stretches) }
 
-  legs = original.legs().filter(leg => leg.driven > 0.0)
-  var next = 0, most_skipped = 0.0
+  var most_skipped = 0.0
   spec var ends: List<Int> = []
   for index, stretch in stretches {
     invariant run.continues(old run) and is_as_direct(run, stretches[..index])
@@ -60,18 +54,17 @@ fn repeat_moves(
     spec earlier = run
     var traced = stretch.trace(run.rig(), run.last_frame().stance.pose, Trace { within })
     var stop: Stop? = none, skipped = 0.0
-    while legs.get(next) is some(leg) and leg.move.direction == stretch.direction {
+    for move in stretch.moves {
       invariant has_driven(run, earlier, stretch.direction)
       invariant traced.describes(stretch, run.rig(), run.last_frame().stance.pose)
 
-      next += 1
-      if stop is not none { continue }
+      if stop is not none { break }
       if may_skip and traced.is_level() {
-        skipped += leg.driven
+        skipped += move.distance
         continue
       }
 
-      stop = drive_traced(edit run, stretch, Move { ..leg.move, distance: leg.driven }, edit traced)
+      stop = drive_traced(edit run, stretch, move, edit traced)
       if traced.has_strayed { return Repeated { run: none, most_skipped } }
     }
 

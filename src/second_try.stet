@@ -17,20 +17,17 @@ const longest_move = 1_000_000_000
 // Returns none unless that completes every stretch, and keeps to the track.
 fn second_try(take run: Run, original: Run, stretches: [Stretch]) -> Run? {
   proved require is_parked_like(run, original)
+  proved require are_drivable(stretches, original.rig().tractor)
 
   claim succeeds and if result is some(done) { has_finished(done, old run, stretches) }
 
-  legs = original.legs().filter(leg => leg.driven > 0.0)
   most_extra =
     (most_without_headway(run, original) * micrometers_per_meter).to_int_clamped(0, 1 << 56)
-  var next = 0
   spec var ends: List<Int> = []
   for index, stretch in stretches {
     invariant has_completed(run, stretches[..index], ends)
 
-    first = next
-    while legs.get(next) is some(leg) and leg.move.direction == stretch.direction { next += 1 }
-    if not fit_stretch(edit run, stretch, legs[first..next], most_extra) { return none }
+    if not fit_stretch(edit run, stretch, most_extra) { return none }
     spec ends = ends + [run.frames().size - 1]
   }
 
@@ -39,10 +36,8 @@ fn second_try(take run: Run, original: Run, stretches: [Stretch]) -> Run? {
 
 // Makes one stretch's moves, of which the last may go this many micrometers further. Returns true
 // if that completes it.
-fn fit_stretch(edit run: Run, stretch: Stretch, legs: [Leg], most_extra: Size) -> Bool {
-  proved require every leg in legs {
-    0.0 <= leg.driven <= 1000.0 and leg.move.steering.abs() <= run.rig().tractor.max_steering
-  }
+fn fit_stretch(edit run: Run, stretch: Stretch, most_extra: Size) -> Bool {
+  proved require can_make(run.rig().tractor, stretch.moves, stretch.direction)
 
   claim succeeds and has_driven(run, old run, stretch.direction)
   claim if succeeds and result {
@@ -53,13 +48,13 @@ fn fit_stretch(edit run: Run, stretch: Stretch, legs: [Leg], most_extra: Size) -
     stretch.trace(run.rig(), run.last_frame().stance.pose, Trace { within: second_try_within })
   if traced.remaining <= level_within { return true }
 
-  for index, leg in legs {
+  for index, Move { distance, steering, .. } in stretch.moves {
     invariant has_driven(run, old run, stretch.direction)
     invariant traced.describes(stretch, run.rig(), run.last_frame().stance.pose)
 
-    driven = micrometers_in(leg.driven) else panic("it's in range")
-    limit = if index == legs.size - 1 { driven + most_extra } else { driven }
-    length = fitted_length(run, stretch, traced, leg.move.steering, driven, limit) else return false
+    driven = micrometers_in(distance) else panic("it's in range")
+    limit = if index == stretch.moves.size - 1 { driven + most_extra } else { driven }
+    length = fitted_length(run, stretch, traced, steering, driven, limit) else return false
 
     var left = length
     while left > 0 {
@@ -67,12 +62,7 @@ fn fit_stretch(edit run: Run, stretch: Stretch, legs: [Leg], most_extra: Size) -
       invariant traced.describes(stretch, run.rig(), run.last_frame().stance.pose)
 
       part = min(left, longest_move)
-      move = Move {
-        direction: stretch.direction,
-        distance: meters(part),
-        steering: leg.move.steering,
-      }
-
+      move = Move { direction: stretch.direction, distance: meters(part), steering }
       stop = drive_traced(edit run, stretch, move, edit traced)
       if traced.has_strayed { return false }
       if stop is not none { return is_at_end(traced.remaining, stop) }

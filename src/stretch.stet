@@ -1,6 +1,7 @@
 // A part of a run that's all in one direction, and how far another rig has got along it.
 
 import math { pi }
+import ../dock { Move }
 import ./geometry { Placement }
 import ./motion { Pose, place_bodies }
 import ./rig { Rig }
@@ -35,6 +36,8 @@ fn Landmarks.new(rig: Rig, pose: Pose, direction: Direction) -> Landmarks {
 
 pub type Stretch {
   pub readonly direction: Direction,
+  // The original's moves, as far as each was driven.
+  pub readonly moves: List<Move>,
   pub readonly track: Track,
   marker_path: Track,
   // A loop crosses the end's line too, so it only counts once the marker or the axle has passed
@@ -44,11 +47,16 @@ pub type Stretch {
 }
 
 // `poses` has each frame of the stretch, beginning with the one that it starts from.
-pub fn Stretch.new(rig: Rig, direction: Direction, poses: [Pose]) -> Stretch {
+pub fn Stretch.new(
+  rig: Rig,
+  direction: Direction,
+  poses: [Pose],
+  take moves: List<Move>,
+) -> Stretch {
   require poses.size > 0
   proved require every pose in poses { pose.hitch_angles.size == rig.trailers.size }
 
-  claim result.direction == direction
+  claim result.direction == direction and identical(result.moves, old moves)
 
   landmarks = poses.map(pose => Landmarks(rig, pose, direction))
   track = Track { stations: landmarks.map(each => each.axle) }
@@ -57,7 +65,7 @@ pub fn Stretch.new(rig: Rig, direction: Direction, poses: [Pose]) -> Stretch {
   end = marker_path.end()
   marker_approach = marker_path.stations_before_facing(end.forward)
   axle_approach = max(marker_approach, track.stations_before_facing(end.forward))
-  Stretch { direction, track, marker_path, marker_approach, axle_approach }
+  Stretch { direction, moves, track, marker_path, marker_approach, axle_approach }
 }
 
 // Where a rig is on a stretch. The default is for one that hasn't been measured yet.

@@ -23,6 +23,19 @@ pub spec fn is_parked_like(run: Run, original: Run) -> Bool {
   run.frames().size == 1 and identical(run.rig().tractor, original.rig().tractor)
 }
 
+// Each move goes its stretch's way, and is one that this tractor can make.
+pub spec fn are_drivable(stretches: [Stretch], tractor: Tractor) -> Bool {
+  every stretch in stretches { can_make(tractor, stretch.moves, stretch.direction) }
+}
+
+spec fn can_make(tractor: Tractor, moves: [Move], direction: Direction) -> Bool {
+  every move in moves {
+    move.direction == direction
+      and 0.0 <= move.distance <= 1000.0
+      and move.steering.abs() <= tractor.max_steering
+  }
+}
+
 spec fn has_finished(run: Run, parked: Run, stretches: [Stretch]) -> Bool {
   run.continues(parked) and is_as_direct(run, stretches) and completes_all(run, stretches)
 }
