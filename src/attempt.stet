@@ -6,39 +6,26 @@ part of follow
 const stop_within = 0.1
 
 // Makes a move, keeps count of the rig's progress through its frames, and returns what stopped it.
-fn drive_on(edit run: Run, stretch: Stretch, move: Move, edit progress: Progress) -> Stop? {
+fn drive_on<P: Place>(
+  edit run: Run,
+  stretch: Stretch,
+  move: Move,
+  edit progress: Progress<P>,
+) -> Stop? {
   proved require progress.describes(stretch, run.rig(), run.last_frame().stance.pose)
   proved require 0.0 <= move.distance <= 1000.0
     and move.steering.abs() <= run.rig().tractor.max_steering
 
   claim succeeds and has_driven(run, old run, move.direction)
   claim progress.describes(stretch, run.rig(), run.last_frame().stance.pose)
-  claim old progress.axle_passed
-    <= progress.axle_passed
-    <= max(old progress.axle_passed, stretch.track.stations.size)
+  claim (old progress).place.axle_passed()
+    <= progress.place.axle_passed()
+    <= max((old progress).place.axle_passed(), stretch.track.stations.size)
 
   known = run.frames().size
   leg = run.drive(move)
   for at in known..run.frames().size {
-    progress = stretch.measure(run.rig(), run.frames()[at].stance.pose, progress)
-  }
-
-  leg.stop
-}
-
-// Makes a move, traces the rig through its frames, and returns what stopped it.
-fn drive_traced(edit run: Run, stretch: Stretch, move: Move, edit traced: Trace) -> Stop? {
-  proved require traced.describes(stretch, run.rig(), run.last_frame().stance.pose)
-  proved require 0.0 <= move.distance <= 1000.0
-    and move.steering.abs() <= run.rig().tractor.max_steering
-
-  claim succeeds and has_driven(run, old run, move.direction)
-  claim traced.describes(stretch, run.rig(), run.last_frame().stance.pose)
-
-  known = run.frames().size
-  leg = run.drive(move)
-  for at in known..run.frames().size {
-    traced = stretch.trace(run.rig(), run.frames()[at].stance.pose, traced)
+    progress = measure(stretch, run.rig(), run.frames()[at].stance.pose, progress.place)
   }
 
   leg.stop

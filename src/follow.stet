@@ -6,9 +6,10 @@ part attempt, proofs/follow, repeat, second_try, steer
 import ../dock { Move, Run, meters, micrometers_in }
 import ./forecast { Spot, full_move }
 import ./pilot { Pilot }
+import ./progress { Alignment, Place, Progress, Trace, measure }
 import ./rig { Tractor }
 import ./scene { Direction, Stop, micrometers_per_meter }
-import ./stretch { Progress, Stretch, Trace, end_margin, level_within }
+import ./stretch { Stretch, end_margin, level_within }
 
 pub data Stopped { stretch: Int, reason: Stop }
 

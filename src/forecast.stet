@@ -2,9 +2,10 @@
 // knows nothing of the yard, so no plan that's made from it can steer around an obstacle.
 
 import ./motion { Pose, roll }
+import ./progress { Alignment, Progress, measure }
 import ./regulator { Model, Outcome }
 import ./rig { Rig }
-import ./stretch { Progress, Stretch, end_margin }
+import ./stretch { Stretch, end_margin }
 
 // Each move is this many meters long, unless it ends its stretch. That's two legs per meter.
 pub const full_move = 0.5
@@ -23,7 +24,7 @@ const hitch_margin = 0.05
 const nudge = 1e-5
 
 // A rig partway along a stretch. It has no steering until it has made a move there.
-pub data Spot { pose: Pose, progress: Progress, steering: F64? }
+pub data Spot { pose: Pose, progress: Progress<Alignment>, steering: F64? }
 
 pub spec fn Spot.suits(self, rig: Rig) -> Bool { @pose.hitch_angles.size == rig.trailers.size }
 
@@ -90,7 +91,7 @@ fn forecast_over(rig: Rig, stretch: Stretch, from: Spot, distance: F64, steering
   var pose = copy from.pose
   for _ in 0..steps { pose = roll(rig, pose, signed / F64(steps), steering) }
 
-  progress = stretch.measure(rig, pose, from.progress)
+  progress = measure(stretch, rig, pose, from.progress.place)
   Forecast { from, distance, steering, to: Spot { pose, progress, steering } }
 }
 
@@ -100,7 +101,7 @@ fn Forecast.errors(self, rig: Rig) -> List<F64> {
 
   claim result.size == 5 + 2 * rig.trailers.size
 
-  share = @distance.sqrt()
+  (place, share) = (@to.progress.place, @distance.sqrt())
   (before, after) = (@from.pose.hitch_angles, @to.pose.hitch_angles)
 
   // Without this, a plan for several trailers would fold the rig up to gain a few millimeters.
@@ -113,11 +114,11 @@ fn Forecast.errors(self, rig: Rig) -> List<F64> {
   // The track says little of the tractor's last few meters, where it could miss the end's line. So
   // it's also drawn to face as the original did, less and less as it's further from that one's
   // path.
-  nearness = 1.0 / (1.0 + @to.progress.marker_stray.powi(2))
+  nearness = 1.0 / (1.0 + place.marker_stray.powi(2))
   [
-    @to.progress.sideways * share,
-    @to.progress.turned * turned_weight * share,
-    @to.progress.marker_turned * marker_turned_weight * nearness * share,
+    place.sideways * share,
+    place.turned * turned_weight * share,
+    place.marker_turned * marker_turned_weight * nearness * share,
     (@steering - (@from.steering else @steering)) * steering_change_weight,
     @steering * steering_weight,
   ]

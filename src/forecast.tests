@@ -14,7 +14,7 @@ fn first_move(rig: Rig, stretch: Stretch, pose: Pose, steering: F64) -> Forecast
   forecast(
     rig,
     stretch,
-    Spot { pose, progress: stretch.measure(rig, pose), steering: none },
+    Spot { pose, progress: measure(stretch, rig, pose, Alignment {}), steering: none },
     steering,
   )
 }

@@ -3,6 +3,7 @@
 // it improves the plan by iterative LQR, and then hands over just the plan's first move.
 
 import ./forecast { Forecast, Spot, forecast, full_move }
+import ./progress { Alignment, measure }
 import ./regulator { Advice, Outlook }
 import ./rig { Rig }
 import ./stretch { Stretch }
@@ -58,7 +59,7 @@ pub fn Pilot.next_move(edit self, stretch: Size, from: Spot) -> Forecast {
   for _ in 0..horizon {
     last = @plan[@plan.size - 1]
     if @plan.size >= horizon
-        or (last.stretch > stretch and last.move.to.progress.stray > hopeless_stray) {
+        or (last.stretch > stretch and last.move.to.progress.place.stray > hopeless_stray) {
       break
     }
 
@@ -142,7 +143,7 @@ fn Pilot.onward(self, stretch: Size, from: Spot) -> (Size, Spot)? {
 
   if not from.progress.has_reached_end() { return (stretch, from) }
   for later in stretch + 1..@stretches.size {
-    progress = @stretches[later].measure(@rig, from.pose)
+    progress = measure(@stretches[later], @rig, from.pose, Alignment {})
     if not progress.has_reached_end() {
       return (later, Spot { pose: from.pose, progress, steering: none })
     }

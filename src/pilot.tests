@@ -16,12 +16,13 @@ test "a rig that starts beside a straight track settles onto it, forward or in r
   pose = straight_at(rig, 0.0, 0.5)
 
   var pilot = Pilot(rig, stretches)
-  var spot = Spot { pose, progress: stretches[0].measure(rig, pose), steering: none }
+  var spot = Spot { pose, progress: measure(stretches[0], rig, pose, Alignment {}), steering: none }
   for _ in 0..90 {
     move = pilot.next_move(0, spot)
-    expect move.steering.abs() <= 0.7 and move.to.progress.stray < 0.6
+    expect move.steering.abs() <= 0.7 and move.to.progress.place.stray < 0.6
     spot = move.to
   }
 
-  expect spot.progress.stray < 0.001 and spot.pose.hitch_angles.all(angle => angle.abs() < 0.001)
+  expect spot.progress.place.stray < 0.001
+    and spot.pose.hitch_angles.all(angle => angle.abs() < 0.001)
 }

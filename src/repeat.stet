@@ -52,24 +52,24 @@ fn repeat_moves(take run: Run, stretches: [Stretch], within: F64, may_skip: Bool
     invariant has_completed(run, stretches[..index], ends)
 
     spec earlier = run
-    var traced = stretch.trace(run.rig(), run.last_frame().stance.pose, Trace { within })
+    var progress = measure(stretch, run.rig(), run.last_frame().stance.pose, Trace { within })
     var stop: Stop? = none, skipped = 0.0
     for move in stretch.moves {
       invariant has_driven(run, earlier, stretch.direction)
-      invariant traced.describes(stretch, run.rig(), run.last_frame().stance.pose)
+      invariant progress.describes(stretch, run.rig(), run.last_frame().stance.pose)
 
       if stop is not none { break }
-      if may_skip and traced.is_level() {
+      if may_skip and progress.is_level() {
         skipped += move.distance
         continue
       }
 
-      stop = drive_traced(edit run, stretch, move, edit traced)
-      if traced.has_strayed { return Repeated { run: none, most_skipped } }
+      stop = drive_on(edit run, stretch, move, edit progress)
+      if progress.place.has_strayed { return Repeated { run: none, most_skipped } }
     }
 
     most_skipped = max(most_skipped, skipped)
-    if not is_at_end(traced.remaining, stop) or traced.remaining < -level_within {
+    if not is_at_end(progress.remaining, stop) or progress.remaining < -level_within {
       return Repeated { run: none, most_skipped }
     }
 

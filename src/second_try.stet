@@ -44,35 +44,35 @@ fn fit_stretch(edit run: Run, stretch: Stretch, most_extra: Size) -> Bool {
     stretch.shortfall(run.rig(), run.last_frame().stance.pose) <= 0.1
   }
 
-  var traced =
-    stretch.trace(run.rig(), run.last_frame().stance.pose, Trace { within: second_try_within })
-  if traced.remaining <= level_within { return true }
+  var progress =
+    measure(stretch, run.rig(), run.last_frame().stance.pose, Trace { within: second_try_within })
+  if progress.has_reached_end() { return true }
 
   for index, Move { distance, steering, .. } in stretch.moves {
     invariant has_driven(run, old run, stretch.direction)
-    invariant traced.describes(stretch, run.rig(), run.last_frame().stance.pose)
+    invariant progress.describes(stretch, run.rig(), run.last_frame().stance.pose)
 
     driven = micrometers_in(distance) else panic("it's in range")
     limit = if index == stretch.moves.size - 1 { driven + most_extra } else { driven }
-    length = fitted_length(run, stretch, traced, steering, driven, limit) else return false
+    length = fitted_length(run, stretch, progress, steering, driven, limit) else return false
 
     var left = length
     while left > 0 {
       invariant has_driven(run, old run, stretch.direction)
-      invariant traced.describes(stretch, run.rig(), run.last_frame().stance.pose)
+      invariant progress.describes(stretch, run.rig(), run.last_frame().stance.pose)
 
       part = min(left, longest_move)
       move = Move { direction: stretch.direction, distance: meters(part), steering }
-      stop = drive_traced(edit run, stretch, move, edit traced)
-      if traced.has_strayed { return false }
-      if stop is not none { return is_at_end(traced.remaining, stop) }
+      stop = drive_on(edit run, stretch, move, edit progress)
+      if progress.place.has_strayed { return false }
+      if stop is not none { return is_at_end(progress.remaining, stop) }
       left -= part
     }
 
     if length < driven { break }
   }
 
-  traced.is_level()
+  progress.is_level()
 }
 
 // Returns how many micrometers to go, up to `limit`, where the original went `driven`. It tries the
@@ -80,36 +80,36 @@ fn fit_stretch(edit run: Run, stretch: Stretch, most_extra: Size) -> Bool {
 fn fitted_length(
   run: Run,
   stretch: Stretch,
-  start: Trace,
+  start: Progress<Trace>,
   steering: F64,
   driven: Size,
   limit: Int,
 ) -> Int? {
   proved require driven <= limit
 
-  var stance = copy run.last_frame().stance, traced = start, done = 0, stride = limit
-  while done < limit and not (done == driven and traced.is_level()) {
+  var stance = copy run.last_frame().stance, progress = start, done = 0, stride = limit
+  while done < limit and not (done == driven and progress.is_level()) {
     decreases (limit - done, stride)
 
     goal = if done < driven { driven } else { limit }
     step = run.scene().step(stance, stretch.direction, steering, min(stride, goal - done))
-    next = stretch.trace(run.rig(), step.stance.pose, traced)
+    next = measure(stretch, run.rig(), step.stance.pose, progress.place)
 
     // A step that would cross the end is halved, until none is short enough.
-    if traced.remaining.is_finite()
-        and (traced.remaining > end_margin) != (next.remaining > end_margin) {
+    if progress.remaining.is_finite()
+        and (progress.remaining > end_margin) != (next.remaining > end_margin) {
       stride = step.micrometers / 2
       if stride > 0 { continue }
       return if 0 <= driven - done <= least_cut { driven } else { done }
     }
 
     // A tail can come level and turn back, without crossing the end.
-    if traced.is_level() and next.remaining.abs() > traced.remaining.abs() { break }
-    if next.has_strayed { return none }
+    if progress.is_level() and next.remaining.abs() > progress.remaining.abs() { break }
+    if next.place.has_strayed { return none }
 
     // A stop near the end completes the stretch, so the move has to run into it.
     if step.stop is not none { return max(driven, done + min(overrun, goal - done)) }
-    (stance, traced, done) = (step.stance, next, done + step.micrometers)
+    (stance, progress, done) = (step.stance, next, done + step.micrometers)
   }
 
   done

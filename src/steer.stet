@@ -43,12 +43,12 @@ fn steer_stretch(edit run: Run, edit pilot: Pilot, index: Size, patience: Int) -
 
   stretch = pilot.stretches[index]
   stations = stretch.track.stations.size
-  var progress = stretch.measure(run.rig(), run.last_frame().stance.pose)
+  var progress = measure(stretch, run.rig(), run.last_frame().stance.pose, Alignment {})
   if progress.has_reached_end() { return :finished }
 
   var steering: F64? = none, idle_moves = 0
   loop {
-    decreases (stations - progress.axle_passed, patience - idle_moves)
+    decreases (stations - progress.place.axle_passed(), patience - idle_moves)
 
     before = progress
     planned =
@@ -64,13 +64,18 @@ fn steer_stretch(edit run: Run, edit pilot: Pilot, index: Size, patience: Int) -
       return :stopped(Stopped { stretch: index, reason })
     }
 
-    if not progress.stray <= lost_beyond { return :lost(index) }
+    if not progress.place.stray <= lost_beyond { return :lost(index) }
     if is_at_end(progress.remaining, stop) { return :finished }
 
     // These are the three ways to make no headway.
-    idle_moves = if progress.axle_passed > before.axle_passed { 0 } else { idle_moves + 1 }
+    idle_moves = if progress.place.axle_passed() > before.place.axle_passed() {
+      0
+    } else {
+      idle_moves + 1
+    }
+
     has_missed_end = move.distance < full_move or progress.has_reached_end()
-    is_leaving = before.axle_passed == stations and progress.remaining >= before.remaining
+    is_leaving = before.place.axle_passed() == stations and progress.remaining >= before.remaining
     if idle_moves == patience or has_missed_end or is_leaving { return :lost(index) }
 
     steering = move.steering

@@ -1,6 +1,7 @@
 import ./geometry { point }
 import ./motion { roll }
 import ./samples { semi, semitrailer }
+import ./scene { Direction }
 
 fn at(x: F64, y: F64, hitch_angle: F64 = 0.0) -> Pose {
   Pose { position: point(x, y), heading: 0.0, hitch_angles: [hitch_angle] }
@@ -20,23 +21,24 @@ test "a reverse stretch ends at the tail, and a forward one at the tractor's axl
   shorter = Rig { ..semi(), trailers: [semitrailer(8.0)] }
   (direction, distance, remaining) =
     each((Direction.backward, -5.0, 7.0), (Direction.forward, 5.0, 5.0))
-  progress =
-    Stretch(semi(), direction, poses_over(distance, 0.0), []).measure(shorter, at(0.0, 0.3))
-  expect progress.remaining.is_near(remaining, 1e-9) and progress.stray.is_near(0.3, 1e-9)
+  stretch = Stretch(semi(), direction, poses_over(distance, 0.0), [])
+  progress = measure(stretch, shorter, at(0.0, 0.3), Alignment {})
+  expect progress.remaining.is_near(remaining, 1e-9) and progress.place.stray.is_near(0.3, 1e-9)
 }
 
 test "the end is reached from a centimeter before its line" {
   stretch = Stretch(semi(), :forward, poses_over(5.0, 0.0), [])
-  expect [4.989, 4.991, 5.0, 20.0].map(x => stretch.measure(semi(), at(x, 0.5)).has_reached_end())
-    == [false, true, true, true]
+  expect [4.989, 4.991, 5.0, 20.0].map(
+    x => measure(stretch, semi(), at(x, 0.5), Alignment {}).has_reached_end()
+  ) == [false, true, true, true]
 }
 
 test "the end of two laps is only reached at the end of the second" {
   poses = poses_over(250.0, each(0.2, -0.2))
   stretch = Stretch(semi(), :forward, poses, [])
-  var progress = Progress {}
+  var progress = Progress { place: Alignment {}, remaining: F64.infinity() }
   for i, pose in poses {
-    progress = stretch.measure(semi(), pose, progress)
-    expect progress.has_reached_end() == (i == 1000) and progress.stray < 1e-9
+    progress = measure(stretch, semi(), pose, progress.place)
+    expect progress.has_reached_end() == (i == 1000) and progress.place.stray < 1e-9
   }
 }
