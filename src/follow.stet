@@ -7,7 +7,7 @@ import ../dock { Move, Run, meters, micrometers_in }
 import ./forecast { Spot, full_move }
 import ./pilot { Pilot }
 import ./progress { Alignment, Place, Progress, Trace, measure }
-import ./rig { Tractor }
+import ./rig { Rig, Tractor }
 import ./scene { Direction, Stop, micrometers_per_meter }
 import ./stretch { Stretch, end_margin, level_within }
 
