@@ -8,7 +8,7 @@ import ./forecast { Spot, full_move }
 import ./pilot { Pilot }
 import ./progress { Alignment, Place, Progress, Trace, measure }
 import ./rig { Rig, Tractor }
-import ./scene { Direction, Stop, micrometers_per_meter }
+import ./scene { Direction, Scene, Stance, Step, Stop, micrometers_per_meter }
 import ./stretch { Stretch, end_margin, level_within }
 
 pub data Stopped { stretch: Int, reason: Stop }
