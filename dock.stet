@@ -7,12 +7,11 @@ must only panic explicitly
 import ./src/docking { Docking, Tolerances, judge_docking }
 import ./src/follow { Followed, completes_all, follow_track, stretches_of }
 import ./src/grid { Grid }
+import ./src/micrometers { meters, micrometers_in, rounds_to_nearest }
 import ./src/motion { Pose }
 import ./src/problem { Problem, check_range }
 import ./src/rig { Rig, Trailer }
-import ./src/scene {
-  Direction, Scene, Stance, Stop, micrometers_per_meter, same_shapes_step_alike, starts_like,
-}
+import ./src/scene { Direction, Scene, Stance, Stop, same_shapes_step_alike, starts_like }
 import ./src/sight {
   CameraSightLine, SightLine, are_in_order, camera_sight_lines, is_unblocked, sight_lines,
 }
@@ -415,26 +414,6 @@ internal spec fn Run.is_copy_of(self, original: Run) -> Bool {
     and every i, frame in @frames {
       identical(frame, Frame { ..original.frames[i], camera_sight_lines: frame.camera_sight_lines })
     }
-}
-
-internal fn micrometers_in(distance: F64) -> Size? {
-  claim if 0.0 <= distance <= 1000.0 { result is some(count) and count <= 1_000_000_000 }
-
-  prove if 0.0 <= distance <= 1000.0 { 0.0 <= (distance * micrometers_per_meter).round() <= 1e9 }
-  Size.of(try (distance * micrometers_per_meter).round().to_int())
-}
-
-internal fn meters(micrometers: Int) -> F64 { F64(micrometers) / micrometers_per_meter }
-
-proof fn rounds_to_nearest(distance: F64, wanted: Int, done: Int) {
-  require 0.0 <= distance <= 1000.0, 0 <= done <= wanted
-  require micrometers_in(distance) is some(all) and all == wanted
-
-  claim if done == wanted {
-    (meters(done) - distance).abs() < 6e-7
-  } else {
-    meters(done) < distance
-  }
 }
 
 // Returns every frame, from the start. They're borrowed until the run is next driven or dropped.

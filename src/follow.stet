@@ -3,12 +3,13 @@
 
 part attempt, proofs/follow, repeat, second_try, steer
 
-import ../dock { Move, Run, meters, micrometers_in }
+import ../dock { Move, Run }
 import ./forecast { Spot, full_move }
+import ./micrometers { longest_move, meters, micrometers_in, whole_micrometers_in }
 import ./pilot { Pilot }
 import ./progress { Alignment, Place, Progress, Trace, measure }
 import ./rig { Rig, Tractor }
-import ./scene { Direction, Scene, Stance, Step, Stop, micrometers_per_meter }
+import ./scene { Direction, Scene, Stance, Step, Stop }
 import ./stretch { Stretch, end_margin, level_within }
 
 pub data Stopped { stretch: Int, reason: Stop }

@@ -1,6 +1,7 @@
 // A rig in a yard, and the rules for where it may stand and how far it may move at once.
 
 import ./geometry { Placement, Point, Segment, encloses, sides_of }
+import ./micrometers { meters }
 import ./motion { Pose, is_placed, place_bodies, roll }
 import ./problem { Problem, check_point, check_range, is_in_range, is_point_in_range }
 import ./rig { Rig, Shape }
@@ -20,8 +21,7 @@ const max_stray = 0.0005
 // Rounding moves an angle by far fewer radians than this.
 const angle_rounding = 1e-12
 
-// Steps are whole micrometers of the tractor's rear axle, so that they add up to a move exactly.
-pub const micrometers_per_meter = 1e6
+// No step is more micrometers than this.
 const longest_step = 40_000
 
 pub type Direction = forward | backward
@@ -141,7 +141,7 @@ pub spec fn Scene.rolls_to(
   opaque
   1 <= micrometers <= 40_000
     and from.hitch_angles.size == @rig.trailers.size
-    and identical(to, roll(@rig, from, sign_of(direction) * F64(micrometers) / 1e6, steering))
+    and identical(to, roll(@rig, from, sign_of(direction) * (F64(micrometers) / 1e6), steering))
 }
 
 // It's a safe step, of just this many micrometers.
@@ -208,7 +208,7 @@ spec fn Scene.is_too_long(
   if from.pose.hitch_angles.size != @rig.trailers.size { return false }
   if not 1 <= micrometers <= 40_000 { return false }
 
-  halfway = roll(@rig, from.pose, sign_of(direction) * F64(micrometers) / 1e6 / 2.0, steering)
+  halfway = roll(@rig, from.pose, sign_of(direction) * (F64(micrometers) / 1e6) / 2.0, steering)
   any next: Pose {
     @rolls_to(from.pose, direction, steering, micrometers, next) and any places: List<Placement> {
       is_placed(@rig, next, places)
@@ -418,7 +418,7 @@ fn Scene.try_step(
   claim if fails stop { @is_blocked(from, direction, steering, micrometers, stop) }
 
   sign = if direction == :forward { 1.0 } else { -1.0 }
-  distance = sign * F64(micrometers) / micrometers_per_meter
+  distance = sign * meters(micrometers)
   pose = roll(@rig, from.pose, distance, steering)
   places = place_bodies(@rig, pose)
   if not @is_short_enough(from, places) { return none }

@@ -14,9 +14,6 @@ const least_cut = 1000
 // The stop is within one more step, which is at most 4 cm, so this is sure to reach it.
 const overrun = 100_000
 
-// No move may be more micrometers than this, so one that's lengthened past it is made in parts.
-const longest_move = 1_000_000_000
-
 // Returns none unless that completes every stretch, and keeps to the track.
 fn second_try(take run: Run, original: Run, stretches: [Stretch]) -> Run? {
   proved require is_parked_like(run, original)
@@ -24,8 +21,7 @@ fn second_try(take run: Run, original: Run, stretches: [Stretch]) -> Run? {
 
   claim succeeds and if result is some(done) { has_finished(done, old run, stretches) }
 
-  most_extra =
-    (most_without_headway(run, original) * micrometers_per_meter).to_int_clamped(0, 1 << 56)
+  most_extra = whole_micrometers_in(most_without_headway(run, original))
   spec var ends: List<Int> = []
   for index, stretch in stretches {
     invariant has_completed(run, stretches[..index], ends)
@@ -59,6 +55,7 @@ fn fit_stretch(edit run: Run, stretch: Stretch, most_extra: Size) -> Bool {
     limit = if index == stretch.moves.size - 1 { driven + most_extra } else { driven }
     length = fitted_length(run, stretch, progress, steering, driven, limit) else return false
 
+    // One that's lengthened past the longest move is made in parts.
     var left = length
     while left > 0 {
       invariant has_driven(run, old run, stretch.direction)
