@@ -4,6 +4,8 @@
 // A panic aborts the C program, whose numbers may come from a stranger's file.
 must only panic explicitly
 
+part src/closest, src/proofs/dock, src/refit
+
 import ./src/docking { Docking, Tolerances, judge_docking }
 import ./src/follow { Followed, completes_all, follow_track, stretches_of }
 import ./src/grid { Grid }
@@ -93,16 +95,6 @@ pub type Run { scene: Scene, frames: List<Frame>, legs: List<Leg> } where frames
       == @frames[i - 1].corrections
         + corrections_between(@frames[i - 1].direction, @frames[i].direction)
   }
-
-spec fn corrections_between(before: Direction?, after: Direction?) -> Int {
-  if before is some(:backward) and after is some(:forward) { 1 } else { 0 }
-}
-
-// The yard or the rig makes no sense, which is just when `Scene` fails, or else the start is bad.
-spec fn cannot_park(yard: Yard, rig: Rig, start: Pose) -> Bool {
-  opaque
-  if Scene(yard, rig) returns scene { scene.rules_out(start) }
-}
 
 // Parks a rig in a yard. Trailers that have no hitch angle in `start` begin straight. The run keeps
 // its own copy of all three.
@@ -231,55 +223,6 @@ export fn Run.drive(edit self, move: Move) -> Leg fails Problem {
   leg
 }
 
-// One more micrometer isn't safe, either as a step of its own or added to the last step.
-spec fn ends_blocked(scene: Scene, frames: [Frame], move: Move, why: Stop) -> Bool {
-  last = frames.last() else return false
-  if scene.is_blocked(last.stance, move.direction, move.steering, 1, why) { return true }
-  before = frames.get(frames.size - 2) else return false
-  any length in 1..40_000 {
-    scene.rolls_to(before.stance.pose, move.direction, move.steering, length, last.stance.pose)
-      and scene.is_blocked(before.stance, move.direction, move.steering, length + 1, why)
-  }
-}
-
-// From this frame, the move would roll no more than a millimeter before it was blocked.
-spec fn is_soon_blocked(scene: Scene, from: Frame, move: Move, why: Stop) -> Bool {
-  opaque
-  any tried: List<Frame> {
-    ends_blocked(scene, tried, move, why) and any marks: List<Int> {
-      has_rolled(scene, tried, move, marks)
-        and identical(tried[0], from)
-        and marks[marks.size - 1] <= 1000
-    }
-  }
-}
-
-proof fn shows_soon_blocked(scene: Scene, tried: [Frame], move: Move, marks: [Int], why: Stop) {
-  require has_rolled(scene, tried, move, marks),
-    ends_blocked(scene, tried, move, why),
-    marks[marks.size - 1] <= 1000
-
-  claim is_soon_blocked(scene, tried[0], move, why)
-}
-
-// Each frame follows from the one before it. `marks` has how many micrometers into the move each
-// is.
-spec fn has_rolled(scene: Scene, frames: [Frame], move: Move, marks: [Int]) -> Bool {
-  marks.size == frames.size
-    and marks.size > 0
-    and marks[0] == 0
-    and every mark in marks { 0 <= mark <= 1 << 56 }
-    and every i in 1..frames.size {
-      scene.rolls_to(
-        frames[i - 1].stance.pose,
-        move.direction,
-        move.steering,
-        marks[i] - marks[i - 1],
-        frames[i].stance.pose,
-      ) and identical(frames[i].distance, frames[0].distance + meters(marks[i]))
-    }
-}
-
 // Corrections are counted from frame to frame, so a move that goes nowhere can't make or hide one.
 fn Run.record(edit self, take stance: Stance, direction: Direction, distance: F64) {
   proved require @scene.allows(stance) and @scene.is_careful(@last_frame().stance, stance)
@@ -335,18 +278,6 @@ export fn Run.replay_with(self, trailers: [Trailer]) -> Run fails Problem {
   replay
 }
 
-spec fn Run.cannot_restart_with(self, trailers: [Trailer]) -> Bool {
-  any other: Rig {
-    identical(other.tractor, @scene.rig.tractor)
-      and identical(other.trailers[..], trailers)
-      and any pose: Pose {
-        pose.hitch_angles.size == min(trailers.size, @scene.rig.trailers.size)
-          and starts_like(pose, @frames[0].stance.pose)
-          and cannot_park(@scene.yard, other, pose)
-      }
-  }
-}
-
 // Parks this run's tractor at its start again, with other trailers.
 fn Run.restart_with(self, trailers: [Trailer]) -> Run fails Problem {
   var start = copy @frames[0].stance.pose
@@ -354,8 +285,13 @@ fn Run.restart_with(self, trailers: [Trailer]) -> Run fails Problem {
   Run(@scene.yard, Rig { tractor: @scene.rig.tractor, trailers }, start)
 }
 
-// Returns a new run with other trailers, steered to keep its last axle on the path of this one's.
-// It starts, or is refused, just as a replay does.
+// Returns a new run with other trailers that keeps its last axle on the path of this one's, and how
+// that ended. It starts, or is refused, just as a replay does.
+//
+// It makes this run's own moves if they finish on that path, and otherwise steers anew. If that's
+// stopped or lost, it has a second try with this run's steering, cut short or lengthened to end
+// each stretch level. If that fails too, it gives the steered run. This run's own trailers always
+// finish, whatever their cameras, if only as a copy of it.
 export fn Run.follow_with(self, trailers: [Trailer]) -> Followed fails Problem {
   claim never panics
   claim terminates
@@ -381,39 +317,6 @@ export fn Run.follow_with(self, trailers: [Trailer]) -> Followed fails Problem {
   claim if succeeds and @scene.rig.has_trailers_like(trailers) { result.ending is :finished }
 
   follow_track(self, @restart_with(trailers))
-}
-
-// Returns a copy of this run that has another rig's cameras, and their sight lines.
-internal fn Run.with_cameras_of(self, other: Rig) -> Run {
-  proved require other.makes_sense() and @scene.rig.has_trailers_like(other.trailers)
-
-  claim result.is_copy_of(self) and result.scene.rig.trailers == other.trailers
-
-  scene = @scene.with_cameras_of(other)
-  frames = @frames.map(frame => Frame {
-    ..frame,
-    camera_sight_lines: camera_sight_lines(scene, frame.stance.bodies),
-  })
-
-  prove every i in 1..frames.size {
-    scene.is_careful(frames[i - 1].stance, frames[i].stance)
-      and scene.is_short(frames[i - 1].stance, frames[i].stance)
-  } by {
-    same_shapes_step_alike(@scene, scene, @frames[i - 1].stance, @frames[i].stance)
-  }
-
-  Run { scene, frames, legs: @legs }
-}
-
-// The two runs differ in nothing but their cameras, and those cameras' sight lines.
-internal spec fn Run.is_copy_of(self, original: Run) -> Bool {
-  identical(@scene.yard, original.scene.yard)
-    and @scene.rig.is_refit_of(original.scene.rig)
-    and identical(@legs, original.legs)
-    and @frames.size == original.frames.size
-    and every i, frame in @frames {
-      identical(frame, Frame { ..original.frames[i], camera_sight_lines: frame.camera_sight_lines })
-    }
 }
 
 // Returns every frame, from the start. They're borrowed until the run is next driven or dropped.
@@ -474,16 +377,6 @@ export fn Run.blind_distance(self) -> F64 {
   total
 }
 
-// A step is blind if it's in reverse, and ends with no sight line at all.
-spec fn blind_up_to(frames: [Frame], last: Int) -> F64 {
-  if not 1 <= last < frames.size { return 0.0 }
-  earlier = blind_up_to(frames, last - 1)
-  lines = frames[last].sight_lines.size + frames[last].camera_sight_lines.size
-  if lines >= 1 or frames[last].direction is not some(:backward) { return earlier }
-
-  earlier + (frames[last].distance - frames[last - 1].distance)
-}
-
 // Returns the ground that each mirror shows in a frame, in the order of the tractor's mirrors.
 export fn Run.mirror_views(self, frame: Int) -> List<MirrorView> fails Problem {
   claim never panics
@@ -519,50 +412,6 @@ export fn Run.closest_by_body(self) -> List<Closest> {
   List.filled_by(@scene.shapes.size, body => @closest_of(body))
 }
 
-// It really happened, and that body is no nearer to anything in any other frame, nor as near in an
-// earlier one.
-spec fn Run.is_closest(self, body: Int, closest: Closest) -> Bool {
-  closest.body == body
-    and 0 <= closest.frame < @frames.size
-    and identical(closest.clearance, @frames[closest.frame].stance.bodies[body].clearance)
-    and every frame in @frames {
-      frame.stance.bodies[body].clearance.gap >= closest.clearance.gap
-    }
-    and every frame in @frames[..closest.frame] {
-      frame.stance.bodies[body].clearance.gap > closest.clearance.gap
-    }
-}
-
-fn Run.closest_of(self, body: Int) -> Closest {
-  require 0 <= body < @scene.shapes.size
-
-  claim @is_closest(body, result)
-
-  var frame = 0
-  for index in 1..@frames.size {
-    // So far, no frame is nearer, and no earlier one is as near.
-    invariant 0 <= frame < index
-      and every seen in 0..index {
-        @frames[seen].stance.bodies[body].clearance.gap
-          >= @frames[frame].stance.bodies[body].clearance.gap
-      }
-      and every seen in 0..frame {
-        @frames[seen].stance.bodies[body].clearance.gap
-          > @frames[frame].stance.bodies[body].clearance.gap
-      }
-
-    if @clearance(index, body).gap < @clearance(frame, body).gap { frame = index }
-  }
-
-  Closest { frame, body, clearance: @clearance(frame, body) }
-}
-
-fn Run.clearance(self, frame: Int, body: Int) -> Clearance {
-  require 0 <= frame < @frames.size, 0 <= body < @scene.shapes.size
-
-  @frames[frame].stance.bodies[body].clearance
-}
-
 // Returns the closest call with each side of the yard and each obstacle, nearest first. This shows
 // the near miss with a bollard that `closest_by_body` hides once the trailer is against the dock.
 export fn Run.closest_by_barrier(self) -> List<Closest> {
@@ -572,44 +421,6 @@ export fn Run.closest_by_barrier(self) -> List<Closest> {
   for walls in @scene.walls.chunks_by(wall => wall.barrier) { found.push(@closest_to(walls)) }
   found.sort_by(closest => closest.clearance.gap)
   found
-}
-
-fn Run.closest_to(self, walls: [Wall]) -> Closest {
-  require walls.size > 0
-
-  // It really happened, and no body is nearer to these walls in any frame.
-  claim 0 <= result.frame < @frames.size
-    and 0 <= result.body < @scene.shapes.size
-    and identical(result, @measure(result.frame, result.body, walls))
-  claim every body in 0..@scene.shapes.size {
-    every frame in 0..@frames.size {
-      not @measure(frame, body, walls).clearance.gap < result.clearance.gap
-    }
-  }
-
-  var best = @measure(0, 0, walls)
-  for body in 0..@scene.shapes.size {
-    for frame in 0..@frames.size {
-      call = @measure(frame, body, walls)
-      if call.clearance.gap < best.clearance.gap { best = call }
-    }
-  }
-
-  best
-}
-
-fn Run.measure(self, frame: Int, body: Int, walls: [Wall]) -> Closest {
-  require 0 <= frame < @frames.size, 0 <= body < @scene.shapes.size, walls.size > 0
-
-  place = @frames[frame].stance.bodies[body].place
-  Closest { frame, body, clearance: measure_clearance(@scene.shapes[body], place, walls) }
-}
-
-// It's the same rig in the same yard, and has all of the earlier run's frames.
-internal spec fn Run.continues(self, earlier: Run) -> Bool {
-  identical(@scene, earlier.scene)
-    and @frames.size >= earlier.frames.size
-    and identical(@frames[..earlier.frames.size], earlier.frames[..])
 }
 
 internal fn Run.scene(self) -> read Scene { @scene }
