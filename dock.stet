@@ -80,10 +80,7 @@ pub type Run { scene: Scene, frames: List<Frame>, legs: List<Leg> } where frames
   }
   claim every frame in @frames { are_in_order(frame.camera_sight_lines) }
   // **Faithful replay.** Each move can be made again.
-  claim every leg in @legs {
-    0.0 <= leg.move.distance <= 1000.0
-      and leg.move.steering.abs() <= @scene.rig.tractor.max_steering
-  }
+  claim every leg in @legs { is_possible(@scene, leg.move) }
   // Following may repeat just the part that was driven.
   claim every leg in @legs { leg.driven <= 1000.0 }
   // **Fair count.**
@@ -130,63 +127,37 @@ export fn Run.new(yard: Yard, rig: Rig, start: Pose) -> Run fails Problem {
 // gives that stop. A move that fails changes nothing.
 export fn Run.drive(edit self, move: Move) -> Leg fails Problem {
   spec known = old @frames.size
-  spec is_turnabout = (old self).last_frame().direction is some(way) and way != move.direction
-  spec is_valid =
-    0.0 <= move.distance <= 1000.0 and move.steering.abs() <= (old @scene).rig.tractor.max_steering
+  spec from = (old self).last_frame()
+  spec is_turnabout = from.direction is some(way) and way != move.direction
 
   claim never panics
   claim terminates
-  claim succeeds == is_valid
+
+  // Only a move that's out of range is refused. Any other just adds its frames and its leg.
+  claim succeeds == is_possible(old @scene, move)
   claim if fails { identical(self, old self) }
-  claim identical(@scene, old @scene)
-    and @frames.size >= known
-    and identical(@frames[..known], old @frames)
+  claim @continues(old self)
   claim if succeeds {
     identical(result.move, move) and identical(@legs, old @legs + [result])
   }
 
-  // **Fair count.** However many frames a move has, it's one correction at most.
-  claim every frame in @frames[known..] { frame.direction == move.direction }
-  claim @corrections()
-    == (old self).corrections()
-      + if @frames.size == known {
-        0
-      } else {
-        corrections_between((old self).last_frame().direction, move.direction)
-      }
-
-  // A change of direction that's stopped within its first millimeter never counts.
-  claim if succeeds and result.stop is not none and result.driven <= 0.001 and is_turnabout {
-    result.driven == 0.0 and @frames.size == known and @corrections() == (old self).corrections()
-  }
-
-  // **No false stop.** A move goes the whole way, or to where one more micrometer isn't safe.
-  // Only a change of direction may go nowhere instead, if that place is within a millimeter.
+  // **No false stop.** It really rolls as far as its leg says. That's the whole way, or to where
+  // one more micrometer isn't safe. Only a change of direction may go nowhere instead.
+  claim if succeeds { rolls_as_reported(@scene, @frames[known - 1..], result) }
+  claim if succeeds and result.stop is none { is_all_of(result.driven, move.distance) }
+  claim if succeeds and result.stop is not none { result.driven < move.distance }
   claim if succeeds and result.stop is some(why) {
     ends_blocked(@scene, @frames[known - 1..], move, why)
-      or (is_turnabout
-        and @frames.size == known
-        and is_soon_blocked(@scene, @last_frame(), move, why))
+      or (is_turnabout and @frames.size == known and is_soon_blocked(@scene, from, move, why))
   }
 
-  claim if succeeds and result.stop is none {
-    micrometers_in(move.distance) is some(all) and identical(result.driven, meters(all))
-  }
-
-  claim if succeeds {
-    if result.stop is none {
-      (result.driven - move.distance).abs() < 6e-7
-    } else {
-      result.driven < move.distance
-    }
-  }
-
-  // The rig really rolls as far as the leg says, with the move's steering.
-  claim if succeeds {
-    any marks: List<Int> {
-      has_rolled(@scene, @frames[known - 1..], move, marks)
-        and identical(result.driven, meters(marks[marks.size - 1]))
-    }
+  // **Fair count.** However many frames a move has, it's one correction at most. A change of
+  // direction that's stopped within its first millimeter has none, so it never counts.
+  claim every frame in @frames[known..] { frame.direction == move.direction }
+  claim @corrections() - from.corrections
+    == if @frames.size == known { 0 } else { corrections_between(from.direction, move.direction) }
+  claim if succeeds and is_turnabout and result.stop is not none and result.driven <= 0.001 {
+    result.driven == 0.0 and @frames.size == known
   }
 
   check_range(:move_distance, @legs.size, move.distance)

@@ -12,6 +12,27 @@ spec fn cannot_park(yard: Yard, rig: Rig, start: Pose) -> Bool {
   if Scene(yard, rig) returns scene { scene.rules_out(start) }
 }
 
+// Its distance and its steering are in range.
+spec fn is_possible(scene: Scene, move: Move) -> Bool {
+  0.0 <= move.distance <= 1000.0 and move.steering.abs() <= scene.rig.tractor.max_steering
+}
+
+// The frames roll as far as the leg says, with its move's steering.
+spec fn rolls_as_reported(scene: Scene, frames: [Frame], leg: Leg) -> Bool {
+  any marks: List<Int> {
+    has_rolled(scene, frames, leg.move, marks)
+      and identical(leg.driven, meters(marks[marks.size - 1]))
+  }
+}
+
+// That's this distance, to the nearest micrometer. The margin would catch a slip in
+// `micrometers_in` or `meters`, which the code uses too.
+spec fn is_all_of(driven: F64, distance: F64) -> Bool {
+  micrometers_in(distance) is some(all)
+    and identical(driven, meters(all))
+    and (driven - distance).abs() < 6e-7
+}
+
 // One more micrometer isn't safe, either as a step of its own or added to the last step.
 spec fn ends_blocked(scene: Scene, frames: [Frame], move: Move, why: Stop) -> Bool {
   last = frames.last() else return false
