@@ -1,20 +1,19 @@
 // Perspective from a point on the ground.
 
-import ./geometry { Placement, Point, Segment, unit_vector }
-import ./rig { Mirror }
+import ./geometry { Point, Segment }
 
 // Clipping rounds, and can leave a crack beside an edge that really reaches a cone's side. So
 // nothing is seen through a range of bearings that's no wider than this.
 pub const narrowest_gap = 1e-6
 
-// The triangle from an eye to a far edge, and the wedge beyond it. `first` and `last` lead from the
-// eye to that edge's ends.
-pub data Cone { eye: Point, first: Point, last: Point }
+// The triangle from an eye at its apex to a far edge, and the wedge beyond it. `first` and `last`
+// lead from the apex to that edge's ends.
+pub data Cone { apex: Point, first: Point, last: Point }
 
 // Returns the point as a mix of `first` and `last`. Neither is negative if it's in the wedge, and
 // their sum is its depth, which is 1 on the far edge.
 pub fn Cone.to_local(self, world: Point) -> Point {
-  offset = world - @eye
+  offset = world - @apex
   Point { x: offset.cross(@last), y: @first.cross(offset) } / @first.cross(@last)
 }
 
@@ -48,16 +47,7 @@ pub fn keep_positive(segment: Segment, f: fn(Point) -> F64) -> Segment? {
   segment
 }
 
-pub fn mirror_cone(mirror: Mirror, tractor: Placement) -> Cone {
-  aim = tractor.heading + mirror.aim
-  Cone {
-    eye: tractor.to_world(mirror.position),
-    first: unit_vector(aim - mirror.field_of_view / 2.0),
-    last: unit_vector(aim + mirror.field_of_view / 2.0),
-  }
-}
-
 // Returns the point that has this bearing and depth.
 pub fn Cone.point_at(self, fraction: F64, distance: F64) -> Point {
-  @eye + @first.mix(@last, fraction) * distance
+  @apex + @first.mix(@last, fraction) * distance
 }

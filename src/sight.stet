@@ -1,8 +1,8 @@
 // Finds which mirrors and cameras show the dock. Every body is as tall as they are, and so is every
 // wall that isn't low.
 
-import ./camera { camera_cone }
-import ./cone { Cone, bearing, depth, keep_positive, mirror_cone, narrowest_gap }
+import ./cone { Cone, bearing, depth, keep_positive, narrowest_gap }
+import ./eye { Eye, camera_eye, mirror_eye }
 import ./geometry { Point, Segment, point }
 import ./scene { PlacedBody, Scene }
 
@@ -35,9 +35,10 @@ pub fn sight_lines(scene: Scene, bodies: [PlacedBody]) -> List<SightLine> {
 
   var found = List<SightLine>()
   for index, mirror in scene.rig.tractor.mirrors {
-    line = best_line_to_dock(scene, bodies, mirror_cone(mirror, bodies[0].place)) else continue
+    line = best_line_to_dock(scene, bodies, mirror_eye(mirror, bodies[0].place)) else continue
 
-    // The search only proposes a line. It counts if it passes this plain test too.
+    // The search only proposes a line. It counts if it passes this plain test too, which one from a
+    // covered mirror doesn't.
     if clears_bodies(scene, bodies, line) { found.push(SightLine { mirror: index, line }) }
   }
 
@@ -96,8 +97,10 @@ pub fn camera_sight_lines(scene: Scene, bodies: [PlacedBody]) -> List<CameraSigh
 
   var found = List<CameraSightLine>()
   for trailer in 1..bodies.size {
-    view = camera_cone(scene, bodies, trailer) else continue
-    line = best_line_to_dock(scene, bodies, view, ignored_body: trailer) else continue
+    eye = camera_eye(scene, bodies, trailer) else continue
+    if eye.is_covered(scene, bodies) { continue }
+
+    line = best_line_to_dock(scene, bodies, eye) else continue
     sight = CameraSightLine { trailer, line }
     if sight.clears_bodies(scene, bodies) { found.push(sight) }
   }
@@ -128,36 +131,31 @@ fn CameraSightLine.clears_bodies(self, scene: Scene, bodies: [PlacedBody]) -> Bo
 // A range of bearings.
 data Span { from: F64, to: F64 }
 
-// Returns the line to the middle of the widest stretch of the dock that's in view. A camera's
-// view already leaves out its own trailer, which is ignored here since the eye is on its edge.
-fn best_line_to_dock(
-  scene: Scene,
-  bodies: [PlacedBody],
-  view: Cone,
-  ignored_body: Int? = none,
-) -> Segment? {
-  claim if result is some(line) { identical(line.from, view.eye) }
+// Returns the line to the middle of the widest stretch of the dock that's in view.
+fn best_line_to_dock(scene: Scene, bodies: [PlacedBody], eye: Eye) -> Segment? {
+  claim if result is some(line) { identical(line.from, eye.view.apex) }
 
+  view = eye.view
   dock = scene.yard.dock
-  distance = (dock.to - dock.from).cross(view.eye - dock.from).abs() / dock.length()
+  distance = (dock.to - dock.from).cross(view.apex - dock.from).abs() / dock.length()
   if distance <= dock_tolerance { return none }  // It's edge on.
 
   right_of_last = try keep_positive(dock, p => view.to_local(p).x)
   target = try keep_positive(right_of_last, p => view.to_local(p).y)
-  cone = Cone { eye: view.eye, first: target.from - view.eye, last: target.to - view.eye }
+  cone = Cone { apex: view.apex, first: target.from - view.apex, last: target.to - view.apex }
   spread = cone.first.cross(cone.last).abs() / (cone.first.length() * cone.last.length())
   if not spread > narrowest_target { return none }
 
   var shadows = List<Span>()
   for index, body in bodies {
-    if index == ignored_body { continue }
+    if not eye.can_be_hidden_by(index) { continue }
     for side in body.sides() {
       if shadow_of(cone, side, 1.0) is some(shadow) { shadows.push(shadow) }
     }
   }
 
   wall_depth = 1.0 - dock_tolerance / distance
-  out = toward_eye(dock, view.eye)
+  out = toward_eye(dock, view.apex)
   for wall in scene.walls {
     if wall.is_low { continue }
     if footing_of(wall.edge, dock, out) is some(footing) {
@@ -180,7 +178,7 @@ fn best_line_to_dock(
   }
 
   gap = try widest_gap(shadows)
-  Segment { from: view.eye, to: target.at((gap.from + gap.to) / 2.0) }
+  Segment { from: view.apex, to: target.at((gap.from + gap.to) / 2.0) }
 }
 
 // Returns the unit vector that's square to the dock's face, on the eye's side of it.

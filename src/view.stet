@@ -1,7 +1,7 @@
 // Traces the ground that a mirror or a camera shows, for a viewer to draw.
 
-import ./camera { camera_cone }
-import ./cone { Cone, bearing, depth, keep_positive, mirror_cone, narrowest_gap }
+import ./cone { Cone, bearing, depth, keep_positive, narrowest_gap }
+import ./eye { Eye, camera_eye, mirror_eye }
 import ./geometry { Point, Segment }
 import ./scene { PlacedBody, Scene }
 
@@ -12,13 +12,9 @@ pub data MirrorView { corners: List<Point> }
 pub fn mirror_views(scene: Scene, bodies: [PlacedBody]) -> List<MirrorView> {
   require bodies.size == scene.shapes.size
 
-  edges = bodies.flat_map(body => body.sides()) + tall_edges(scene)
-
-  scene.rig.tractor.mirrors.map(mirror => {
-    cone = mirror_cone(mirror, bodies[0].place)
-    MirrorView {
-      corners: if is_covered(scene, bodies, cone.eye) { [] } else { visible_ground(cone, edges) },
-    }
+  walls = tall_edges(scene)
+  scene.rig.tractor.mirrors.map(mirror => MirrorView {
+    corners: ground_shown(scene, bodies, walls, mirror_eye(mirror, bodies[0].place)),
   })
 }
 
@@ -32,36 +28,33 @@ pub fn camera_views(scene: Scene, bodies: [PlacedBody]) -> List<CameraView> {
   var views = List<CameraView>()
   for trailer in 1..bodies.size {
     if scene.rig.trailers[trailer - 1].camera is none { continue }
-    views.push(CameraView { trailer, corners: camera_ground(scene, bodies, trailer) })
+    corners = match camera_eye(scene, bodies, trailer) {
+      some(eye) => ground_shown(scene, bodies, tall_edges(scene), eye)
+      none => []
+    }
+
+    views.push(CameraView { trailer, corners })
   }
 
   views
 }
 
-fn camera_ground(scene: Scene, bodies: [PlacedBody], trailer: Int) -> List<Point> {
-  require bodies.size == scene.shapes.size, 1 <= trailer < bodies.size
+fn ground_shown(scene: Scene, bodies: [PlacedBody], walls: [Segment], eye: Eye) -> List<Point> {
+  require bodies.size == scene.shapes.size
 
-  cone = camera_cone(scene, bodies, trailer) else return []
-  var edges = tall_edges(scene)
+  if eye.is_covered(scene, bodies) { return [] }
+
+  var sides = List<Segment>()
   for index, body in bodies {
-    if index != trailer { edges.extend(body.sides()) }
+    if eye.can_be_hidden_by(index) { sides.extend(body.sides()) }
   }
 
-  visible_ground(cone, edges)
+  // Either order shows the same ground, but changing it would round the corners differently.
+  visible_ground(eye.view, if eye.mount is :mirror { sides + walls } else { walls + sides })
 }
 
 fn tall_edges(scene: Scene) -> List<Segment> {
   scene.walls.filter(wall => not wall.is_low).map(wall => wall.edge)
-}
-
-fn is_covered(scene: Scene, bodies: [PlacedBody], eye: Point) -> Bool {
-  require bodies.size == scene.shapes.size
-
-  for index, body in bodies {
-    if scene.shapes[index].outline.has(body.place.to_local(eye)) { return true }
-  }
-
-  false
 }
 
 // An edge as the eye sees it. At each end, x is the bearing and y is the nearness, which is 1 over
@@ -90,7 +83,7 @@ fn visible_ground(cone: Cone, edges: [Segment]) -> List<Point> {
     if cone.clip(edge) is some(local) { slats = overlay(slats, Image.of(local)) }
   }
 
-  var corners: List<Point> = [cone.eye]
+  var corners: List<Point> = [cone.apex]
   for slat in slats {
     if slat.to - slat.from <= narrowest_gap or slat.image == horizon { continue }
     for x in [slat.from, slat.to] {
