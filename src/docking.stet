@@ -1,6 +1,6 @@
 // Judges how well a rig's last body is backed up to the dock.
 
-import ./geometry { Placement, Point, Segment }
+import ./geometry { Placement, Segment }
 import ./problem { Problem }
 import ./rig { Body }
 
@@ -39,17 +39,11 @@ pub fn Tolerances.validate(self) fails Problem {
 
 pub fn judge_docking(dock: Segment, body: Body, place: Placement, within: Tolerances) -> Docking {
   outline = body.outline()
-  out = way_out(dock, place.to_world(outline.low.mix(outline.high, 0.5)))
+  out = dock.normal_toward(place.to_world(outline.low.mix(outline.high, 0.5)))
   tail = body.tail_at(place) - dock.at(0.5)
   (gap, offset) = (out.dot(tail), out.cross(tail))
   skew = out.cross(place.forward).atan2(out.dot(place.forward))
   is_docked =
     gap.abs() <= within.gap and offset.abs() <= within.offset and skew.abs() <= within.skew
   Docking { gap, offset, skew, is_docked }
-}
-
-// Returns the unit vector that's square to the dock, on the target's side of it.
-fn way_out(dock: Segment, target: Point) -> Point {
-  left = (dock.to - dock.from).perpendicular() / dock.length()
-  if left.dot(target - dock.from) < 0.0 { -left } else { left }
 }

@@ -24,6 +24,13 @@ pub fn Segment.nearest_to(self, target: Point) -> Point {
   @at(along / span.length_squared())
 }
 
+// Returns the unit vector that's square to the segment, on the target's side of it. That's the left
+// for a target that's on its line.
+pub fn Segment.normal_toward(self, target: Point) -> Point {
+  left = (@to - @from).perpendicular() / @length()
+  if left.dot(target - @from) < 0.0 { -left } else { left }
+}
+
 // Where something stands and which way it faces. `forward` is `heading` as a unit vector.
 pub data Placement { origin: Point, heading: F64, forward: Point }
 

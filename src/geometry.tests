@@ -55,3 +55,9 @@ test "an L encloses its arms and not its notch, in either order" {
   expect encloses(shape, point(3.0, 1.0)) and encloses(shape, point(1.0, 2.0))
   expect not encloses(shape, point(3.0, 3.0)) and not encloses(shape, point(-1.0, 2.0))
 }
+
+test "a segment's normal is on the target's side, or on the left for one that's on its line" {
+  (y, normal) = each((5.0, 1.0), (1.0, 1.0), (-5.0, -1.0))
+  expect Segment { from: point(0.0, 1.0), to: point(3.0, 1.0) }.normal_toward(point(9.0, y))
+    == point(0.0, normal)
+}
