@@ -78,7 +78,7 @@ pub fn roll(rig: Rig, from: Pose, distance: F64, steering: F64) -> Pose {
     var swing = 0.0, weighted_swings = 0.0
     for stage in 0..4 {
       angle = from.hitch_angles[index] + swing * stage_leads[stage]
-      pulled = follow(puller[stage], hitch_offset, angle, trailer.body.wheelbase)
+      pulled = towed(puller[stage], hitch_offset, angle, trailer.body.wheelbase)
       swing = puller[stage].turn - pulled.turn
       weighted_swings += swing * stage_weights[stage]
       puller[stage] = pulled
@@ -98,7 +98,7 @@ const stage_leads = [0.0, 0.5, 0.5, 1.0]
 const stage_weights = [1.0, 2.0, 2.0, 1.0]
 
 // The part of the hitch's movement that's along a trailer rolls it, and the rest turns it.
-fn follow(puller: Rate, hitch_offset: F64, hitch_angle: F64, wheelbase: F64) -> Rate {
+fn towed(puller: Rate, hitch_offset: F64, hitch_angle: F64, wheelbase: F64) -> Rate {
   hitch = point(puller.roll, -hitch_offset * puller.turn).rotate(unit_vector(hitch_angle))
   Rate { roll: hitch.x, turn: hitch.y / wheelbase }
 }
