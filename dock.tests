@@ -4,24 +4,13 @@ import ./src/motion { place_bodies, roll }
 import ./src/problem { BadNumber }
 import ./src/rig { Body, Mirror, Tractor }
 import ./src/samples {
-  block, fence, field_with, post, rig_of, road_train, semi, semitrailer, toy_body, yard_with,
+  at, block, fence, field_with, post, rig_of, road_train, semi, semitrailer, toy_body, yard_with,
 }
 import ./src/scene { Contact }
 import ./src/yard { Obstacle }
-
-fn at(x: F64, y: F64, hitch_angles: [F64] = []) -> Pose {
-  Pose { position: point(x, y), heading: 0.0, hitch_angles }
-}
+import ./tests/maneuvers { ahead, back }
 
 fn semi_among(obstacles: [Obstacle]) -> Run { Run(yard_with(obstacles), semi(), at(0.0, 0.0)) }
-
-fn ahead(distance: F64, steering: F64 = 0.0) -> Move {
-  Move { direction: :forward, distance, steering }
-}
-
-fn back(distance: F64, steering: F64 = 0.0) -> Move {
-  Move { direction: :backward, distance, steering }
-}
 
 test "a clear move is driven in full" {
   var run = semi_among([])
@@ -57,7 +46,7 @@ test "a trailer's tail swings out into a fence that its wheels miss" {
 test "a tail can't swing through a post and back between two frames" {
   // Over these 4 cm the tail goes 10 cm to the left, and comes back to where it was.
   rig = rig_of(toy_body(), [toy_body(rear_overhang: 100.0)])
-  start = Pose { ..at(0.0, 0.0, [-0.010452]), heading: -0.010452 }
+  start = at(0.0, 0.0, [-0.010452], heading: -0.010452)
   var run = Run(field_with([post(-99.0, 0.14)]), rig, start)
   leg = run.drive(ahead(0.04, 0.049.atan()))
   expect leg.stop == :too_near(Contact { body: 1, barrier: :obstacle(0) }) and leg.driven < 0.02
@@ -85,7 +74,7 @@ test "a rig that drifts into a fence at map coordinates stops there" {
   (x, y, heading) = (500_000.0, 5_400_000.0, 0.0003)
   side = y + 1.51 + 4.01 * heading
   outline = block(x - 50.0, y - 50.0, x + 50.0, side).corners
-  var run = Run(Yard { ..yard_with([]), outline }, semi(), Pose { ..at(x, y), heading })
+  var run = Run(Yard { ..yard_with([]), outline }, semi(), at(x, y, heading: heading))
   leg = run.drive(ahead(0.02))
   expect leg.stop == :too_near(Contact { body: 0, barrier: :outline_side(2) })
   expect leg.driven.is_near(0.01, 0.001) and run.frames().size < 20
@@ -175,9 +164,10 @@ test "a start that's impossible is refused" {
     index: 0,
   })
 
-  expect Run(yard, semi(), Pose { ..at(0.0, 0.0), heading: F64.infinity() }) fails :out_of_range(
-    BadNumber { quantity: :start_heading, index: 0 }
-  )
+  expect Run(yard, semi(), at(0.0, 0.0, heading: F64.infinity())) fails :out_of_range(BadNumber {
+    quantity: :start_heading,
+    index: 0,
+  })
 }
 
 test "a start wholly inside a solid obstacle is refused, whatever its shape and height" {
@@ -309,7 +299,7 @@ test "driving forward with the dock hidden isn't blind reversing" {
 }
 
 test "ground that's passed over twice counts once" {
-  var run = Run(yard_with([]), semi(), Pose { ..at(0.0, 0.0), heading: each(0.0, 0.7, pi / 2.0) })
+  var run = Run(yard_with([]), semi(), at(0.0, 0.0, heading: each(0.0, 0.7, pi / 2.0)))
   expect 18.0 * 2.5 <= run.swept_ground().area <= 18.06 * 2.56
 
   _ = run.drive(ahead(4.0))
@@ -466,7 +456,7 @@ test "rigs at the ends of the ranges can be driven and measured, far from the or
     dock: Segment { from: point(1e7, -1e7), to: point(1e7, 1e7) },
   }
 
-  var run = Run(yard, rig, Pose { ..at(9_999_000.0, -9_999_000.0), heading: 1e6 })
+  var run = Run(yard, rig, at(9_999_000.0, -9_999_000.0, heading: 1e6))
   expect run.drive(ahead(2e-5, 1.4)) succeeds
   expect run.swept_ground().area >= body.wheelbase * body.width
   expect run.mirror_views(run.frames().size - 1).size == 1

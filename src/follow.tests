@@ -1,12 +1,9 @@
-import ./geometry { point }
-import ./motion { Pose }
 import ./samples { at, block, semi, semitrailer, yard_with }
 import ./yard { Yard }
 
 test "a second try lengthens the longest move by making another" {
   yard = Yard { ..yard_with([]), outline: block(-2000.0, -9.0, 9.0, 9.0).corners }
-  var original =
-    Run(yard, semi(), Pose { position: point(0.0, 0.0), heading: 0.0, hitch_angles: [] })
+  var original = Run(yard, semi(), at(0.0, 0.0))
   parked = original.replay_with([semitrailer(8.0)])
   _ = original.drive(Move { direction: :backward, distance: 1000.0, steering: 0.0 })
 

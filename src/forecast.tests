@@ -1,9 +1,4 @@
-import ./geometry { point }
-import ./samples { road_train, semi, semitrailer }
-
-fn at(x: F64, y: F64, hitch_angles: [F64]) -> Pose {
-  Pose { position: point(x, y), heading: 0.0, hitch_angles }
-}
+import ./samples { at, road_train, semi, semitrailer }
 
 // The sample semi reverses straight from the origin.
 fn reversing(distance: F64) -> Stretch {

@@ -1,7 +1,7 @@
 // How a rig rolls at low speed, where no tire slips sideways.
 
 import ./geometry { Placement, Point, point, unit_vector }
-import ./rig { Body, Rig }
+import ./rig { Rig }
 
 // Where a rig stands.
 pub data Pose {

@@ -1,8 +1,5 @@
 import ./samples
-
-fn at_origin(hitch_angles: [F64]) -> Pose {
-  Pose { position: point(0.0, 0.0), heading: 0.0, hitch_angles }
-}
+import ./samples { at }
 
 fn roll_steps(rig: Rig, from: Pose, steps: Int, step: F64, steering: F64) -> Pose {
   var pose = copy from
@@ -11,14 +8,14 @@ fn roll_steps(rig: Rig, from: Pose, steps: Int, step: F64, steering: F64) -> Pos
 }
 
 test "a straight rig's axles are in a row" {
-  places = place_bodies(samples.road_train(), at_origin([0.0, 0.0]))
+  places = place_bodies(samples.road_train(), at(0.0, 0.0, [0.0, 0.0]))
   expect places.map(place => place.origin)
     == [point(0.0, 0.0), point(-10.0, 0.0), point(-18.5, 0.0)]
 }
 
 test "a trailer straightens going forward and folds in reverse, along a tractrix" {
   step = each(0.04, -0.04)
-  pose = roll_steps(samples.semi(), at_origin([0.1]), 500, step, 0.0)
+  pose = roll_steps(samples.semi(), at(0.0, 0.0, [0.1]), 500, step, 0.0)
   expected = 2.0 * (0.05.tan() * (-500.0 * step / 10.0).exp()).atan()
   expect pose.hitch_angles[0].is_near(expected, 1e-9)
   expect pose.position.x.is_near(500.0 * step, 1e-9) and pose.position.y == 0.0
@@ -29,7 +26,7 @@ test "in a steady turn each axle settles on the circle that Pythagoras gives" {
   offset = each(-0.6, 0.0, 1.5)
   rig.tractor.body.hitch_offset = offset
   side = each(1.0, -1.0)
-  pose = roll_steps(rig, at_origin([0.0, 0.0]), 8000, 0.04, side * (4.0 / 20.0).atan())
+  pose = roll_steps(rig, at(0.0, 0.0, [0.0, 0.0]), 8000, 0.04, side * (4.0 / 20.0).atan())
 
   center = point(0.0, side * 20.0)
   squares = place_bodies(rig, pose).map(place => (place.origin - center).length_squared())
@@ -39,7 +36,7 @@ test "in a steady turn each axle settles on the circle that Pythagoras gives" {
 }
 
 test "reversing with the same steering retraces the path" {
-  there = roll_steps(samples.road_train(), at_origin([0.2, -0.3]), 250, 0.04, 0.3)
+  there = roll_steps(samples.road_train(), at(0.0, 0.0, [0.2, -0.3]), 250, 0.04, 0.3)
   back = roll_steps(samples.road_train(), there, 250, -0.04, 0.3)
   expect back.position.length() < 1e-9 and back.heading.abs() < 1e-9
   expect back.hitch_angles[0].is_near(0.2, 1e-8) and back.hitch_angles[1].is_near(-0.3, 1e-8)
@@ -50,7 +47,7 @@ type Tenths = Int where -7 <= it <= 7
 test "no axle slips sideways" (first: Tenths, second: Tenths, steering: Tenths, offset: Tenths) {
   var rig = samples.road_train()
   rig.tractor.body.hitch_offset = F64(offset) / 5.0
-  from = at_origin([F64(first) / 10.0, F64(second) / 10.0])
+  from = at(0.0, 0.0, [F64(first) / 10.0, F64(second) / 10.0])
   before = place_bodies(rig, from)
   after = place_bodies(rig, roll(rig, from, each(0.04, -0.04), F64(steering) / 10.0))
   for index in 0..3 {

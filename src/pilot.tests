@@ -1,11 +1,8 @@
-import ./geometry { point }
 import ./motion { Pose }
-import ./samples { road_train, semi }
+import ./samples { at, road_train, semi }
 import ./scene { Direction }
 
-fn straight_at(rig: Rig, x: F64, y: F64) -> Pose {
-  Pose { position: point(x, y), heading: 0.0, hitch_angles: rig.trailers.map(_ => 0.0) }
-}
+fn straight_at(rig: Rig, x: F64, y: F64) -> Pose { at(x, y, rig.trailers.map(_ => 0.0)) }
 
 test "a rig that starts beside a straight track settles onto it, forward or in reverse" {
   rig = each(Rig { ..semi(), trailers: [] }, semi(), road_train())

@@ -1,14 +1,9 @@
-import ./geometry { point }
 import ./motion { roll }
-import ./samples { semi, semitrailer }
+import ./samples { at, semi, semitrailer }
 import ./scene { Direction }
 
-fn at(x: F64, y: F64, hitch_angle: F64 = 0.0) -> Pose {
-  Pose { position: point(x, y), heading: 0.0, hitch_angles: [hitch_angle] }
-}
-
 // Returns the poses of the sample semi over one move, whose distance is negative in reverse.
-fn poses_over(distance: F64, steering: F64, start: Pose = at(0.0, 0.0)) -> List<Pose> {
+fn poses_over(distance: F64, steering: F64, start: Pose = at(0.0, 0.0, [0.0])) -> List<Pose> {
   var poses: List<Pose> = [start]
   for i in 0..1000 {
     poses.push(roll(semi(), poses[i], distance / 1000.0, steering))
@@ -22,14 +17,14 @@ test "a reverse stretch ends at the tail, and a forward one at the tractor's axl
   (direction, distance, remaining) =
     each((Direction.backward, -5.0, 7.0), (Direction.forward, 5.0, 5.0))
   stretch = Stretch(semi(), direction, poses_over(distance, 0.0), [])
-  progress = measure(stretch, shorter, at(0.0, 0.3), Alignment {})
+  progress = measure(stretch, shorter, at(0.0, 0.3, [0.0]), Alignment {})
   expect progress.remaining.is_near(remaining, 1e-9) and progress.place.stray.is_near(0.3, 1e-9)
 }
 
 test "the end is reached from a centimeter before its line" {
   stretch = Stretch(semi(), :forward, poses_over(5.0, 0.0), [])
   expect [4.989, 4.991, 5.0, 20.0].map(
-    x => measure(stretch, semi(), at(x, 0.5), Alignment {}).has_reached_end()
+    x => measure(stretch, semi(), at(x, 0.5, [0.0]), Alignment {}).has_reached_end()
   ) == [false, true, true, true]
 }
 

@@ -1,10 +1,13 @@
-// Rigs and yards that several modules' tests use.
+// Rigs, yards, starts and random numbers that several modules' tests use.
 
 import math { pi }
+import random { Rng }
 import ./geometry { Rectangle, Segment, point }
 import ./motion { Pose }
 import ./rig { Body, Camera, Mirror, Rig, Tractor, Trailer }
 import ./yard { Obstacle, Yard }
+
+pub fn between(edit rng: Rng, low: F64, high: F64) -> F64 { low + (high - low) * rng.float() }
 
 // A start with the tractor's rear axle here. Unless it's told otherwise, the rig faces along x.
 pub fn at(x: F64, y: F64, hitch_angles: [F64] = [], heading: F64 = 0.0) -> Pose {

@@ -1,14 +1,13 @@
 import math { pi }
 import ./geometry { point }
-import ./motion { Pose }
 import ./rig { Mirror, Rig }
-import ./samples { block, fence, road_train, semi, yard_with }
+import ./samples { at, block, fence, road_train, semi, yard_with }
 import ./yard { Obstacle, Yard }
 
 // The tractor is at the origin, with its back to the dock.
 fn look(yard: Yard, rig: Rig, hitch_angles: [F64]) -> List<SightLine> {
   scene = Scene(yard, rig)
-  stance = scene.start_at(Pose { position: point(0.0, 0.0), heading: 0.0, hitch_angles })
+  stance = scene.start_at(at(0.0, 0.0, hitch_angles))
   sight_lines(scene, stance.bodies)
 }
 

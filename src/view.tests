@@ -1,12 +1,11 @@
 import ./geometry { encloses, point }
-import ./motion { Pose }
 import ./rig { Rig }
-import ./samples { fence, semi, yard_with }
+import ./samples { at, fence, semi, yard_with }
 import ./yard { Obstacle }
 
 fn views_of(rig: Rig, obstacles: [Obstacle], hitch_angle: F64 = 0.0) -> List<MirrorView> {
   scene = Scene(yard_with(obstacles), rig)
-  start = Pose { position: point(0.0, 0.0), heading: 0.0, hitch_angles: [hitch_angle] }
+  start = at(0.0, 0.0, [hitch_angle])
   mirror_views(scene, scene.start_at(start).bodies)
 }
 

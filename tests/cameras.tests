@@ -4,17 +4,12 @@ import math { pi }
 import /dock { Move, Run }
 import /src/follow { Followed }
 import /src/geometry { Segment, encloses, point, sides_of }
-import /src/motion { Pose }
-import /src/rig { Mirror, Rig, Tractor, Trailer }
-import /src/samples { block, fence, field_with, tractor, with_camera, yard_with }
+import /src/rig { Trailer }
+import /src/samples { at, fence, field_with, with_camera }
 import /src/yard { Obstacle, Yard }
 import ./maneuvers {
-  ahead, back, demo, demo_trailer, driven, expect_same_but_cameras, trailer, usual,
-}
-
-// README.md's yard. The dock is on x = -30.
-fn example_yard(obstacles: [Obstacle] = []) -> Yard {
-  Yard { ..yard_with(obstacles), outline: block(-30.0, -15.0, 30.0, 15.0).corners }
+  ahead, back, demo, demo_trailer, distance_of, driven, example, example_rig, example_yard,
+  expect_same_but_cameras, trailer, usual,
 }
 
 fn dock_at(x1: F64, y1: F64, x2: F64, y2: F64) -> Yard {
@@ -23,10 +18,10 @@ fn dock_at(x1: F64, y1: F64, x2: F64, y2: F64) -> Yard {
 
 fn side_dock() -> Yard { dock_at(-30.0, 5.0, -30.0, 9.0) }
 
-// README.md's tractor and start. A straight `trailer()` has its tail at (-13, 0).
-fn park(yard: Yard, trailers: [Trailer], mirrors: [Mirror] = [], hitch_angles: [F64] = []) -> Run {
-  start = Pose { position: point(0.0, 0.0), heading: 0.0, hitch_angles }
-  Run(yard, Rig { tractor: Tractor { ..tractor(), mirrors }, trailers }, start)
+// The example's tractor and start, but with no mirror. A straight `trailer()` has its tail at
+// (-13, 0).
+fn park(yard: Yard, trailers: [Trailer], hitch_angles: [F64] = []) -> Run {
+  Run(yard, example_rig(trailers, mirrors: []), at(0.0, 0.0, hitch_angles))
 }
 
 // Returns the trailers whose cameras show the dock in the first frame.
@@ -70,8 +65,8 @@ test "a camera shows the dock all the way down a straight approach" {
       and frame.camera_sight_lines.map(sight => sight.trailer) == [1]
   }
 
-  for (at, x) in [(0, -13.0), (frames.size - 1, -23.0)] {
-    expect (frames[at].camera_sight_lines[0].line.from - point(x, 0.0)).length() < 0.001
+  for (index, x) in [(0, -13.0), (frames.size - 1, -23.0)] {
+    expect (frames[index].camera_sight_lines[0].line.from - point(x, 0.0)).length() < 0.001
   }
 
   expect run.blind_distance() == 0.0
@@ -81,14 +76,15 @@ test "a camera shows the dock all the way down a straight approach" {
 }
 
 test "a camera takes no room, leaves the mirror alone, and loses the dock within 2 cm" {
-  mirror = Mirror { position: point(4.0, 1.5), aim: 3.0, field_of_view: 0.6 }
-  plain = driven(park(example_yard(), [trailer()], [mirror]), [back(50.0)])
-  run = driven(park(example_yard(), [with_camera(trailer())], [mirror]), [back(50.0)])
+  plain = driven(example(), [back(50.0)])
+  run = driven(Run(example_yard(), example_rig([with_camera(trailer())]), at(0.0, 0.0)), [
+    back(50.0),
+  ])
   expect run.legs()[0].driven.is_near(16.99, 1e-5) and run.swept_ground() == plain.swept_ground()
 
   frames = run.frames()
   expect frames[0].sight_lines.size == 1 and frames[0].sight_lines == plain.frames()[0].sight_lines
-  expect cameras_showing(run) == [1] and frames[frames.size - 1].camera_sight_lines.is_empty()
+  expect cameras_showing(run) == [1] and run.last_frame().camera_sight_lines.is_empty()
   expect frames[run.frame_at(16.979)].camera_sight_lines.size == 1
 }
 
@@ -161,10 +157,10 @@ test "a camera only shows the ground that's behind its trailer" {
 test "the tractor hides the ground from a camera that's swung around to face it" {
   var folded = Trailer { ..with_camera(trailer(2.0, 1.0)), max_hitch_angle: pi }
   folded.body.front_overhang = -1.0
-  var rig = Rig { tractor: Tractor { ..tractor(), mirrors: [] }, trailers: [folded] }
+  var rig = example_rig([folded], mirrors: [])
   rig.tractor.body.wheelbase = 12.0
 
-  start = Pose { position: point(0.0, 0.0), heading: 0.0, hitch_angles: [2.6] }
+  start = at(0.0, 0.0, [2.6])
   shown = Run(example_yard(), rig, start).camera_views(0)[0].corners
   expect encloses(shown, point(10.0, 5.0)) and not encloses(shown, point(10.0, 0.0))
 }
@@ -193,7 +189,7 @@ test "a camera saves two thirds of the demo's blind reversing" {
 test "a followed run has the cameras of the trailers that it's given" {
   original = driven(park(example_yard(), [trailer()]), [back(10.0)])
   Followed { run, ending } = original.follow_with([with_camera(trailer(8.0, 2.0))])
-  expect ending == :finished and run.frames()[run.frames().size - 1].distance.is_near(13.0, 0.01)
+  expect ending == :finished and distance_of(run).is_near(13.0, 0.01)
   expect run.blind_distance() == 0.0 and original.blind_distance().is_near(10.0, 1e-9)
 }
 

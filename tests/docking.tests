@@ -2,9 +2,8 @@ import math { pi }
 import /dock { Run }
 import /src/docking { Docking, Tolerances }
 import /src/geometry { Placement, Segment, point }
-import /src/motion { Pose }
 import /src/rig { Rig }
-import /src/samples { field_with, road_train, semi }
+import /src/samples { at, field_with, road_train, semi }
 import /src/yard { Yard }
 import ./maneuvers { back, demo, demo_trailer, driven, example, usual }
 
@@ -15,7 +14,7 @@ fn Docking.measures(self, gap: F64, offset: F64, skew: F64) -> Bool {
 // The tractor is at the origin. This is tried with the dock's ends in each order.
 fn docking_at(dock: Segment, rig: Rig, heading: F64 = 0.0) -> Docking {
   yard = Yard { ..field_with([]), dock: each(dock, Segment { from: dock.to, to: dock.from }) }
-  Run(yard, rig, Pose { position: point(0.0, 0.0), heading, hitch_angles: [] }).docking(usual)
+  Run(yard, rig, at(0.0, 0.0, heading: heading)).docking(usual)
 }
 
 fn dock_around(x: F64, y: F64) -> Segment {

@@ -2,12 +2,12 @@ import math { pi }
 import /dock { Run }
 import /src/follow { Followed, Stopped }
 import /src/geometry { point }
-import /src/motion { Pose }
 import /src/rig { Body, Rig, Tractor, Trailer }
 import /src/scene { Contact, Stop }
-import /src/samples { field_with, post, semi, toy_body }
+import /src/samples { at, field_with, post, semi, toy_body }
 import ./maneuvers {
-  ahead, back, demo, demo_trailer, distance_of, driven, example, open_yard, trailer, usual,
+  ahead, back, demo, demo_trailer, distance_of, driven, example, moves_of, open_yard, tail_in,
+  trailer, usual,
 }
 import ./referee { referee, widest_stray }
 
@@ -87,7 +87,7 @@ test "a run that never moved is finished with no legs" {
 test "a rig is lost as soon as a move leaves it over a meter from the track" {
   // With no trailer, the tractor's axle starts 2 m beside the line that the track continues on.
   tractor = Tractor { ..semi().tractor, body: Body { ..semi().tractor.body, hitch_offset: 4.0 } }
-  start = Pose { position: point(0.0, 0.0), heading: 0.0, hitch_angles: [pi / 6.0] }
+  start = at(0.0, 0.0, [pi / 6.0])
   original = driven(Run(field_with([]), Rig { ..semi(), tractor }, start), [back(3.0)])
   Followed { run, ending } = original.follow_with([])
   expect ending == :lost(0) and ending.message() == "lost in stretch 0" and run.legs().size == 1
@@ -97,9 +97,7 @@ test "a move that goes nowhere doesn't cut a stretch in two" {
   original = driven(example(), [back(5.0), ahead(0.0), back(5.0)])
   Followed { run, ending } = original.follow_with([trailer(each(10.0, 9.0))])
   expect ending == :finished and run.corrections() == 0
-
-  corners = run.frames()[run.frames().size - 1].stance.bodies[1].corners
-  expect (corners[0].mix(corners[3], 0.5) - point(-23.0, 0.0)).length() <= 0.01
+  expect (tail_in(run.last_frame()) - point(-23.0, 0.0)).length() <= 0.01
 }
 
 test "a trailer that rolls like the original's makes its moves, as far as each was driven" {
@@ -110,8 +108,7 @@ test "a trailer that rolls like the original's makes its moves, as far as each w
 
   Followed { run, ending } = original.follow_with([trailer(width: each(2.5, 2.6))])
   expect ending == :finished and run.legs().all(leg => leg.stop is none)
-  expect run.legs().map(leg => leg.move)
-    == [back(original.legs()[0].driven, 0.3), back(5.0, -0.7), ahead(9.0, 0.5)]
+  expect moves_of(run) == [back(original.legs()[0].driven, 0.3), back(5.0, -0.7), ahead(9.0, 0.5)]
 }
 
 test "its own trailer skips a stretch of 5 mm, unless that would take it off the track" {
@@ -124,7 +121,7 @@ test "its own trailer skips a stretch of 5 mm, unless that would take it off the
 test "its own trailer finishes a track that doubles back on itself" {
   // Once the hitch is past a right angle, the trailer rolls against the tractor.
   rig = Rig { ..semi(), trailers: [Trailer { ..trailer(), max_hitch_angle: 3.0 }] }
-  start = Pose { position: point(0.0, 0.0), heading: 0.0, hitch_angles: [] }
+  start = at(0.0, 0.0)
   original = driven(Run(field_with([]), rig, start), [each(ahead(40.0, 0.7), back(40.0, 0.7))])
   Followed { run, ending } = original.follow_with(rig.trailers)
   expect ending == :finished and distance_of(run) == distance_of(original)
@@ -132,8 +129,7 @@ test "its own trailer finishes a track that doubles back on itself" {
 
 test "a last tiny move isn't repeated once the rig is level" {
   original = driven(example(), [back(5.0), back(0.007, 0.3), ahead(2.0)])
-  expect original.follow_with([trailer()]).run.legs().map(leg => leg.move)
-    == [back(5.0), ahead(2.0)]
+  expect moves_of(original.follow_with([trailer()]).run) == [back(5.0), ahead(2.0)]
 }
 
 test "a rig whose track never leads to the end's line makes no headway" {
@@ -141,7 +137,7 @@ test "a rig whose track never leads to the end's line makes no headway" {
   // turns.
   (distance, least, most) = each((7.7, 0.0, 2.0), (7.45, 100.0, 200.0))
   link = Trailer { ..trailer(), max_hitch_angle: 2.0 }
-  start = Pose { position: point(0.0, 0.0), heading: 0.0, hitch_angles: [] }
+  start = at(0.0, 0.0)
   parked = Run(field_with([]), Rig { ..semi(), trailers: List.filled(5, link) }, start)
   original = driven(parked, [ahead(distance, 0.7)])
   Followed { run, ending } = original.follow_with([])
@@ -152,7 +148,7 @@ test "a rig whose track never leads to the end's line makes no headway" {
 test "where the original's trailer rolled against its tractor, past the end is still behind it" {
   // Reversing with the hitch at 2 radians takes the tail forward.
   bent = Trailer { ..trailer(), max_hitch_angle: 3.0 }
-  start = Pose { position: point(0.0, 0.0), heading: 0.0, hitch_angles: [2.0] }
+  start = at(0.0, 0.0, [2.0])
   original = driven(Run(field_with([]), Rig { ..semi(), trailers: [bent] }, start), [back(1.0)])
   (trailers, distance) = each(([bent][..], 1.0), ([bent, bent][..], 0.0))
   Followed { run, ending } = original.follow_with(trailers)
@@ -194,7 +190,7 @@ test "trailers that are too odd to plan for are stopped or lost, and not refused
   odd = Trailer { body: toy_body(hitch_offset: 100.0), max_hitch_angle: pi }
   folded = Trailer { ..odd, body: toy_body(hitch_offset: -100.0) }
   trailers = List.filled_by(each(2, 6, 12), i => if i % 2 == 0 { odd } else { folded })
-  start = Pose { position: point(0.0, 0.0), heading: 0.0, hitch_angles: [0.1] }
+  start = at(0.0, 0.0, [0.1])
   original = driven(Run(field_with([]), semi(), start), [ahead(50.0, 0.1)])
   expect original.follow_with(trailers).ending is :lost(0) | :stopped(Stopped { stretch: 0, .. })
 }

@@ -7,6 +7,7 @@ import /src/geometry { Point, Segment, point }
 import /src/motion { Pose }
 import /src/rig { Body, Mirror, Rig, Tractor, Trailer }
 import /src/samples { at, block, post, semitrailer, tractor, yard_with }
+import /src/scene { PlacedBody }
 import /src/yard { Obstacle, Yard }
 
 pub const usual = Tolerances { gap: 0.1, offset: 0.1, skew: 0.02 }
@@ -32,7 +33,17 @@ pub fn driven(take run: Run, moves: [Move]) -> Run {
   run
 }
 
-pub fn distance_of(run: Run) -> F64 { run.frames()[run.frames().size - 1].distance }
+pub fn distance_of(run: Run) -> F64 { run.last_frame().distance }
+
+pub fn last_body(frame: Frame) -> PlacedBody { frame.stance.bodies[frame.stance.bodies.size - 1] }
+
+// Returns the middle of the last body's rear edge, from the corners that a viewer would draw.
+pub fn tail_in(frame: Frame) -> Point {
+  corners = last_body(frame).corners
+  corners[0].mix(corners[3], 0.5)
+}
+
+pub fn moves_of(run: Run) -> List<Move> { run.legs().map(leg => leg.move) }
 
 pub fn moves_driven(run: Run) -> List<Move> {
   run.legs().filter(leg => leg.driven > 0.0).map(leg => Move { ..leg.move, distance: leg.driven })

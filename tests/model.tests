@@ -7,6 +7,7 @@ import /dock { Frame, Move, Run }
 import /src/geometry { Point, Segment }
 import /src/motion { Pose }
 import /src/rig { Body, Camera, Mirror, Rig, Tractor, Trailer }
+import /src/samples { at, between }
 import /src/scene { Direction }
 import /src/yard { Barrier, Clearance, Obstacle, Yard }
 
@@ -111,8 +112,6 @@ fn solids(rig: Rig, axles: [Axle], is_low: Bool) -> List<List<Point>> {
 // ---- Random runs ----
 
 data World { yard: Yard, rig: Rig, run: Run }
-
-fn between(edit rng: Rng, low: F64, high: F64) -> F64 { low + (high - low) * rng.float() }
 
 fn random_body(edit rng: Rng, least_front_overhang: F64) -> Body {
   Body {
@@ -539,7 +538,7 @@ test "however little of the dock is in view, a wall in front hides it" (seed: u3
     screen = mirror.position.mix(middle, between(edit rng, 0.6, 0.9))
     wall = Obstacle { corners: [screen - way * 2.0, screen + way * 2.0], is_low: rng.chance(0.5) }
     outline = List.filled_by(4, i => polar(99.0, F64(i) * tau / 4.0))
-    start = Pose { position: Point.zero(), heading: 0.0, hitch_angles: [] }
+    start = at(0.0, 0.0)
     run = Run(Yard { outline, obstacles: [wall], dock }, rig, start)
     is_seen = run.frames()[0].sight_lines.any(sight => sight.mirror == 0)
     if not wall.is_low { expect not is_seen }

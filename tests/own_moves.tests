@@ -5,7 +5,10 @@ import /src/follow { Followed, Stopped }
 import /src/geometry { point }
 import /src/rig { Body, Trailer }
 import /src/samples { post }
-import ./maneuvers { ahead, back, distance_of, driven, example, in_centimeters, open_yard, trailer }
+import ./maneuvers {
+  ahead, back, distance_of, driven, example, in_centimeters, last_body, moves_of, open_yard,
+  tail_in, trailer,
+}
 import ./referee { referee, second_try, widest_stray_in_step }
 
 // These clear the post by 53 cm, but the pilot would steer the tractor into it.
@@ -13,19 +16,11 @@ fn three_moves() -> List<Move> { [ahead(3.0, -0.7), back(6.0, -0.5), back(14.0, 
 
 fn post_yard() -> Run { example([post(7.8, -1.8)]) }
 
-fn moves_of(run: Run) -> List<Move> { run.legs().map(leg => leg.move) }
-
 // Expects following to make every move, and to leave the tail where the original's is.
 fn expect_repeated(original: Run, other: Trailer) {
   Followed { run, ending } = original.follow_with([other])
   expect ending == :finished and moves_of(run) == moves_of(original)
-
-  tails = [run, original].map(each => {
-    corners = each.frames()[each.frames().size - 1].stance.bodies[1].corners
-    corners[0].mix(corners[3], 0.5)
-  })
-
-  expect (tails[0] - tails[1]).length() <= 0.01
+  expect (tail_in(run.last_frame()) - tail_in(original.last_frame())).length() <= 0.01
 }
 
 test "short moves don't keep a trailer that rolls like mine from making them" {
@@ -160,7 +155,7 @@ test "a stop only completes a second try's stretch if it's within 10 cm of the e
   // A post is beside the original's trailer, this far short of its tail, and in a wider one's way.
   (short, is_near) = each((0.05, true), (0.15, false))
   free = driven(post_yard(), three_moves() + [ahead(4.0), back(4.5)])
-  place = free.frames()[free.frames().size - 1].stance.bodies[1].place
+  place = last_body(free.last_frame()).place
   beside = place.to_world(point(short - 3.0, 1.4))
 
   original = driven(example([post(7.8, -1.8), post(beside.x, beside.y)]), moves_of(free))

@@ -6,14 +6,12 @@ import /src/follow { Followed }
 import /src/geometry { Point, point, unit_vector }
 import /src/motion { Pose }
 import /src/rig { Body, Rig, Trailer }
-import /src/samples { block, field_with, post, tractor, with_camera }
+import /src/samples { at, between, block, field_with, post, tractor, with_camera }
 import /src/yard { Yard }
 import ./maneuvers {
-  ahead, back, driven, expect_same_but_cameras, in_centimeters, moves_driven, trailer,
+  ahead, back, driven, expect_same_but_cameras, in_centimeters, moves_driven, moves_of, trailer,
 }
 import ./referee { referee, second_try, widest_stray_in_step }
-
-fn between(edit rng: Rng, low: F64, high: F64) -> F64 { low + (high - low) * rng.float() }
 
 fn random_trailers(edit rng: Rng) -> List<Trailer> {
   List.filled_by(rng.below(4), _ => {
@@ -60,7 +58,7 @@ fn random_world(edit rng: Rng) -> World {
 
 // Drives a run's moves afresh.
 fn World.redriven(self, trailers: [Trailer], run: Run) -> Run {
-  driven(Run(@yard, Rig { ..@rig, trailers }, @start), run.legs().map(leg => leg.move))
+  driven(Run(@yard, Rig { ..@rig, trailers }, @start), moves_of(run))
 }
 
 // Referees a followed run, and returns the furthest that it was from the track. The original's own
@@ -131,7 +129,7 @@ test "a last trailer that's a little longer or shorter finishes any easy maneuve
   set_time_limit(120s)
   var rng = random.new(seed)
   var trailers = copy [trailer(5.0), trailer(7.0)][rng.below(2)..]
-  start = Pose { position: point(0.0, 0.0), heading: 0.0, hitch_angles: [] }
+  start = at(0.0, 0.0)
   var original = Run(field_with([]), Rig { tractor: tractor(), trailers }, start)
 
   // Each move is kept unless it bends a hitch by over three quarters of its limit.
@@ -208,7 +206,7 @@ test "trailers that roll like mine finish by my moves, if nothing stops those" (
   limit = if rng.chance(0.3) { 1.0 } else { between(edit rng, 1.5, 3.04) }
   for edit each in rig.trailers { each.max_hitch_angle = limit }
   hitch_angles = rig.trailers.map(_ => between(edit rng, -limit, limit) * rng.float())
-  start = Pose { position: point(0.0, 0.0), heading: 0.0, hitch_angles }
+  start = at(0.0, 0.0, hitch_angles)
 
   var original = Run(field_with([]), rig, start)
   for _ in 0..5 {
@@ -224,7 +222,7 @@ test "trailers that roll like mine finish by my moves, if nothing stops those" (
 // Returns a gentle maneuver, with posts just outside the path of the tractor's nose.
 fn tight_world(edit rng: Rng) -> World {
   rig = Rig { tractor: tractor(), trailers: [trailer(5.0), trailer(7.0)][rng.below(2)..] }
-  start = Pose { position: point(0.0, 0.0), heading: 0.0, hitch_angles: [] }
+  start = at(0.0, 0.0)
   var free = Run(field_with([]), rig, start)
   for _ in 0..3 {
     next = driven(free, random_input(edit rng))

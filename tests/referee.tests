@@ -5,7 +5,7 @@ import /dock { Frame, Move, Run }
 import /src/follow { Ending, Followed, Stopped }
 import /src/geometry { Point, point }
 import /src/scene { Direction, PlacedBody }
-import ./maneuvers { moves_driven }
+import ./maneuvers { distance_of, last_body, moves_driven, tail_in }
 
 // Its frames begin with the one that it starts from.
 data Part { direction: Direction, moves: List<Move>, frames: List<Frame> }
@@ -25,8 +25,6 @@ fn parts_of(run: Run) -> List<Part> {
 
   parts
 }
-
-fn last_body(frame: Frame) -> PlacedBody { frame.stance.bodies[frame.stance.bodies.size - 1] }
 
 fn length_of(run: Run) -> F64 {
   first = run.frames()[0]
@@ -61,8 +59,7 @@ fn stray(track: [Point], frame: Frame) -> F64 {
 // Returns the point that has to come level with the original's, and the body that it's on.
 fn Part.marker(self, frame: Frame) -> (Point, PlacedBody) {
   if @direction == :forward { return (frame.stance.pose.position, frame.stance.bodies[0]) }
-  body = last_body(frame)
-  (body.corners[0].mix(body.corners[3], 0.5), body)
+  (tail_in(frame), last_body(frame))
 }
 
 // It's infinite until the nearest of the original's frames is on the last approach.
@@ -100,7 +97,7 @@ pub fn referee(original: Run, followed: Followed) -> F64 {
   run = followed.run
   (legs, frames) = (run.legs(), run.frames())
   expect run.corrections() <= original.corrections()
-  expect F64(legs.size) <= F64(original.legs().size) + 2.0 * frames[frames.size - 1].distance
+  expect F64(legs.size) <= F64(original.legs().size) + 2.0 * distance_of(run)
 
   var made = 0, at = 0, widest = 0.0, ending = Ending.finished
   for index, part in parts_of(original) {
@@ -156,7 +153,7 @@ pub fn second_try(original: Run, take run: Run) -> (Run, F64)? {
         distance = min(left, min(remaining / 2.0, 0.04))
         if run.drive(Move { ..move, distance }).stop is not none { return none }
         left -= distance
-        remaining = part.remaining(run.frames()[run.frames().size - 1])
+        remaining = part.remaining(run.last_frame())
       }
     }
 

@@ -8,12 +8,10 @@ import /src/geometry { Placement, Point, Segment, encloses, point, unit_vector }
 import /src/grid { Grid }
 import /src/motion { Pose, place_bodies, roll }
 import /src/rig { Body, Rig }
-import /src/samples { block, field_with, rig_of, toy_body }
+import /src/samples { at, between, block, field_with, rig_of, toy_body }
 import /src/scene { Direction, Scene, Stop, travel }
 import /src/sweep { sweep_step }
 import /src/yard { Yard }
-
-fn between(edit rng: Rng, low: F64, high: F64) -> F64 { low + (high - low) * rng.float() }
 
 // Small sizes are as likely as large ones.
 fn size_up_to(edit rng: Rng, high: F64) -> F64 { 0.1 * (high / 0.1).pow(rng.float()) }
@@ -64,7 +62,7 @@ test "within a step, each corner keeps within a millimeter of a straight line" (
     scene = Scene(field_with([]), rig)
     spread = size_up_to(edit rng, 100.0) / 100.0
     hitch_angles = rig.trailers.map(_ => between(edit rng, -spread, spread))
-    from = scene.start_at(Pose { position: Point.zero(), heading: 0.0, hitch_angles })
+    from = scene.start_at(at(0.0, 0.0, hitch_angles))
 
     (direction, sign) = if rng.chance(0.5) {
       (Direction.forward, 1.0)
@@ -107,13 +105,7 @@ test "even with the longest hitches, a step ends where finer ones do" (seed: u32
     })
 
     scene = Scene(field_with([]), rig_of(bodies[0], bodies[1..]))
-    from = scene.start_at(Pose {
-      position: Point.zero(),
-      heading: 0.0,
-      hitch_angles: [],
-    }) catch :starts_blocked(_) {
-      continue
-    }
+    from = scene.start_at(at(0.0, 0.0)) catch :starts_blocked(_) { continue }
 
     steering = 1.4 * 0.1.pow(between(edit rng, 0.0, 5.0))
     step = scene.step(from, :forward, steering, 1_000_000)
@@ -134,11 +126,7 @@ test "a move stops just when a hitch's widest swing is past its limit" (seed: u3
   // The first trailer starts bent, so the last one swings out and back as the rig straightens.
   var rig = rig_of(bodies[0], bodies[1..])
   last = rig.trailers.size - 1
-  var start = Pose {
-    position: Point.zero(),
-    heading: 0.0,
-    hitch_angles: rig.trailers.map(_ => 0.0),
-  }
+  var start = at(0.0, 0.0, rig.trailers.map(_ => 0.0))
 
   start.hitch_angles[0] = between(edit rng, 0.3, 0.6) * each(1.0, -1.0)
 
