@@ -6,7 +6,7 @@ import /src/docking { Tolerances }
 import /src/geometry { Point, Segment, point }
 import /src/motion { Pose }
 import /src/rig { Body, Mirror, Rig, Tractor, Trailer }
-import /src/samples { at, block, post, semitrailer, tractor, yard_with }
+import /src/samples { at, block, post, semi, semitrailer, tractor, yard_with }
 import /src/scene { PlacedBody }
 import /src/yard { Obstacle, Yard }
 
@@ -86,6 +86,8 @@ pub fn example(obstacles: [Obstacle] = [], heading: F64 = 0.0) -> Run {
 }
 
 pub fn open_yard() -> Run { Run(open_ground(), example_rig(), at(0.0, 0.0)) }
+
+pub fn semi_among(obstacles: [Obstacle]) -> Run { Run(yard_with(obstacles), semi(), at(0.0, 0.0)) }
 
 pub fn demo_trailer(wheelbase: F64, rear_overhang: F64, width: F64 = 2.55) -> Trailer {
   Trailer { ..trailer(wheelbase, rear_overhang, width), max_hitch_angle: 1.3 }
