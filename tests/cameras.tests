@@ -1,16 +1,18 @@
-// Worked cases for cameras.
+// **Honest mirrors and cameras, Cameras only look** and **No blinder,** for cameras.
 
 import math { pi }
+import random { Rng }
 import /dock { Move, Run }
 import /src/follow { Followed }
 import /src/geometry { Segment, encloses, point, sides_of }
 import /src/rig { Trailer }
-import /src/samples { at, fence, field_with, with_camera }
+import /src/samples { at, between, fence, field_with, with_camera }
 import /src/yard { Obstacle, Yard }
 import ./maneuvers {
   ahead, back, demo, demo_trailer, distance_of, driven, example, example_rig, example_yard,
   expect_same_but_cameras, trailer, usual,
 }
+import ./random_maneuvers { random_maneuver, random_trailers }
 
 fn dock_at(x1: F64, y1: F64, x2: F64, y2: F64) -> Yard {
   Yard { ..example_yard(), dock: Segment { from: point(x1, y1), to: point(x2, y2) } }
@@ -225,4 +227,38 @@ test "where following gives a copy of the original, it has the cameras that were
   }
 
   expect copies > 0
+}
+
+fn with_random_cameras(edit rng: Rng, trailers: [Trailer]) -> List<Trailer> {
+  trailers.map(plain => {
+    (aim, field_of_view) = (between(edit rng, -6.28, 6.28), between(edit rng, 0.01, 3.0))
+    if rng.chance(0.8) { with_camera(plain, aim, field_of_view) } else { plain }
+  })
+}
+
+test "cameras change no driving, and each one that's fitted leaves it no blinder" (seed: u32) {
+  set_time_limit(120s)
+  var rng = random.new(seed)
+  maneuver = random_maneuver(edit rng)
+  own = with_random_cameras(edit rng, maneuver.rig.trailers)
+  fitted = maneuver.redriven(own, maneuver.run)
+  expect_same_but_cameras(fitted, maneuver.run)
+
+  var replay = copy maneuver.run
+  for count in 1..=own.size {
+    next = replay.replay_with(own[..count] + maneuver.rig.trailers[count..])
+    expect next.blind_distance() <= replay.blind_distance()
+    replay = next
+  }
+
+  expect replay == fitted
+
+  trailers = if rng.chance(0.5) { random_trailers(edit rng) } else { copy maneuver.rig.trailers }
+  plain = maneuver.run.follow_with(trailers)
+  expect fitted.follow_with(trailers) == plain
+
+  followed = fitted.follow_with(with_random_cameras(edit rng, trailers))
+  expect_same_but_cameras(followed.run, plain.run)
+  expect followed.ending == plain.ending
+    and followed.run.blind_distance() <= plain.run.blind_distance()
 }

@@ -1,14 +1,18 @@
+// **Real following** and **Honest finish,** mostly by steering anew. own_moves.tests and
+// second_try.tests have the other ways of following.
+
 import math { pi }
+import random
 import /dock { Run }
 import /src/follow { Followed, Stopped }
 import /src/geometry { point }
 import /src/rig { Body, Rig, Tractor, Trailer }
+import /src/samples { at, between, field_with, post, semi, toy_body, tractor }
 import /src/scene { Contact, Stop }
-import /src/samples { at, field_with, post, semi, toy_body }
 import ./maneuvers {
-  ahead, back, demo, demo_trailer, distance_of, driven, example, moves_of, open_yard, tail_in,
-  trailer, usual,
+  ahead, back, demo, demo_trailer, distance_of, driven, example, open_yard, tail_in, trailer, usual,
 }
+import ./random_maneuvers { random_maneuver, random_trailers }
 import ./referee { referee, widest_stray }
 
 test "the demo is followed into the dock by shorter and longer trailers" {
@@ -100,38 +104,6 @@ test "a move that goes nowhere doesn't cut a stretch in two" {
   expect (tail_in(run.last_frame()) - point(-23.0, 0.0)).length() <= 0.01
 }
 
-test "a trailer that rolls like the original's makes its moves, as far as each was driven" {
-  // The first move ends at the hitch's limit, and the second is blocked at once.
-  original =
-    driven(open_yard(), [back(30.0, 0.3), back(1.0, 0.3), back(5.0, -0.7), ahead(9.0, 0.5)])
-  expect original.legs()[0].stop is not none and original.legs()[1].driven == 0.0
-
-  Followed { run, ending } = original.follow_with([trailer(width: each(2.5, 2.6))])
-  expect ending == :finished and run.legs().all(leg => leg.stop is none)
-  expect moves_of(run) == [back(original.legs()[0].driven, 0.3), back(5.0, -0.7), ahead(9.0, 0.5)]
-}
-
-test "its own trailer skips a stretch of 5 mm, unless that would take it off the track" {
-  (steering, corrections) = each((0.0, 0), (0.7, 1))
-  original = driven(open_yard(), [back(1.0), ahead(0.005, steering), back(40.0)])
-  Followed { run, ending } = original.follow_with([trailer()])
-  expect ending == :finished and run.corrections() == corrections
-}
-
-test "its own trailer finishes a track that doubles back on itself" {
-  // Once the hitch is past a right angle, the trailer rolls against the tractor.
-  rig = Rig { ..semi(), trailers: [Trailer { ..trailer(), max_hitch_angle: 3.0 }] }
-  start = at(0.0, 0.0)
-  original = driven(Run(field_with([]), rig, start), [each(ahead(40.0, 0.7), back(40.0, 0.7))])
-  Followed { run, ending } = original.follow_with(rig.trailers)
-  expect ending == :finished and distance_of(run) == distance_of(original)
-}
-
-test "a last tiny move isn't repeated once the rig is level" {
-  original = driven(example(), [back(5.0), back(0.007, 0.3), ahead(2.0)])
-  expect moves_of(original.follow_with([trailer()]).run) == [back(5.0), ahead(2.0)]
-}
-
 test "a rig whose track never leads to the end's line makes no headway" {
   // The original tractor turns by just over or under a right angle, but its far trailer hardly
   // turns.
@@ -193,4 +165,39 @@ test "trailers that are too odd to plan for are stopped or lost, and not refused
   start = at(0.0, 0.0, [0.1])
   original = driven(Run(field_with([]), semi(), start), [ahead(50.0, 0.1)])
   expect original.follow_with(trailers).ending is :lost(0) | :stopped(Stopped { stretch: 0, .. })
+}
+
+test "other trailers end as the rules say, by moves that I could make myself" (seed: u32) {
+  set_time_limit(120s)
+  var rng = random.new(seed)
+  (maneuver, trailers) = (random_maneuver(edit rng), random_trailers(edit rng))
+  followed = maneuver.run.follow_with(trailers)
+  _ = maneuver.judge(trailers, followed)
+  expect maneuver.redriven(trailers, followed.run) == followed.run
+  expect maneuver.run.follow_with(trailers) == followed
+  expect followed.run.follow_with(trailers).ending == :finished
+}
+
+test "a last trailer that's a little longer or shorter finishes any easy maneuver" (seed: u32) {
+  set_time_limit(120s)
+  var rng = random.new(seed)
+  var trailers = copy [trailer(5.0), trailer(7.0)][rng.below(2)..]
+  start = at(0.0, 0.0)
+  var original = Run(field_with([]), Rig { tractor: tractor(), trailers }, start)
+
+  // Each move is kept unless it bends a hitch by over three quarters of its limit.
+  for _ in 0..4 {
+    (distance, steering) =
+      (between(edit rng, 1.0, 10.0), between(edit rng, -0.6, 0.6) * rng.float())
+    next = driven(original, [
+      if rng.chance(0.5) { ahead(distance, steering) } else { back(distance, steering) },
+    ])
+    if next.frames().all(frame => frame.stance.pose.hitch_angles.all(angle => angle.abs() < 0.9)) {
+      original = next
+    }
+  }
+
+  trailers[trailers.size - 1].body.wheelbase += between(edit rng, -0.3, 0.3)
+  followed = original.follow_with(trailers)
+  expect followed.ending == :finished and referee(original, followed) <= 0.15
 }

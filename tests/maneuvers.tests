@@ -87,6 +87,16 @@ pub fn example(obstacles: [Obstacle] = [], heading: F64 = 0.0) -> Run {
 
 pub fn open_yard() -> Run { Run(open_ground(), example_rig(), at(0.0, 0.0)) }
 
+// Drives the example's trailer around the open yard, with another hitch limit.
+pub fn with_limit(max_hitch_angle: F64, moves: [Move]) -> Run {
+  driven(open_yard().replay_with([Trailer { ..trailer(), max_hitch_angle }]), moves)
+}
+
+pub fn post_yard() -> Run { example([post(7.8, -1.8)]) }
+
+// These clear `post_yard`'s post by 53 cm, but the pilot would steer the tractor into it.
+pub fn three_moves() -> List<Move> { [ahead(3.0, -0.7), back(6.0, -0.5), back(14.0, 0.1)] }
+
 pub fn semi_among(obstacles: [Obstacle]) -> Run { Run(yard_with(obstacles), semi(), at(0.0, 0.0)) }
 
 pub fn demo_trailer(wheelbase: F64, rear_overhang: F64, width: F64 = 2.55) -> Trailer {

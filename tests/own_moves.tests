@@ -1,20 +1,48 @@
-// Worked cases for following by the original's own moves.
+// **My own moves,** and following with my own trailers.
 
-import /dock { Move, Run }
-import /src/follow { Followed, Stopped }
-import /src/geometry { point }
-import /src/rig { Body, Trailer }
-import /src/samples { post }
+import random { Rng }
+import /dock { Run }
+import /src/follow { Followed }
+import /src/rig { Body, Rig, Trailer }
+import /src/samples { at, between, field_with, semi, tractor }
 import ./maneuvers {
-  ahead, back, distance_of, driven, example, in_centimeters, last_body, moves_of, open_yard,
-  tail_in, trailer,
+  ahead, back, distance_of, driven, example, in_centimeters, moves_driven, moves_of, open_yard,
+  post_yard, tail_in, three_moves, trailer, with_limit,
 }
-import ./referee { referee, second_try, widest_stray_in_step }
+import ./random_maneuvers { random_input, random_maneuver, random_trailers }
+import ./referee { referee, widest_stray_in_step }
 
-// These clear the post by 53 cm, but the pilot would steer the tractor into it.
-fn three_moves() -> List<Move> { [ahead(3.0, -0.7), back(6.0, -0.5), back(14.0, 0.1)] }
+test "a trailer that rolls like the original's makes its moves, as far as each was driven" {
+  // The first move ends at the hitch's limit, and the second is blocked at once.
+  original =
+    driven(open_yard(), [back(30.0, 0.3), back(1.0, 0.3), back(5.0, -0.7), ahead(9.0, 0.5)])
+  expect original.legs()[0].stop is not none and original.legs()[1].driven == 0.0
 
-fn post_yard() -> Run { example([post(7.8, -1.8)]) }
+  Followed { run, ending } = original.follow_with([trailer(width: each(2.5, 2.6))])
+  expect ending == :finished and run.legs().all(leg => leg.stop is none)
+  expect moves_of(run) == [back(original.legs()[0].driven, 0.3), back(5.0, -0.7), ahead(9.0, 0.5)]
+}
+
+test "its own trailer skips a stretch of 5 mm, unless that would take it off the track" {
+  (steering, corrections) = each((0.0, 0), (0.7, 1))
+  original = driven(open_yard(), [back(1.0), ahead(0.005, steering), back(40.0)])
+  Followed { run, ending } = original.follow_with([trailer()])
+  expect ending == :finished and run.corrections() == corrections
+}
+
+test "its own trailer finishes a track that doubles back on itself" {
+  // Once the hitch is past a right angle, the trailer rolls against the tractor.
+  rig = Rig { ..semi(), trailers: [Trailer { ..trailer(), max_hitch_angle: 3.0 }] }
+  start = at(0.0, 0.0)
+  original = driven(Run(field_with([]), rig, start), [each(ahead(40.0, 0.7), back(40.0, 0.7))])
+  Followed { run, ending } = original.follow_with(rig.trailers)
+  expect ending == :finished and distance_of(run) == distance_of(original)
+}
+
+test "a last tiny move isn't repeated once the rig is level" {
+  original = driven(example(), [back(5.0), back(0.007, 0.3), ahead(2.0)])
+  expect moves_of(original.follow_with([trailer()]).run) == [back(5.0), ahead(2.0)]
+}
 
 // Expects following to make every move, and to leave the tail where the original's is.
 fn expect_repeated(original: Run, other: Trailer) {
@@ -41,11 +69,6 @@ test "short moves don't keep a trailer that rolls like mine from making them" {
 test "a short move is also made by a trailer that only nearly rolls like mine" {
   moves = three_moves()[..1] + [ahead(0.005, -0.7)] + three_moves()[1..]
   expect_repeated(driven(post_yard(), moves), each(trailer(10.001), trailer(10.0, 2.995)))
-}
-
-// Drives the example's trailer around the open yard, with another hitch limit.
-fn with_limit(max_hitch_angle: F64, moves: [Move]) -> Run {
-  driven(open_yard().replay_with([Trailer { ..trailer(), max_hitch_angle }]), moves)
 }
 
 test "a hitch past a right angle doesn't keep a narrower trailer from making my moves" {
@@ -99,79 +122,66 @@ test "a trailer that drifts off the track by rounding makes my moves, if they st
   expect if is_level { followed.run == replay } else { referee(original, followed) <= 0.15 }
 }
 
-test "where the pilot is stopped, my steering is held for longer or cut short" {
-  (other, distance) = each(
-    (trailer(10.0, 2.98), 23.02),
-    (trailer(10.0, 2.0), 24.04),
-    (trailer(10.0, 4.0), 21.98),
-    (trailer(10.05, 2.95), 23.0),
-  )
-
-  original = driven(post_yard(), three_moves())
-  followed = original.follow_with([other])
-  expect followed.ending == :finished and distance_of(followed.run).is_near(distance, 0.02)
-  expect moves_of(followed.run)[..2] == three_moves()[..2]
-  expect moves_of(followed.run).map(move => move.steering) == [-0.7, -0.5, 0.1]
-  expect referee(original, followed) <= 0.1
+test "its own trailers finish, within a centimeter of the track" (seed: u32) {
+  set_time_limit(120s)
+  var rng = random.new(seed)
+  maneuver = random_maneuver(edit rng)
+  followed = maneuver.run.follow_with(maneuver.rig.trailers)
+  expect followed.ending == :finished and maneuver.judge(maneuver.rig.trailers, followed) <= 0.01
+  expect maneuver.redriven(maneuver.rig.trailers, followed.run) == followed.run
 }
 
-test "a second try goes on through later stretches, but isn't made if the first finishes" {
-  (other, distance, is_second) =
-    each((trailer(10.0, 2.0), 33.1, true), (trailer(8.0, 2.0), 38.81, false))
-  original = driven(post_yard(), three_moves() + [ahead(4.0), back(3.0)])
-  Followed { run, ending } = original.follow_with([other])
-  expect ending == :finished and run.corrections() == 1
-  expect distance_of(run).is_near(distance, if is_second { 0.06 } else { 0.005 })
-  expect (run.legs().size == 5) == is_second
+// Changes all that has no bearing on how the trailers roll, or on where the tail is.
+fn rebuilt(edit rng: Rng, trailers: [Trailer]) -> List<Trailer> {
+  List.filled_by(trailers.size, i => {
+    var other = trailers[i]
+    other.body.width = between(edit rng, 1.0, 3.0)
+    other.body.front_overhang = between(edit rng, -1.0, 3.0)
+    other.max_hitch_angle += between(edit rng, 0.0, 0.1)
+    if i == trailers.size - 1 {
+      other.body.hitch_offset = between(edit rng, -0.8, 2.5)
+    } else {
+      other.body.rear_overhang = between(edit rng, 0.0, 3.0)
+    }
+
+    other
+  })
 }
 
-test "a second try makes a live wheel's moves, up to where it comes level" {
-  (rear_overhang, distance) = each((2.98, 23.02), (2.0, 24.04), (4.0, 21.98))
-  original = driven(post_yard(), in_centimeters(three_moves()))
-  Followed { run, ending } = original.follow_with([trailer(10.0, rear_overhang)])
-  expect ending == :finished and distance_of(run).is_near(distance, 0.02)
+// Expects following to finish by the original's moves, less a centimeter of a stretch at most.
+fn expect_own_moves(original: Run, followed: Followed) {
+  expect followed.ending == :finished
 
-  last = run.legs().size - 1
-  expect run.legs()[..last] == original.legs()[..last]
-}
+  made = moves_driven(followed.run)
+  var next = 0
+  for stretch in moves_driven(original).chunks_by(move => move.direction) {
+    var left_out = 0.0
+    for move in stretch {
+      if left_out == 0.0 and made.get(next) == move { next += 1 } else { left_out += move.distance }
+    }
 
-test "a second try that strays over 10 cm leaves the first try's run and ending" {
-  original = driven(post_yard(), three_moves())
-  (wheelbase, is_near) = each((10.4, true), (10.5, false), (11.0, false))
-  (_, widest) =
-    second_try(original, post_yard().replay_with([trailer(wheelbase)])) else panic("it comes level")
-  expect (widest <= 0.1) == is_near
-
-  Followed { run, ending } = original.follow_with([trailer(wheelbase)])
-  if is_near {
-    expect ending == :finished
-  } else {
-    expect ending is :stopped(Stopped { stretch: 0, reason }) and run.legs().last()?.stop == reason
-    expect run.legs().all(leg => leg.move.direction == :forward and leg.move.distance <= 0.5)
+    expect left_out <= 0.01
   }
+
+  expect next == followed.run.legs().size
 }
 
-test "a stop only completes a second try's stretch if it's within 10 cm of the end" {
-  // A post is beside the original's trailer, this far short of its tail, and in a wider one's way.
-  (short, is_near) = each((0.05, true), (0.15, false))
-  free = driven(post_yard(), three_moves() + [ahead(4.0), back(4.5)])
-  place = last_body(free.last_frame()).place
-  beside = place.to_world(point(short - 3.0, 1.4))
+test "trailers that roll like mine finish by my moves, if nothing stops those" (seed: u32) {
+  set_time_limit(120s)
+  var rng = random.new(seed)
+  var rig = Rig { tractor: tractor(), trailers: random_trailers(edit rng) }
+  limit = if rng.chance(0.3) { 1.0 } else { between(edit rng, 1.5, 3.04) }
+  for edit each in rig.trailers { each.max_hitch_angle = limit }
+  hitch_angles = rig.trailers.map(_ => between(edit rng, -limit, limit) * rng.float())
+  start = at(0.0, 0.0, hitch_angles)
 
-  original = driven(example([post(7.8, -1.8), post(beside.x, beside.y)]), moves_of(free))
-  expect original.legs() == free.legs()
-
-  Followed { run, ending } = original.follow_with([trailer(10.0, 2.9, 3.0)])
-  if is_near {
-    expect ending == :finished and run.legs().size == 5 and run.legs()[4].stop is not none
-  } else {
-    expect ending is :stopped(Stopped { stretch: 0, .. })
+  var original = Run(field_with([]), rig, start)
+  for _ in 0..5 {
+    next = driven(original, random_input(edit rng))
+    if next.legs().all(leg => leg.stop is none) { original = next }
   }
-}
 
-test "a second try follows a track that doubles back" {
-  original = with_limit(1.8, [ahead(19.0, 0.6), ahead(20.0), back(5.0)])
-  followed = original.follow_with([Trailer { ..trailer(10.0, 2.9), max_hitch_angle: 1.8 }])
-  expect followed.ending == :finished and followed.run.legs().size == 3
-  expect referee(original, followed) <= 0.1
+  trailers = rebuilt(edit rng, rig.trailers)
+  expect original.replay_with(trailers).legs().all(leg => leg.stop is none)
+  expect_own_moves(original, original.follow_with(trailers))
 }
