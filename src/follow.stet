@@ -1,5 +1,5 @@
 // Chooses how to drive a rig along another run's track. Each way of doing so is a part of its own.
-// From outside dock.stet, a rig can only be moved by `drive`, so all of them are real driving.
+// Outside the dock module, a rig can only be moved by `drive`, so all of them are real driving.
 
 part attempt, proofs/follow, repeat, second_try, steer
 

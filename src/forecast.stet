@@ -101,7 +101,8 @@ fn Forecast.errors(self, rig: Rig) -> List<F64> {
 
   claim result.size == 5 + 2 * rig.trailers.size
 
-  (place, share) = (@to.progress.place, @distance.sqrt())
+  place = @to.progress.place
+  share = @distance.sqrt()
   (before, after) = (@from.pose.hitch_angles, @to.pose.hitch_angles)
 
   // Without this, a plan for several trailers would fold the rig up to gain a few millimeters.

@@ -68,7 +68,7 @@ fn target_in(view: Cone, dock: Segment) -> Target? {
 data Span { from: F64, to: F64 }
 
 // Adds the bearings that an edge hides, counting only what's no deeper than `max_depth`.
-fn Target.cast(self, edge: Segment, edit shadows: List<Span>, max_depth: F64 = 1.0) {
+inline fn Target.cast(self, edge: Segment, edit shadows: List<Span>, max_depth: F64 = 1.0) {
   inside = @cone.clip(edge) else return
   near = keep_positive(inside, p => max_depth - depth(p)) else return
   (a, b) = (bearing(near.from), bearing(near.to))
