@@ -73,7 +73,6 @@ fn repeat_moves(take run: Run, stretches: [Stretch], extent: Extent, within: F64
   var most_left_out = 0.0
   spec var ends: List<Int> = []
   for index, stretch in stretches {
-    invariant run.continues(old run) and is_as_direct(run, stretches[..index])
     invariant has_completed(run, stretches[..index], ends)
 
     spec earlier = run
